@@ -1,0 +1,72 @@
+// Where the dishes stand, and so where each one's drips go.
+import ./dish { Dish, dish_count }
+
+pub const last_peg = 8
+pub const steepest = 3
+
+// The pegs zigzag from left to right, so each one on the top shelf is over a gap in the bottom one.
+//
+//     1   3   5   7
+//   0   2   4   6   8
+pub type Peg = Int where 0 <= it <= last_peg
+
+// How many notches a dish leans to the right, or to the left if it's negative.
+pub type Tilt = Int where -steepest <= it <= steepest
+
+pub data Spot { peg: Peg, tilt: Tilt }
+
+pub fn is_on_top(peg: Peg) -> Bool { peg % 2 == 1 }
+
+pub type Rack { spots: [Spot; dish_count] }
+  // No two dishes share a peg.
+  claim every a in 0..dish_count {
+    every b in 0..a { @spots[a].peg != @spots[b].peg }
+  }
+
+// The rack as it's left after the washing-up. The teapot feeds the mug, and the plate leans away
+// from the ladle.
+pub fn Rack.new() -> Rack {
+  Rack {
+    spots: [
+      Spot { peg: 1, tilt: -2 },
+      Spot { peg: 2, tilt: 1 },
+      Spot { peg: 3, tilt: 2 },
+      Spot { peg: 4, tilt: 1 },
+      Spot { peg: 7, tilt: -1 },
+      Spot { peg: 8, tilt: 0 },
+    ],
+  }
+}
+
+pub fn Rack.spot(self, dish: Dish) -> Spot { @spots[Int(dish)] }
+
+pub fn Rack.dish_on(self, peg: Int) -> Dish? {
+  claim every dish: Dish { (result == dish) == (@spot(dish).peg == peg) }
+
+  Dish.all.first_where(dish => @spot(dish).peg == peg)
+}
+
+// The dish that catches what falls from a spot, or none if that falls through to the tray.
+pub fn Rack.beneath(self, spot: Spot) -> Dish? {
+  // Water never runs uphill.
+  claim if result is some(catcher) { is_on_top(spot.peg) and not is_on_top(@spot(catcher).peg) }
+
+  if spot.tilt == 0 or not is_on_top(spot.peg) { return none }
+  @dish_on(if spot.tilt < 0 { spot.peg - 1 } else { spot.peg + 1 })
+}
+
+// Puts a dish on a peg. If another is there already, the two change places.
+pub fn Rack.moved(self, dish: Dish, peg: Peg) -> Rack {
+  claim result.spot(dish).peg == peg
+
+  var spots = @spots
+  if @dish_on(peg) is some(other) { spots[Int(other)].peg = @spot(dish).peg }
+  spots[Int(dish)].peg = peg
+  Rack { spots }
+}
+
+pub fn Rack.tilted(self, dish: Dish, tilt: Tilt) -> Rack {
+  var spots = @spots
+  spots[Int(dish)].tilt = tilt
+  Rack { spots }
+}

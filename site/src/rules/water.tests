@@ -1,0 +1,15 @@
+test "drops go to the dish below, the tray or the air" {
+  var water = Water()
+  water.pour(:plate, Dish.ladle, 200)
+  water.pour(:ladle, none, 1_600)
+  water.evaporate(:mug)
+  expect water.on_dishes == [7_000, 4_900, 5_900, 2_699, 9_000, 0]
+  expect (water.in_tray, water.evaporated) == (1_600, 1)
+}
+
+test "nothing evaporates from a dry dish" {
+  var water = Water()
+  water.pour(:ladle, none, 1_400)
+  water.evaporate(:ladle)
+  expect water.evaporated == 0
+}
