@@ -1,0 +1,24 @@
+// How the rack is arranged through the evening. This is all that a person can change.
+import ./clock { Time }
+import ./rack { Rack }
+
+pub data Change { at: Time, rack: Rack }
+
+pub type Plan { pub readonly changes: List<Change> }
+
+pub fn Plan.new() -> Plan { Plan { changes: [] } }
+
+pub fn Plan.rack_at(self, time: Int) -> Rack {
+  @changes.last_where(change => change.at <= time)?.rack else Rack()
+}
+
+// The plan in which the rack is left like this from `time` on. Any later changes are rubbed out.
+pub fn Plan.changed(self, time: Time, rack: Rack) -> Plan {
+  claim every earlier in 0..time { result.rack_at(earlier) == @rack_at(earlier) }
+  claim every later: Time { later < time or result.rack_at(later) == rack }
+
+  var plan = self
+  while plan.changes.last() is some(last) and last.at >= time { _ = plan.changes.pop() }
+  if plan.rack_at(time) != rack { plan.changes.push(Change { at: time, rack }) }
+  plan
+}
