@@ -1,0 +1,100 @@
+// All that's true of the water at one moment, and the step to the next thing that happens.
+import ./clock { second }
+import ./dish { Dish, dish_count }
+import ./drip { Swelling }
+import ./rack { Rack, Spot }
+import ./water { Water }
+
+// The ladle tips when it holds this much, and pours out all but its dregs.
+pub const ladle_brim = 1_600
+pub const ladle_dregs = 500
+
+const draft_interval = 20 * second
+
+// Water that has let go of a dish. It's one drop, unless the ladle has tipped.
+pub data Fall { from: Spot, drops: Size, lands_at: Int }
+
+pub fn Fall.is_pour(self) -> Bool { @drops > 1 }
+
+pub type Kitchen {
+  pub readonly water: Water = Water(),
+  swellings: [Swelling?; dish_count] = [none; dish_count],
+  last_falls: [Fall?; dish_count] = [none; dish_count],
+  // When the ladle's last pour landed. At first that's long enough ago to have no effect.
+  pub readonly woken_at: Int = -drip.settling_time,
+  pub readonly next_event: Int = 0,
+}
+
+pub fn Kitchen.new() -> Kitchen { Kitchen {} }
+
+pub fn Kitchen.swelling(self, dish: Dish) -> Swelling? { @swellings[Int(dish)] }
+pub fn Kitchen.last_fall(self, dish: Dish) -> Fall? { @last_falls[Int(dish)] }
+
+pub fn Kitchen.lands(self, dish: Dish, now: Int) -> Bool {
+  @last_fall(dish) is some(fall) and fall.lands_at == now
+}
+
+// Does everything that happens at `next_event`, with the dishes standing as they do in `rack`.
+pub fn Kitchen.step(edit self, rack: Rack) {
+  claim @next_event > old @next_event
+
+  now = @next_event
+  @land(rack, now)
+  @dry(now)
+  @let_go(rack, now)
+  @gather(rack, now)
+  @next_event = @first_event_after(now)
+}
+
+fn Kitchen.land(edit self, rack: Rack, now: Int) {
+  for dish in Dish.all {
+    if @last_fall(dish) is some(fall) and fall.lands_at == now {
+      @water.pour(dish, rack.beneath(fall.from), fall.drops)
+      if fall.is_pour() { @woken_at = now }
+    }
+  }
+}
+
+fn Kitchen.dry(edit self, now: Int) {
+  if now == 0 or now % draft_interval != 0 { return }
+  for dish in Dish.all {
+    if now / draft_interval % dish.drafts_a_drop == 0 { @water.evaporate(dish) }
+  }
+}
+
+fn Kitchen.let_go(edit self, rack: Rack, now: Int) {
+  shakes = drip.count_shakes(@swellings, now)
+  for dish in Dish.all {
+    if @swelling(dish) is some(drop) and drop.lets_go(now, shakes) {
+      drops = drops_shed(dish, @water.on(dish))
+      @last_falls[Int(dish)] = Fall { from: rack.spot(dish), drops, lands_at: now + drip.fall_time }
+      @swellings[Int(dish)] = none
+    }
+  }
+}
+
+fn drops_shed(dish: Dish, held: Size) -> Size {
+  if dish == :ladle and held >= ladle_brim { held - ladle_dregs } else { 1 }
+}
+
+// Starts a new drop on each bare lip, if its dish is wet enough.
+fn Kitchen.gather(edit self, rack: Rack, now: Int) {
+  for dish in Dish.all {
+    if @swelling(dish) is not none { continue }
+    time =
+      drip.swelling_time(dish, @water.on(dish), rack.spot(dish).tilt, now - @woken_at) else continue
+    @swellings[Int(dish)] = Swelling { since: now, due: now + time }
+  }
+}
+
+fn Kitchen.first_event_after(self, now: Int) -> Int {
+  claim result > now
+
+  var first = (now / draft_interval + 1) * draft_interval
+  for dish in Dish.all {
+    if @swelling(dish) is some(drop) and now < drop.due < first { first = drop.due }
+    if @last_fall(dish) is some(fall) and now < fall.lands_at < first { first = fall.lands_at }
+  }
+
+  first
+}
