@@ -1,0 +1,148 @@
+// Finds where two dishes drip in rhythm. It looks only at when their drips land.
+import ./clock { minute }
+import ./dish { Dish }
+import ./evening { Evening }
+
+// Anything briefer than this is over before a listener could pick it out.
+const fewest_bars = 8
+const briefest = 2 * minute
+
+pub type Beats = Int where 1 <= it <= 5
+
+// How many times the quicker and the slower dish drip in each bar.
+pub table Meter | quick: Beats | slow: Beats | words: Str {
+  unison        | 1            | 1           | "in step"
+  two_one       | 2            | 1           | "two against one"
+  three_one     | 3            | 1           | "three against one"
+  three_two     | 3            | 2           | "three against two"
+  four_three    | 4            | 3           | "four against three"
+  five_two      | 5            | 2           | "five against two"
+  five_three    | 5            | 3           | "five against three"
+}
+
+// The `bar_lines` are the times at which the two dishes land together.
+pub data Rhythm { quick: Dish, slow: Dish, meter: Meter, bar_lines: List<Int> }
+  where bar_lines.size > fewest_bars
+
+pub fn Rhythm.start(self) -> Int { @bar_lines[0] }
+pub fn Rhythm.end(self) -> Int { @bar_lines[@bar_lines.size - 1] }
+pub fn Rhythm.has(self, dish: Dish) -> Bool { dish == @quick or dish == @slow }
+
+// One drip lands exactly at `from`, and `beats` drips later one lands exactly at `to`. Each gap on
+// the way is within an eighth of an even beat.
+spec fn fills_bar(drips: [Int], beats: Int, from: Int, to: Int) -> Bool {
+  opaque
+  any first in 0..drips.size - beats {
+    drips[first] == from and drips[first + beats] == to and every at in first..first + beats {
+      from - to <= 8 * ((drips[at + 1] - drips[at]) * beats - (to - from)) <= to - from
+    }
+  }
+}
+
+spec fn is_played(quick: [Int], slow: [Int], meter: Meter, bar_lines: [Int]) -> Bool {
+  every bar in 1..bar_lines.size {
+    fills_bar(quick, meter.quick, bar_lines[bar - 1], bar_lines[bar])
+      and fills_bar(slow, meter.slow, bar_lines[bar - 1], bar_lines[bar])
+  }
+}
+
+pub spec fn Rhythm.occurs_in(self, evening: Evening) -> Bool {
+  @quick != @slow
+    and @end() - @start() >= briefest
+    and is_played(evening.landings[Int(@quick)], evening.landings[Int(@slow)], @meter, @bar_lines)
+}
+
+pub fn find_all(evening: Evening) -> List<Rhythm> {
+  // Every marked rhythm really occurs in the drips.
+  claim every rhythm in result { rhythm.occurs_in(evening) }
+
+  var found = List<Rhythm>()
+  for quick in Dish.all {
+    for slow in Dish.all {
+      if quick != slow { found.append(find_between(evening, quick, slow)) }
+    }
+  }
+
+  found.sort_by(rhythm => rhythm.start())
+  found
+}
+
+fn find_between(evening: Evening, quick: Dish, slow: Dish) -> List<Rhythm> {
+  require quick != slow
+  claim every rhythm in result { rhythm.occurs_in(evening) }
+
+  quick_drips = evening.landings[Int(quick)]
+  slow_drips = evening.landings[Int(slow)]
+  meetings = find_meetings(quick_drips, slow_drips)
+  var found = List<Rhythm>()
+  for meter in Meter.all {
+    // Two dishes in step would otherwise be found once each way round.
+    if meter == :unison and Int(quick) > Int(slow) { continue }
+    var searched_until = -1
+    for (at_quick, at_slow) in meetings {
+      if quick_drips[at_quick] <= searched_until { continue }
+      bar_lines = follow(quick_drips, slow_drips, meter, at_quick, at_slow)
+      searched_until = bar_lines[bar_lines.size - 1]
+      if bar_lines.size > fewest_bars and searched_until - bar_lines[0] >= briefest {
+        found.push(Rhythm { quick, slow, meter, bar_lines })
+      }
+    }
+  }
+
+  found
+}
+
+// The positions in two lists of drips at which they land together.
+fn find_meetings(one: [Int], other: [Int]) -> List<(Size, Size)> {
+  var meetings = List<(Size, Size)>(), at_other = 0
+  for at_one, time in one {
+    while at_other < other.size and other[at_other] < time { at_other += 1 }
+    if at_other < other.size and other[at_other] == time { meetings.push((at_one, at_other)) }
+  }
+
+  meetings
+}
+
+// The bar lines from a meeting on, for as long as both dishes keep to the meter.
+fn follow(
+  quick: [Int],
+  slow: [Int],
+  meter: Meter,
+  first_quick: Size,
+  first_slow: Size,
+) -> List<Int> {
+  require first_quick < quick.size
+    and first_slow < slow.size
+    and quick[first_quick] == slow[first_slow]
+  claim is_played(quick, slow, meter, result)
+
+  var at_quick = first_quick, at_slow = first_slow
+  var bar_lines: List<Int> = [quick[at_quick]]
+  while is_even(quick, at_quick, meter.quick)
+      and is_even(slow, at_slow, meter.slow)
+      and quick[at_quick + meter.quick] == slow[at_slow + meter.slow] {
+    invariant at_quick < quick.size and at_slow < slow.size
+    invariant bar_lines.last() == quick[at_quick] and quick[at_quick] == slow[at_slow]
+    invariant is_played(quick, slow, meter, bar_lines)
+
+    at_quick += meter.quick
+    at_slow += meter.slow
+    bar_lines.push(quick[at_quick])
+  }
+
+  bar_lines
+}
+
+fn is_even(drips: [Int], first: Size, beats: Beats) -> Bool {
+  claim if result {
+    first + beats < drips.size and fills_bar(drips, beats, drips[first], drips[first + beats])
+  }
+
+  if first + beats >= drips.size { return false }
+  bar = drips[first + beats] - drips[first]
+  for at in first..first + beats {
+    if ((drips[at + 1] - drips[at]) * beats - bar).abs() * 8 > bar { return false }
+  }
+
+  true
+}

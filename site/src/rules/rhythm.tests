@@ -1,0 +1,36 @@
+import ./plan { Plan }
+import ./plans { Move, plan_of }
+
+test "a rhythm is followed until its dishes miss each other, even by a millisecond" {
+  threes = [0, 200, 400, 600, 800, 1_000, 1_200, 1_400, 1_600, 1_800]
+  expect follow(threes, [0, 300, 600, 900, 1_200, 1_500, 1_800], :three_two, 0, 0)
+    == [0, 600, 1_200, 1_800]
+  expect follow(threes, [0, 300, 600, 900, 1_201, 1_500, 1_800], :three_two, 0, 0) == [0, 600]
+}
+
+test "a bar that limps isn't a rhythm" {
+  expect follow([0, 450, 800], [0, 800], :two_one, 0, 0) == [0, 800]
+  expect follow([0, 451, 800], [0, 800], :two_one, 0, 0) == [0]
+}
+
+test "colander and saucer go three against two, just after nine" {
+  rhythms = find_between(Evening(Plan()), :colander, :saucer).filter(it => it.meter == :three_two)
+  expect rhythms.map(it => (it.start() / minute, it.end() / minute)) == [(123, 128)]
+}
+
+test "under any plan, each bar has the drips that its meter says, and none is marked twice" (
+  moves: [Move; 3],
+) {
+  set_time_limit(120s)
+  evening = Evening(plan_of(moves))
+  var seen = Set<(Int, Int, Int)>()
+  for rhythm in find_all(evening) {
+    for bar in 1..rhythm.bar_lines.size {
+      (from, to) = (rhythm.bar_lines[bar - 1], rhythm.bar_lines[bar])
+      expect evening.landings_between(rhythm.quick, from, to).size == rhythm.meter.quick
+      expect evening.landings_between(rhythm.slow, from, to).size == rhythm.meter.slow
+      (one, other) = (Int(rhythm.quick), Int(rhythm.slow))
+      expect seen.add((min(one, other), max(one, other), from))
+    }
+  }
+}
