@@ -13,7 +13,7 @@
   --deep-water: #1565a8;
 }
 
-body { background: var(--paper); color: var(--ink) }
+html, body, .page { background: var(--paper); color: var(--ink) }
 
 /* Each dish has one pen, which colours it wherever it appears. */
 .pen-colander { --pen: #f0553d }
@@ -31,3 +31,16 @@ body { background: var(--paper); color: var(--ink) }
 .pens { position: absolute; width: 0; height: 0 }
 
 .page { max-width: 1440px; margin: 0 auto; padding: 8px 16px 12px; display: grid; gap: 8px }
+.masthead { display: flex; flex-wrap: wrap; align-items: center; gap: 0 18px }
+.masthead h1 { margin: 0; font-size: 34px }
+.masthead p { flex: 1 1 16rem; margin: 0; color: var(--pencil); font-style: italic }
+
+button.felt-button {
+  border: 2.5px solid var(--ink);
+  border-radius: 13px 8px 14px 9px / 9px 13px 8px 14px;
+  background: #fffdf6;
+  box-shadow: none;
+  color: var(--ink);
+  font-weight: 700;
+}
+button.felt-button:hover:enabled, button.felt-button[aria-pressed="true"] { background: var(--highlighter) }

@@ -1,4 +1,5 @@
 // The Dish Rack Almanac: an evening of drying dishes, and the rhythms in their drips.
+import ./controls { Controls, EveningSlider }
 import ./felt
 import ./lettering { Lettering }
 import ./scene/scene { Scene }
@@ -6,7 +7,12 @@ import ./scene/scene { Scene }
 view Page() {
   <main class="page light">
     <felt.Pens/>
-    <header><h1><Lettering words="The Dish Rack Almanac"/></h1></header>
+    <header class="masthead">
+      <h1><Lettering words="The Dish Rack Almanac"/></h1>
+      <p>"Six dishes, one evening, and the moments when their drips agree."</p>
+    </header>
     <Scene/>
+    <Controls/>
+    <EveningSlider/>
   </main>
 }

@@ -1,10 +1,41 @@
-import test_tabs { css, open_tab }
+import test_tabs { css, open_tab, wait }
+import ./visits { clock_of, open_at, pose_of, scrub }
 
 with test_tabs
 
 test "each dish stands on its peg, at its tilt" {
   tab = open_tab("/")
   expect tab.texts(css("h1")) == ["The Dish Rack Almanac"]
-  expect tab.attribute(css("#crock-colander"), "transform") == "translate(461 172) rotate(-14.0)"
-  expect tab.attribute(css("#crock-ladle"), "transform") == "translate(993 362) rotate(0.0)"
+  expect pose_of(tab, "colander") == "translate(461 172) rotate(-14.0)"
+  expect pose_of(tab, "ladle") == "translate(993 362) rotate(0.0)"
+}
+
+test "the evening passes in real time until it's paused" {
+  tab = open_tab("/")
+  wait(2.5s)
+  tab.click("Pause")
+  wait(2s)
+  expect clock_of(tab) == "9:03:12"
+}
+
+test "hurrying stops at midnight, and Play then starts the evening again" {
+  tab = open_at(17_800)
+  tab.click("Hurry")
+  wait(1s)
+  expect clock_of(tab) == "12:00:00"
+  tab.click("Play")
+  wait(1.5s)
+  expect clock_of(tab) == "7:00:01"
+}
+
+// The colander lets go at 914 ms. By two seconds the plate's first drop has landed, at 1,700 ms,
+// and the teapot's is in the air.
+test "drops swell, fall and splash when the rules say" {
+  tab = open_at(0)
+  expect tab.count(css(".swelling")) == 6 and tab.count(css(".falling, .splash")) == 0
+  scrub(tab, 1)
+  expect tab.count(css(".falling")) == 1 and tab.count(css("#drips-colander .falling")) == 1
+  scrub(tab, 2)
+  expect tab.count(css(".splash")) == 1 and tab.count(css("#drips-plate .splash")) == 1
+  expect tab.count(css("#drips-teapot .falling")) == 1
 }

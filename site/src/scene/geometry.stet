@@ -1,15 +1,19 @@
 // Where things are in the picture of the kitchen.
-import ../rules/rack { Peg, Spot, is_on_top }
+import ../rules/dish { Dish }
+import ../rules/rack { Peg, Rack, Spot, Tilt, is_on_top }
+import ../rules/water { Water, all_drops }
 
 pub const width = 1100.0
 pub const height = 500.0
 
 pub const top_shelf = 172.0
 pub const bottom_shelf = 362.0
+pub const tray_floor = 474.0
 
 const first_peg_x = 385.0
 const peg_spacing = 76.0
 const degrees_a_notch = 7.0
+const dish_scale = 1.1
 
 pub data Point { x: F64 = 0.0, y: F64 = 0.0 }
 pub Point is vector
@@ -28,5 +32,48 @@ pub fn pose_on(spot: Spot) -> Pose {
 }
 
 pub fn Pose.transform(self) -> Text {
-  "translate({@base.x.to_fixed(0)} {@base.y.to_fixed(0)}) rotate({@degrees.to_fixed(1)})"
+  "translate({@base.x.to_fixed(0)} {@base.y.to_fixed(0)}) rotate({@degrees.to_fixed(1)}) scale({dish_scale})"
+}
+
+// Where a point of a dish's drawing is in the picture.
+pub fn Pose.place(self, point: Point) -> Point {
+  (sin, cos) = (@degrees.to_radians().sin(), @degrees.to_radians().cos())
+  @base + Point { x: point.x * cos - point.y * sin, y: point.x * sin + point.y * cos } * dish_scale
+}
+
+// The point of a dish's outline that it drips from while it leans to the right.
+table right_lip(dish: Dish) -> (F64, F64) {
+  :colander => (30.0, 1.0)
+  :saucer   => (42.0, -9.0)
+  :teapot   => (30.0, 1.0)
+  :mug      => (32.0, 1.0)
+  :plate    => (24.0, -3.0)
+  :ladle    => (22.0, -4.0)
+}
+
+// The right end of the part of a dish that catches drops from above.
+pub table right_rim(dish: Dish) -> (F64, F64) {
+  :colander => (42.0, -76.0)
+  :saucer   => (36.0, -50.0)
+  :teapot   => (12.0, -83.0)
+  :mug      => (24.0, -82.0)
+  :plate    => (30.0, -111.0)
+  :ladle    => (32.0, -54.0)
+}
+
+pub fn lip(dish: Dish, pose: Pose, tilt: Tilt) -> Point {
+  if tilt == 0 { return pose.place(Point { y: 1.0 }) }
+  (x, y) = right_lip(dish)
+  pose.place(Point { x: x.copysign(F64(tilt)), y })
+}
+
+pub fn tray_surface(water: Water) -> F64 {
+  tray_floor - 3.0 - 46.0 * F64(water.in_tray) / F64(all_drops)
+}
+
+// Where water lands if it leaves a dish on this spot at `from`.
+pub fn landing(from: Point, spot: Spot, rack: Rack, water: Water) -> Point {
+  catcher = rack.beneath(spot) else return Point { x: from.x, y: tray_surface(water) }
+  (x, y) = right_rim(catcher)
+  pose_on(rack.spot(catcher)).place(Point { x: x.copysign(F64(-spot.tilt)), y })
 }

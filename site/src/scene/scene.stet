@@ -1,18 +1,26 @@
 // The picture of the kitchen.
 import ../rules/dish { Dish }
-import ../rules/rack { Rack }
+import ../state/moment
 import ./crockery { Crock, WireRack }
-import ./geometry
+import ./drops { Drips, TrayWater }
+import ./geometry { Pose }
+import ./motion
+
+fn pose_of(dish: Dish) -> Pose { motion.pose(moment.kitchen, moment.rack, dish, moment.time) }
 
 pub view Scene() {
+  live frame = "0 0 {geometry.width} {geometry.height}"
+
   <div class="scene">
-    <svg class="drawing" viewBox="0 0 {geometry.width} {geometry.height}" aria-hidden="true">
+    <svg class="drawing" viewBox={@frame} aria-hidden="true">
+      <TrayWater/>
       <WireRack/>
       for dish in Dish.all {
-        <g id="crock-{dish.name}" transform={geometry.pose_on(Rack().spot(dish)).transform()}>
-          <Crock dish={dish}/>
-        </g>
+        <g id="crock-{dish.name}" transform={pose_of(dish).transform()}><Crock dish={dish}/></g>
       }
+    </svg>
+    <svg id="rack" class="drawing" viewBox={@frame} role="group" aria-label="The dish rack">
+      for dish in Dish.all { <Drips dish={dish} pose={pose_of(dish)}/> }
     </svg>
   </div>
 }

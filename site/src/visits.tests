@@ -1,0 +1,19 @@
+// Steps that the page tests share.
+import test_tabs { BrowserTab, css, open_tab, role }
+
+// Opens the page, paused at this many seconds after seven.
+pub fn open_at(seconds: Int) -> BrowserTab {
+  tab = open_tab("/")
+  tab.click("Pause")
+  scrub(tab, seconds)
+  tab
+}
+
+pub fn scrub(tab: BrowserTab, seconds: Int) { tab.type("Time of evening", "{seconds}") }
+
+pub fn clock_of(tab: BrowserTab) -> Text { tab.texts(role(:timer)).join("") }
+
+// Where a dish is drawn, and how it's turned.
+pub fn pose_of(tab: BrowserTab, dish: Str) -> Text {
+  (tab.attribute(css("#crock-{dish}"), "transform") else "").cut_text(" scale").0
+}
