@@ -39,3 +39,12 @@ test "drops swell, fall and splash when the rules say" {
   expect tab.count(css(".splash")) == 1 and tab.count(css("#drips-plate .splash")) == 1
   expect tab.count(css("#drips-teapot .falling")) == 1
 }
+
+test "dusk passes the window" {
+  tab = open_at(0)
+  expect tab.attribute(css("#sun"), "transform") == "translate(150 62)"
+  expect tab.count(css(".lit, .neighbour")) == 0
+  scrub(tab, 3 * 3_600)
+  expect tab.attribute(css("#sun"), "transform") == "translate(250 277)"
+  expect tab.count(css(".lit")) == 1 and tab.count(css(".neighbour")) == 7
+}

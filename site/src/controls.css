@@ -2,9 +2,9 @@
 .clock { width: 122px; margin: 0; font-size: 30px }
 .play { width: 6.6em }
 
-input[type="range"] { appearance: none; height: 14px; min-height: 0; margin: 4px 0; padding: 0; border: 2.5px solid var(--ink); border-radius: 8px 5px 9px 6px; cursor: pointer }
+input[type="range"] { appearance: none; height: 14px; min-height: 0; overflow: visible; margin: 4px 0; padding: 0; border: 2.5px solid var(--ink); border-radius: 8px 5px 9px 6px; cursor: pointer }
 input[type="range"]::-webkit-slider-runnable-track { height: 9px; background: none }
 input[type="range"]::-moz-range-track { background: none }
-input[type="range"]::-webkit-slider-thumb { appearance: none; width: 22px; height: 22px; margin-top: -6.5px; border: 3px solid var(--ink); border-radius: 50%; background: var(--paper) }
-input[type="range"]::-moz-range-thumb { width: 16px; height: 16px; border: 3px solid var(--ink); border-radius: 50%; background: var(--paper) }
+input[type="range"]::-webkit-slider-thumb { appearance: none; width: 22px; height: 22px; margin-top: -6.5px; border: 3px solid var(--ink); border-radius: 50%; background: var(--paper); box-shadow: none }
+input[type="range"]::-moz-range-thumb { width: 16px; height: 16px; border: 3px solid var(--ink); border-radius: 50%; background: var(--paper); box-shadow: none }
 input.evening { width: 100%; background: linear-gradient(to right, #a8dcf5, #ffe6a6 22%, #ffab66 38%, #e9799c 47%, #6a5cb0 60%, #2b3170 78%, #1c2150) }
