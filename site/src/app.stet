@@ -3,6 +3,7 @@ import ./controls { Controls, EveningSlider }
 import ./felt
 import ./lettering { Lettering }
 import ./scene/scene { Scene }
+import ./timeline/timeline { Timeline }
 
 view Page() {
   <main class="page light">
@@ -13,6 +14,7 @@ view Page() {
     </header>
     <Scene/>
     <Controls/>
+    <Timeline/>
     <EveningSlider/>
   </main>
 }

@@ -7,4 +7,15 @@ input[type="range"]::-webkit-slider-runnable-track { height: 9px; background: no
 input[type="range"]::-moz-range-track { background: none }
 input[type="range"]::-webkit-slider-thumb { appearance: none; width: 22px; height: 22px; margin-top: -6.5px; border: 3px solid var(--ink); border-radius: 50%; background: var(--paper); box-shadow: none }
 input[type="range"]::-moz-range-thumb { width: 16px; height: 16px; border: 3px solid var(--ink); border-radius: 50%; background: var(--paper); box-shadow: none }
-input.evening { width: 100%; background: linear-gradient(to right, #a8dcf5, #ffe6a6 22%, #ffab66 38%, #e9799c 47%, #6a5cb0 60%, #2b3170 78%, #1c2150) }
+input.evening { background: linear-gradient(to right, #a8dcf5, #ffe6a6 22%, #ffab66 38%, #e9799c 47%, #6a5cb0 60%, #2b3170 78%, #1c2150) }
+
+.zoom { display: flex; flex: 0 1 25rem; align-items: center; gap: 10px; margin-left: auto }
+.zoom button { flex: none; color: var(--ink) }
+.zoom input { flex: 1; width: 0; background: linear-gradient(to right, #fffdf6, var(--water)) }
+
+/* The strip lines up with the ribbons above it. */
+input.evening { width: auto; margin: 2px 9px 4px 103px }
+@media (max-width: 731px) {
+  input.evening { margin-left: 23px }
+  .zoom { flex-basis: 100% }
+}

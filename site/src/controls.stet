@@ -2,6 +2,7 @@
 import icons { Icon }
 import ./lettering { Lettering }
 import ./rules/clock { midnight, second }
+import ./rules/lens { shortest_span }
 import ./state/moment
 
 pub view Controls() {
@@ -23,6 +24,32 @@ pub view Controls() {
     >
       <Icon name={icons.fast_forward}/>"Hurry"
     </button>
+    <ZoomSlider/>
+  </div>
+}
+
+// Each notch of the slider zooms by the same factor.
+const zoom_notches = 100
+const zoom_a_notch = (F64(midnight) / F64(shortest_span)).ln() / F64(zoom_notches)
+
+fn span_at(notch: Int) -> Int {
+  (F64(midnight) / (F64(notch) * zoom_a_notch).exp()).round().to_int_clamped()
+}
+
+view ZoomSlider() {
+  live notch = ((F64(midnight) / F64(moment.span)).ln() / zoom_a_notch).round().to_int_clamped()
+
+  <div class="zoom">
+    <button class="link" on.click={moment.zoom_to(midnight)}>"Whole evening"</button>
+    <input
+      type="range"
+      aria-label="Zoom"
+      min="0"
+      max={zoom_notches}
+      value={@notch}
+      on.input={moment.zoom_to(span_at(value))}
+    />
+    <button class="link" on.click={moment.zoom_to(shortest_span)}>"One drop"</button>
   </div>
 }
 

@@ -46,21 +46,19 @@ fn width_of(words: Str) -> F64 {
   width
 }
 
-// For use inside an <svg>. The words have to be ASCII, and their middle is at `x`.
-pub view Strokes(words: Str, x: F64, y: F64, scale: F64 = 1.0) {
-  <g transform="translate({x.to_fixed(1)} {y}) scale({scale})">
-    for at, letter in words.bytes key at {
-      left = width_of(words[..at]) - (width_of(words) - letter_gap) / 2.0
-      lean = at * 5 % 7 - 3
-      <path d={glyph(Char(letter)).1} transform="translate({left.to_fixed(1)}) rotate({lean})"/>
-    }
-  </g>
+// For use inside an <svg>. The words have to be ASCII, and begin at the origin.
+pub view Strokes(words: Str) {
+  for at, letter in words.bytes key at {
+    left = width_of(words[..at])
+    lean = at * 5 % 7 - 3
+    <path d={glyph(Char(letter)).1} transform="translate({left.to_fixed(1)}) rotate({lean})"/>
+  }
 }
 
 // Takes its size and colour from the text around it.
 pub view Lettering(words: Str) {
   <span class="sr-only">{words}</span>
-  <svg class="drawing lettering" viewBox="0 -21 {width_of(words) + 2.0} 29" aria-hidden="true">
-    <Strokes words={words} x={width_of(words) / 2.0 + 1.0} y={0.0}/>
+  <svg class="drawing lettering" viewBox="-3 -21 {width_of(words) + 2.0} 29" aria-hidden="true">
+    <Strokes words={words}/>
   </svg>
 }

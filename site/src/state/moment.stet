@@ -1,5 +1,6 @@
 // The moment that's on show. All that's drawn follows from its time and the plan.
-import ../rules/clock { Time, midnight, minute, second }
+import ../rules/clock { midnight, minute, second }
+import ../rules/lens as lenses
 import ./arranging
 
 // The page opens on the colander and the saucer going three against two.
@@ -7,15 +8,24 @@ const opening_time = 123 * minute + 10 * second
 
 const hurried_speed = 240.0
 
-pub var time: Time = opening_time
+pub var lens = lenses.centred(opening_time, midnight)
 pub var is_playing = not Window.matches_media("(prefers-reduced-motion: reduce)")
 pub var is_hurrying = false
 
+// Time stands still while something is being dragged.
+var is_held = false
+
+pub live time = @lens.time
+pub live span = @lens.span
 pub live kitchen = arranging.evening.at(@time)
 pub live rack = arranging.plan.rack_at(@time)
 pub live speed = if @is_hurrying { hurried_speed } else { 1.0 }
 
-pub fn go_to(time: Int) { @time = clock.within_evening(time) }
+pub fn go_to(time: Int) { @lens = lenses.centred(time, @span) }
+pub fn scrub_to(time: Int) { @lens = @lens.scrubbed_to(time) }
+pub fn zoom_to(span: Int) { @lens = @lens.zoomed_to(span) }
+pub fn zoom_by(factor: F64) { zoom_to((F64(@span) / factor).round().to_int_clamped()) }
+pub fn hold(is_held: Bool) { @is_held = is_held }
 
 pub fn play_or_pause() {
   if @is_playing { pause() } else { play() }
@@ -37,7 +47,7 @@ pub fn pause() {
 }
 
 task pass_time {
-  run while @is_playing
+  run while @is_playing and not @is_held
 
   var last_frame = await Window.next_frame()
   var owed = 0.0
@@ -47,7 +57,7 @@ task pass_time {
     // A hidden tab gets no frames, so a long gap counts as a short one.
     owed += min(frame - last_frame, 250.0) * @speed
     last_frame = frame
-    go_to(@time + owed.floor().to_int_clamped())
+    @lens = @lens.played_for(owed.floor().to_int_clamped())
     owed -= owed.floor()
   }
 

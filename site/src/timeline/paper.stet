@@ -1,0 +1,67 @@
+// Where times and dishes are on the timeline. Its units are the screen's pixels.
+import ../rules/clock { hour, minute, second }
+import ../rules/dish { Dish }
+import ../rules/lens { Lens }
+
+pub const height = 226.0
+pub const lane_height = 28.0
+
+const first_lane = 52.0
+const right_margin = 22.0
+
+// The times from `start` to `start + span` lie between `left` and `right`.
+pub data Paper { start: Int, span: Int, left: F64, right: F64 }
+
+pub fn Paper.new(lens: Lens, width: F64) -> Paper {
+  // Scrolling by less than half a pixel isn't worth redrawing the ribbons for.
+  start = lens.start - lens.start % max(lens.span / 3_000, 1)
+  Paper {
+    start,
+    span: lens.span,
+    left: if width < 700.0 { 36.0 } else { 116.0 },
+    right: width - right_margin,
+  }
+}
+
+pub fn Paper.has_room_for_names(self) -> Bool { @left > 100.0 }
+pub fn Paper.end(self) -> Int { @start + @span }
+pub fn Paper.pixels(self, length: Int) -> F64 { F64(length) * (@right - @left) / F64(@span) }
+pub fn Paper.x(self, time: Int) -> F64 { @left + @pixels(time - @start) }
+pub fn Paper.time_at(self, x: F64) -> Int { @start + @length(x - @left) }
+
+pub fn Paper.length(self, pixels: F64) -> Int {
+  (pixels * F64(@span) / (@right - @left)).round().to_int_clamped()
+}
+
+pub fn lane(dish: Dish) -> F64 { first_lane + F64(Int(dish)) * lane_height }
+
+// A point, as it's written in a path.
+pub fn point(x: F64, y: F64) -> Text { "{(x * 10.0).round() / 10.0} {(y * 10.0).round() / 10.0}" }
+
+const tick_intervals = [
+  second,
+  2 * second,
+  5 * second,
+  15 * second,
+  30 * second,
+  minute,
+  2 * minute,
+  5 * minute,
+  15 * minute,
+  30 * minute,
+]
+
+pub data Tick { key time: Int, label: Text }
+
+// Round times, as close together as their labels allow.
+pub fn Paper.ticks(self) -> List<Tick> {
+  interval = tick_intervals.first_where(length => @pixels(length) >= 80.0) else hour
+  var ticks = List<Tick>()
+  for count in @start.ceil_div(interval)..=@end() / interval {
+    time = count * interval
+    label = if interval < minute { clock.to_the_second(time) } else { clock.to_the_minute(time) }
+    ticks.push(Tick { time, label })
+  }
+
+  ticks
+}

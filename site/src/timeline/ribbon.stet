@@ -1,0 +1,44 @@
+// The shape of a dish's ribbon. It's wide while the dish drips quickly, and thins as it slows.
+import ../rules/clock { second }
+import ../rules/dish { Dish }
+import ../rules/drip { fall_time, slowest }
+import ../rules/evening { Evening }
+import ../rules/lens
+import ./paper { Paper, lane, point }
+
+const sample_pixels = 4.0
+const thread_width = 1.0
+
+pub fn outline(evening: Evening, dish: Dish, paper: Paper) -> Text {
+  // The samples are at fixed times, so that the edge doesn't shimmer as the timeline scrolls.
+  step = max(paper.length(sample_pixels), 1)
+  closeness = lens.closeness(paper.span)
+  var top = List<Text>(), bottom = List<Text>()
+  for sample in paper.start / step..=paper.end().ceil_div(step) {
+    time = sample * step
+    width = width_at(evening.landings[Int(dish)], time, closeness)
+    top.push(point(paper.x(time), lane(dish) - width / 2.0))
+    bottom.push(point(paper.x(time), lane(dish) + width / 2.0))
+  }
+
+  "M{top.join(" ")} {bottom.reversed().join(" ")}Z"
+}
+
+// From close up, the ribbon swells with each drop and snaps thin as that lets go.
+fn width_at(drips: [Int], time: Int, closeness: F64) -> F64 {
+  next = drips.partition_point(drip => drip - fall_time <= time)
+  lets_go = (drips.get(next) else return thread_width) - fall_time
+  began = if next == 0 { 0 } else { drips[next - 1] - fall_time }
+  if lets_go - began > slowest { return thread_width }
+
+  by_pace = min(17.0 * (F64(second) / F64(lets_go - began)).pow(0.55), 21.0)
+  by_swelling = 2.0 + 19.0 * F64(time - began) / F64(lets_go - began)
+  by_pace + (by_swelling - by_pace) * closeness
+}
+
+// A dot for each drip, once there's room to tell them apart.
+pub fn beads(evening: Evening, dish: Dish, paper: Paper) -> Text {
+  if paper.pixels(second) < 6.0 { return "" }
+  drips = evening.landings_between(dish, paper.start, paper.end())
+  drips.map(time => "M{point(paper.x(time), lane(dish))}h0").join("")
+}

@@ -1,0 +1,8 @@
+#timeline { width: 100%; cursor: ew-resize; touch-action: pan-y; will-change: transform }
+#playhead { fill: var(--ink) }
+.tick path { stroke: #e6dabd; stroke-width: 2 }
+.tick text { fill: var(--pencil); font-size: 12px; text-anchor: middle }
+.name { stroke: color-mix(in srgb, var(--pen) 70%, var(--ink)); stroke-width: 2.9 }
+.ribbon { fill: var(--pen) }
+.bead-edges { stroke: var(--ink); stroke-width: 11 }
+.beads { stroke: color-mix(in srgb, var(--pen) 35%, white); stroke-width: 6.5 }

@@ -1,0 +1,122 @@
+// The timeline under the rack, which is dragged to choose a moment.
+import extra/gestures
+import ../lettering { Strokes }
+import ../rules/dish { Dish }
+import ../scene/crockery { Crock }
+import ../state/arranging
+import ../state/moment
+import ../state/screen
+import ./paper { Paper, height, lane }
+import ./ribbon
+
+// This follows the page's width and padding in style.css, so that a unit is about a pixel.
+live width = F64(screen.width.clamp(300, 1_440) - 32)
+live sheet = Paper(moment.lens, @width)
+
+var pointers = gestures.Pointers.new()
+
+// This stays true until the last finger of a pinch has lifted.
+var is_pinching = false
+
+fn scrub(event: PointerEvent) {
+  moment.scrub_to(@sheet.time_at(event.x * @width / event.width))
+}
+
+fn press(event: PointerEvent) {
+  if event.button != 0 or event.x * @width / event.width < @sheet.left - 6.0 { return }
+  @pointers.press(event)
+  moment.hold(true)
+
+  // A finger may be the first of a pinch, which shouldn't move the moment.
+  if not event.touch { scrub(event) }
+}
+
+fn drag(event: PointerEvent) {
+  motion = @pointers.move(event) else return
+  if motion.pointer_count > 1 {
+    @is_pinching = true
+    moment.zoom_by(motion.scale)
+  } else if not @is_pinching {
+    scrub(event)
+  }
+}
+
+fn lift(event: PointerEvent) {
+  if @pointers.lift(event) and event.touch { scrub(event) }
+  finish_gesture()
+}
+
+fn finish_gesture() {
+  if @pointers.count() > 0 { return }
+  @is_pinching = false
+  moment.hold(false)
+}
+
+fn turn_wheel(event: PointerEvent) {
+  event.prevent_default()
+  if event.dx.abs() > event.dy.abs() {
+    moment.scrub_to(moment.time + @sheet.length(event.dx))
+  } else {
+    moment.zoom_by(gestures.wheel(event, always_zooms: true).scale)
+  }
+}
+
+pub view Timeline() {
+  <svg
+    id="timeline"
+    class="drawing"
+    viewBox="0 0 {@width} {height}"
+    role="group"
+    aria-label="Timeline, with a ribbon for each dish"
+    on.pointerdown={press(event)}
+    on.pointermove={drag(event)}
+    on.pointerup={lift(event)}
+    on.pointercancel={
+      @pointers.cancel(event)
+      finish_gesture()
+    }
+    on.wheel={turn_wheel(event)}
+  >
+    <clipPath id="sheet">
+      <rect x={@sheet.left} width={@sheet.right - @sheet.left} height={height}/>
+    </clipPath>
+    <Ticks/>
+    <Names/>
+    <g clip-path="url(#sheet)">
+      for dish in Dish.all {
+        <path class="ribbon pen-{dish.name}" d={ribbon.outline(arranging.evening, dish, @sheet)}/>
+      }
+      for dish in Dish.all { <Beads dish={dish}/> }
+    </g>
+    <g id="playhead" transform="translate({@sheet.x(moment.time).round()})">
+      <path class="ink fine" d="M0 34 V204 l-7 9 h14 l-7-9"/>
+    </g>
+  </svg>
+}
+
+view Ticks() {
+  for tick in @sheet.ticks() {
+    <g class="tick" transform="translate({@sheet.x(tick.time).to_fixed(1)})">
+      <path d="M0 38 V206"/>
+      <text y="224">{tick.label}</text>
+    </g>
+  }
+}
+
+view Names() {
+  for dish in Dish.all {
+    <g transform="translate(16 {lane(dish) + 9.0}) scale(0.19)"><Crock dish={dish}/></g>
+    if @sheet.has_room_for_names() {
+      <g class="name pen-{dish.name}" transform="translate(37 {lane(dish) + 5.0}) scale(0.78)">
+        <Strokes words={dish.name}/>
+      </g>
+    }
+  }
+}
+
+view Beads(dish: Dish) {
+  live beads = ribbon.beads(arranging.evening, dish, @sheet)
+
+  <path class="bead-edges" d={@beads}/>
+  <path class="beads pen-{dish.name}" d={@beads}/>
+}

@@ -1,0 +1,58 @@
+import test_tabs { BrowserTab, css, open_tab, wait }
+import ../visits { clock_of, open_at }
+
+with test_tabs
+
+const timeline = css("#timeline")
+
+// In a window 1,280 wide, the evening runs from x = 116 to x = 1,226, at 222 to the hour.
+fn x_of(hour: F64) -> F64 { 116.0 + (hour - 7.0) * 222.0 }
+
+fn ticks(tab: BrowserTab) -> List<Text> { tab.texts(css(".tick text")) }
+
+test "dragging chooses the moment, and time waits until the drag is over" {
+  tab = open_tab("/")
+  tab.point_at(timeline, x_of(8.0), 120.0)
+  tab.pointer_down()
+  expect clock_of(tab) == "8:00:00"
+  tab.point_at(timeline, x_of(10.5), 120.0)
+  wait(2s)
+  expect clock_of(tab) == "10:30:00"
+  expect tab.attribute(css("#playhead"), "transform") == "translate(893)"
+  tab.pointer_up()
+  wait(1.5s)
+  expect clock_of(tab) == "10:30:01"
+}
+
+test "time goes on after a drag that's interrupted" {
+  tab = open_tab("/")
+  tab.finger_down(timeline, x_of(8.0), 120.0)
+  tab.finger_move(timeline, x_of(11.0), 120.0)
+  tab.cancel_touch()
+  wait(1.5s)
+  expect clock_of(tab) == "11:00:01"
+}
+
+test "a pinch and the wheel zoom without moving the moment" {
+  tab = open_at(7_200)
+  tab.finger_down(timeline, 600.0, 120.0)
+  tab.finger_down(timeline, 700.0, 120.0, finger: 2)
+  tab.finger_move(timeline, 1_000.0, 120.0, finger: 2)
+  tab.finger_up(finger: 2)
+  tab.finger_move(timeline, 500.0, 120.0)
+  tab.finger_up()
+  expect ticks(tab).has("8:45") and not ticks(tab).has("8:00") and clock_of(tab) == "9:00:00"
+
+  for _ in 0..12 { tab.scroll_by(timeline, 0.0, 120.0) }
+  expect tab.value("Zoom") == "0" and clock_of(tab) == "9:00:00"
+}
+
+// The colander's first drip lands at 1,314 ms, and the saucer's at 2,582 ms.
+test "from close up, each drip is a bead at the time that it lands" {
+  tab = open_at(0)
+  expect tab.attribute(css(".beads.pen-colander"), "d") == ""
+  tab.type("Zoom", "100")
+  expect ticks(tab) == ["7:00:00", "7:00:01", "7:00:02"]
+  expect tab.attribute(css(".beads.pen-colander"), "d") == "M845.3 52h0"
+  expect tab.attribute(css(".beads.pen-saucer"), "d") == ""
+}
