@@ -28,16 +28,17 @@ test "hurrying stops at midnight, and Play then starts the evening again" {
   expect clock_of(tab) == "7:00:01"
 }
 
-// The colander lets go at 914 ms. By two seconds the plate's first drop has landed, at 1,700 ms,
-// and the teapot's is in the air.
+// The colander lets go at 848 ms. By two seconds the teapot's and the plate's first drops have
+// landed, at 1,863 and 1,900 ms, and the saucer's first and the colander's second are in the air.
 test "drops swell, fall and splash when the rules say" {
   tab = open_at(0)
   expect tab.count(css(".swelling")) == 6 and tab.count(css(".falling, .splash")) == 0
   scrub(tab, 1)
   expect tab.count(css(".falling")) == 1 and tab.count(css("#drips-colander .falling")) == 1
   scrub(tab, 2)
-  expect tab.count(css(".splash")) == 1 and tab.count(css("#drips-plate .splash")) == 1
-  expect tab.count(css("#drips-teapot .falling")) == 1
+  expect tab.count(css(".splash")) == 2 and tab.count(css(".falling")) == 2
+  expect tab.count(css("#drips-teapot .splash, #drips-plate .splash")) == 2
+  expect tab.count(css("#drips-saucer .falling, #drips-colander .falling")) == 2
 }
 
 test "dusk passes the window" {

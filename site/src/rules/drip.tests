@@ -1,6 +1,6 @@
 test "a dish with half the water takes twice as long over a drop" {
-  expect swelling_time(:mug, 3_000, 2, settling_time) == 3_000
-  expect swelling_time(:mug, 1_500, 2, settling_time) == 6_000
+  expect swelling_time(:mug, 3_000, 2, settling_time) == 2_400
+  expect swelling_time(:mug, 1_500, 2, settling_time) == 4_800
 }
 
 test "an emptier dish is never quicker" (dish: Dish, drops: u16, tilt: Tilt) {
@@ -11,14 +11,14 @@ test "an emptier dish is never quicker" (dish: Dish, drops: u16, tilt: Tilt) {
 
 test "a steeper dish is quicker, whichever way it leans" {
   tilts: List<Tilt> = [-3, -1, 0, 1, 3]
-  times = tilts.filter_map(tilt => swelling_time(:mug, 9_000, tilt, settling_time))
+  times = tilts.filter_map(tilt => swelling_time(:mug, 7_200, tilt, settling_time))
   expect times == [850, 1_150, 1_300, 1_150, 850]
 }
 
 test "a dish stops when it's nearly dry, until the rack is woken" {
-  expect swelling_time(:mug, 200, 2, settling_time) == 45_000
+  expect swelling_time(:mug, 160, 2, settling_time) == 45_000
   expect swelling_time(:mug, 100, 2, settling_time) is none
-  expect swelling_time(:mug, 100, 2, 0) == 36_000
+  expect swelling_time(:mug, 100, 2, 0) == 28_800
   expect swelling_time(:mug, 0, 2, 0) is none
 }
 

@@ -2,7 +2,7 @@ import ./clock { minute }
 import ./plan { Plan }
 import ./plans { Move, plan_of }
 
-expect find_all(Evening(Plan())).map(time => time / minute) == [76, 145, 211]
+expect find_all(Evening(Plan())).map(time => time / minute) == [83, 149, 187]
 
 test "no eclipse is missed" (moves: [Move; 3]) {
   set_time_limit(120s)

@@ -1,23 +1,23 @@
 import ./clock { hour, minute }
 import ./plans { Move, feeding_the_ladle, plan_of }
 
-// The colander's first drop takes 6,400,000 / 7,000 = 914 ms to swell, and 400 ms to fall.
+// The colander's first drop takes 8,400,000 / 9,900 = 848 ms to swell, and 400 ms to fall.
 test "the first drop is on the colander until the millisecond that it lands" {
   evening = Evening(Plan())
-  expect evening.landings_between(:colander, 0, 2_000) == [1_314]
-  expect (evening.at(1_313).water.on(:colander), evening.at(1_313).water.in_tray) == (7_000, 0)
-  expect (evening.at(1_314).water.on(:colander), evening.at(1_314).water.in_tray) == (6_999, 1)
+  expect evening.landings_between(:colander, 0, 2_000) == [1_248]
+  expect (evening.at(1_247).water.on(:colander), evening.at(1_247).water.in_tray) == (9_900, 0)
+  expect (evening.at(1_248).water.on(:colander), evening.at(1_248).water.in_tray) == (9_899, 1)
 }
 
 test "what's left at midnight is what the listed drips and the drafts leave" {
   evening = Evening(Plan())
   drips = Dish.all.map(dish => evening.landings[Int(dish)].size)
   water = evening.at(midnight).water
-  expect water.on(:teapot) == 5_900 - drips[2] - 900
-  expect water.on(:mug) == 2_700 + drips[2] - drips[3] - 900
+  expect water.on(:teapot) == 0
+  expect water.on(:mug) == 1_400 + drips[2] - drips[3] - 900
   expect water.on(:ladle) == 1_400 - drips[5] - 300
   expect water.in_tray == drips.sum() - drips[2]
-  expect water.evaporated == 5 * 900 + 300
+  expect water.evaporated == 4 * 900 + 300 + (4_100 - drips[2])
 }
 
 test "a dish that nothing feeds drips less in each hour than in the one before" {

@@ -3,9 +3,9 @@ import ./clock { minute }
 import ./dish { Dish }
 import ./evening { Evening }
 
-// Anything briefer than this is over before a listener could pick it out.
+// Two dishes often agree for a few bars by chance. Marking all of those would bury the timeline.
 const fewest_bars = 8
-const briefest = 2 * minute
+const briefest = 3 * minute
 
 pub type Beats = Int where 1 <= it <= 5
 
@@ -26,6 +26,7 @@ pub data Rhythm { quick: Dish, slow: Dish, meter: Meter, bar_lines: List<Int> }
 
 pub fn Rhythm.start(self) -> Int { @bar_lines[0] }
 pub fn Rhythm.end(self) -> Int { @bar_lines[@bar_lines.size - 1] }
+pub fn Rhythm.is_playing_at(self, time: Int) -> Bool { @start() <= time <= @end() }
 pub fn Rhythm.has(self, dish: Dish) -> Bool { dish == @quick or dish == @slow }
 
 // One drip lands exactly at `from`, and `beats` drips later one lands exactly at `to`. Each gap on

@@ -15,7 +15,7 @@ test "a bar that limps isn't a rhythm" {
 
 test "colander and saucer go three against two, just after nine" {
   rhythms = find_between(Evening(Plan()), :colander, :saucer).filter(it => it.meter == :three_two)
-  expect rhythms.map(it => (it.start() / minute, it.end() / minute)) == [(123, 128)]
+  expect rhythms.map(it => (it.start() / minute, it.end() / minute)) == [(122, 132)]
 }
 
 test "under any plan, each bar has the drips that its meter says, and none is marked twice" (

@@ -1,7 +1,7 @@
 // The account of every drop. Other files can only move water by the methods here.
 import ./dish { Dish, dish_count }
 
-pub const all_drops = 31_100
+pub const all_drops = 33_300
 
 // A drop that's in the air is still counted on the dish that it left, until it lands.
 pub type Water {

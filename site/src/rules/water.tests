@@ -3,7 +3,7 @@ test "drops go to the dish below, the tray or the air" {
   water.pour(:plate, Dish.ladle, 200)
   water.pour(:ladle, none, 1_600)
   water.evaporate(:mug)
-  expect water.on_dishes == [7_000, 4_900, 5_900, 2_699, 9_000, 0]
+  expect water.on_dishes == [9_900, 7_300, 4_100, 1_399, 9_000, 0]
   expect (water.in_tray, water.evaporated) == (1_600, 1)
 }
 

@@ -19,6 +19,7 @@ pub live time = @lens.time
 pub live span = @lens.span
 pub live kitchen = arranging.evening.at(@time)
 pub live rack = arranging.plan.rack_at(@time)
+pub live rhythms = arranging.rhythms.filter(rhythm => rhythm.is_playing_at(@time))
 pub live speed = if @is_hurrying { hurried_speed } else { 1.0 }
 
 pub fn go_to(time: Int) { @lens = lenses.centred(time, @span) }

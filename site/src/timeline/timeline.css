@@ -3,6 +3,3 @@
 .tick path { stroke: #e6dabd; stroke-width: 2 }
 .tick text { fill: var(--pencil); font-size: 12px; text-anchor: middle }
 .name { stroke: color-mix(in srgb, var(--pen) 70%, var(--ink)); stroke-width: 2.9 }
-.ribbon { fill: var(--pen) }
-.bead-edges { stroke: var(--ink); stroke-width: 11 }
-.beads { stroke: color-mix(in srgb, var(--pen) 35%, white); stroke-width: 6.5 }

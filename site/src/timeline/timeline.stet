@@ -7,7 +7,7 @@ import ../state/arranging
 import ../state/moment
 import ../state/screen
 import ./paper { Paper, height, lane }
-import ./ribbon
+import ./ribbons { Ribbons }
 
 // This follows the page's width and padding in style.css, so that a unit is about a pixel.
 live width = F64(screen.width.clamp(300, 1_440) - 32)
@@ -82,12 +82,7 @@ pub view Timeline() {
     </clipPath>
     <Ticks/>
     <Names/>
-    <g clip-path="url(#sheet)">
-      for dish in Dish.all {
-        <path class="ribbon pen-{dish.name}" d={ribbon.outline(arranging.evening, dish, @sheet)}/>
-      }
-      for dish in Dish.all { <Beads dish={dish}/> }
-    </g>
+    <g clip-path="url(#sheet)"><Ribbons paper={@sheet}/></g>
     <g id="playhead" transform="translate({@sheet.x(moment.time).round()})">
       <path class="ink fine" d="M0 34 V204 l-7 9 h14 l-7-9"/>
     </g>
@@ -112,11 +107,4 @@ view Names() {
       </g>
     }
   }
-}
-
-view Beads(dish: Dish) {
-  live beads = ribbon.beads(arranging.evening, dish, @sheet)
-
-  <path class="bead-edges" d={@beads}/>
-  <path class="beads pen-{dish.name}" d={@beads}/>
 }

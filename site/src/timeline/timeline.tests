@@ -47,12 +47,36 @@ test "a pinch and the wheel zoom without moving the moment" {
   expect tab.value("Zoom") == "0" and clock_of(tab) == "9:00:00"
 }
 
-// The colander's first drip lands at 1,314 ms, and the saucer's at 2,582 ms.
+// The colander's first drip lands at 1,248 ms, and the saucer's at 2,085 ms.
 test "from close up, each drip is a bead at the time that it lands" {
   tab = open_at(0)
   expect tab.attribute(css(".beads.pen-colander"), "d") == ""
   tab.type("Zoom", "100")
   expect ticks(tab) == ["7:00:00", "7:00:01", "7:00:02"]
-  expect tab.attribute(css(".beads.pen-colander"), "d") == "M845.3 52h0"
+  expect tab.attribute(css(".beads.pen-colander"), "d") == "M808.6 52h0"
   expect tab.attribute(css(".beads.pen-saucer"), "d") == ""
+}
+
+test "the colander and the saucer braid just after nine, three beads against two" {
+  tab = open_at(7_500)
+  tab.type("Zoom", "70")
+  expect tab.count(css(".braid")) == 1 and tab.count(css(".highlight")) == 1
+  expect tab.count(css(".over.pen-colander, .over.pen-saucer")) == 2
+
+  // Their braid is halfway between their lanes, and they cross there at every bar line.
+  (colander, saucer) = (beads(tab, "colander"), beads(tab, "saucer"))
+  shared = colander.filter(bead => saucer.has(bead))
+  expect shared.size >= 4 and shared.all(bead => bead.ends_with(" 66"))
+  for bar in 1..shared.size {
+    expect colander.find(shared[bar]) == colander.find(shared[bar - 1]).map(at => at + 3)
+    expect saucer.find(shared[bar]) == saucer.find(shared[bar - 1]).map(at => at + 2)
+    expect (tab.attribute(css(".over.pen-colander"), "d") else "").contains("M{shared[bar]}Q")
+      != (tab.attribute(css(".over.pen-saucer"), "d") else "").contains("M{shared[bar]}Q")
+  }
+}
+
+// The x and y of each of a dish's beads.
+fn beads(tab: BrowserTab, dish: Str) -> List<Text> {
+  path = (tab.attribute(css(".beads.pen-{dish}"), "d") else "").replace("h0", "")
+  path.split('M').list().filter(bead => not bead.is_empty()).map(bead => "{bead}")
 }

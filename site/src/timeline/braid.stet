@@ -1,0 +1,31 @@
+// Where each rhythm's braid goes on the timeline.
+import ../rules/dish { Dish, dish_count }
+import ../rules/rhythm { Rhythm }
+import ./paper { Paper, lane, lane_height }
+
+// How many pixels before and after its rhythm a ribbon is out of its lane.
+pub const approach = 17.0
+
+pub data Braid { rhythm: Rhythm, y: F64 }
+
+// Braids go between the lanes, where they hide no ribbon. Each takes the gap nearest to its two
+// dishes that another braid isn't using.
+pub fn lay_out(rhythms: [Rhythm]) -> List<Braid> {
+  gaps = List.filled_by(dish_count - 1, gap => lane(:colander) + (F64(gap) + 0.5) * lane_height)
+  var braids = List<Braid>()
+  for rhythm in rhythms {
+    halfway = (lane(rhythm.quick) + lane(rhythm.slow)) / 2.0
+    taken = braids.filter(other => other.rhythm.end() > rhythm.start()).map(other => other.y)
+    y = gaps.min_by(gap => (taken.count(it => it == gap), (gap - halfway).abs())) else halfway
+    braids.push(Braid { rhythm, y })
+  }
+
+  braids
+}
+
+pub fn Braid.left(self, paper: Paper) -> F64 { paper.x(@rhythm.start()) }
+pub fn Braid.right(self, paper: Paper) -> F64 { paper.x(@rhythm.end()) }
+
+pub fn Braid.is_on(self, paper: Paper) -> Bool {
+  @right(paper) + 2.0 * approach > paper.left and @left(paper) - 2.0 * approach < paper.right
+}
