@@ -1,5 +1,7 @@
 // The Dish Rack Almanac: an evening of drying dishes, and the rhythms in their drips.
-import ./controls { Controls, EveningSlider }
+import widgets/toasts
+import widgets/tooltips
+import ./controls { Controls, EveningSlider, PlanButtons }
 import ./felt
 import ./lettering { Lettering }
 import ./scene/scene { Scene }
@@ -11,10 +13,13 @@ view Page() {
     <header class="masthead">
       <h1><Lettering words="The Dish Rack Almanac"/></h1>
       <p>"Six dishes, one evening, and the moments when their drips agree."</p>
+      <PlanButtons/>
     </header>
     <Scene/>
     <Controls/>
     <Timeline/>
     <EveningSlider/>
+    <toasts.ToastList/>
+    <tooltips.Tooltips/>
   </main>
 }

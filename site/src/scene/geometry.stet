@@ -1,6 +1,6 @@
 // Where things are in the picture of the kitchen.
 import ../rules/dish { Dish }
-import ../rules/rack { Peg, Rack, Spot, Tilt, is_on_top }
+import ../rules/rack { Peg, Rack, Spot, Tilt, is_on_top, last_peg }
 import ../rules/water { Water, all_drops }
 
 pub const width = 1100.0
@@ -21,6 +21,17 @@ pub Point is vector
 pub fn peg_point(peg: Peg) -> Point {
   y = if is_on_top(peg) { top_shelf } else { bottom_shelf }
   Point { x: first_peg_x + F64(peg) * peg_spacing, y }
+}
+
+// The peg that a dish goes on if it's put down with its base here, or none if that's off the rack.
+pub fn peg_near(base: Point) -> Int? {
+  var nearest: Int? = none, least = 130.0
+  for peg in 0..=last_peg {
+    gap = peg_point(peg) - base
+    if gap.x.hypot(gap.y) < least { (nearest, least) = (some(peg), gap.x.hypot(gap.y)) }
+  }
+
+  nearest
 }
 
 // How a dish is held. Each is drawn with the middle of its base at the origin, and turns about

@@ -2,3 +2,4 @@
 
 /* Each layer is kept as a picture of its own, so a falling drop doesn't redraw the felt-tip. */
 .scene > svg { grid-area: 1 / 1; width: 100%; will-change: transform }
+#rack { touch-action: none }

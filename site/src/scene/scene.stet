@@ -4,11 +4,9 @@ import ../rules/dish { Dish }
 import ../state/moment
 import ./crockery { Crock, WireRack }
 import ./drops { Drips, TrayWater }
-import ./geometry { Pose }
-import ./motion
+import ./geometry
+import ./handling { Grip, Guides, pose_of }
 import ./room { Room }
-
-fn pose_of(dish: Dish) -> Pose { motion.pose(moment.kitchen, moment.rack, dish, moment.time) }
 
 pub view Scene() {
   live minutes = moment.time / minute
@@ -23,8 +21,22 @@ pub view Scene() {
         <g id="crock-{dish.name}" transform={pose_of(dish).transform()}><Crock dish={dish}/></g>
       }
     </svg>
-    <svg id="rack" class="drawing" viewBox={@frame} role="group" aria-label="The dish rack">
-      for dish in Dish.all { <Drips dish={dish} pose={pose_of(dish)}/> }
+    <svg
+      id="rack"
+      class="drawing"
+      viewBox={@frame}
+      role="group"
+      aria-label="The dish rack"
+      on.pointermove={handling.carry_along(event, geometry.width / event.width)}
+      on.pointerup={handling.put_down(event)}
+      on.pointercancel={handling.let_go()}
+      on.keydown.escape={handling.let_go()}
+    >
+      for dish in Dish.all {
+        if not handling.is_lifted(dish) { <Drips dish={dish} pose={pose_of(dish)}/> }
+        <Grip dish={dish}/>
+      }
+      <Guides/>
     </svg>
   </div>
 }

@@ -1,8 +1,49 @@
 // The person's plan for the rack, and the evening that follows from it.
+import extra/undo { History }
+import widgets/toasts
+import ../rules/clock { Time }
+import ../rules/dish { Dish }
 import ../rules/evening { Evening }
 import ../rules/plan { Plan }
+import ../rules/rack { Peg, Rack, Tilt }
 import ../rules/rhythm
 
 pub var plan = Plan()
+pub var history = History<Plan>.new()
+
+// The dish that has the buttons for tilting.
+pub var chosen = Dish.plate
+
 pub live evening = Evening(@plan)
 pub live rhythms = rhythm.find_all(@evening)
+
+pub fn choose(dish: Dish) { @chosen = dish }
+
+// Moves the chosen dish, if there's such a peg.
+pub fn move_to(peg: Int, time: Time) {
+  rearrange(@plan.rack_at(time).moved(@chosen, Peg.of(peg) else return), time)
+}
+
+// Tilts the chosen dish, if it can go that far.
+pub fn tilt_by(notches: Int, time: Time) {
+  rack = @plan.rack_at(time)
+  tilt = Tilt.of(rack.spot(@chosen).tilt + notches) else return
+  rearrange(rack.tilted(@chosen, tilt), time)
+}
+
+fn rearrange(rack: Rack, time: Time) {
+  // Putting a dish back where it was mustn't rub out the later changes.
+  if rack == @plan.rack_at(time) { return }
+  later = @plan.changes.count(change => change.at > time)
+  if later > 0 {
+    toasts.show(
+      "That rubbed out {later.with_noun("later change", "later changes")}. Undo takes it back."
+    )
+  }
+
+  @history.change(edit @plan, it => it = it.changed(time, rack))
+}
+
+pub fn start_over() { @history.change(edit @plan, it => it = Plan()) }
+pub fn undo() { @history.undo(edit @plan) }
+pub fn redo() { @history.redo(edit @plan) }

@@ -12,8 +12,10 @@ pub var lens = lenses.centred(opening_time, midnight)
 pub var is_playing = not Window.matches_media("(prefers-reduced-motion: reduce)")
 pub var is_hurrying = false
 
-// Time stands still while something is being dragged.
-var is_held = false
+// Time stands still while anything is being dragged.
+pub type Drag = timeline | dish
+
+var drags = Set<Drag>()
 
 pub live time = @lens.time
 pub live span = @lens.span
@@ -26,7 +28,8 @@ pub fn go_to(time: Int) { @lens = lenses.centred(time, @span) }
 pub fn scrub_to(time: Int) { @lens = @lens.scrubbed_to(time) }
 pub fn zoom_to(span: Int) { @lens = @lens.zoomed_to(span) }
 pub fn zoom_by(factor: F64) { zoom_to((F64(@span) / factor).round().to_int_clamped()) }
-pub fn hold(is_held: Bool) { @is_held = is_held }
+pub fn hold(drag: Drag) { @drags.add(drag) }
+pub fn release(drag: Drag) { @drags.swap_remove(drag) }
 
 pub fn play_or_pause() {
   if @is_playing { pause() } else { play() }
@@ -48,7 +51,7 @@ pub fn pause() {
 }
 
 task pass_time {
-  run while @is_playing and not @is_held
+  run while @is_playing and @drags.is_empty()
 
   var last_frame = await Window.next_frame()
   var owed = 0.0

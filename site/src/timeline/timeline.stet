@@ -25,7 +25,7 @@ fn scrub(event: PointerEvent) {
 fn press(event: PointerEvent) {
   if event.button != 0 or event.x * @width / event.width < @sheet.left - 6.0 { return }
   @pointers.press(event)
-  moment.hold(true)
+  moment.hold(:timeline)
 
   // A finger may be the first of a pinch, which shouldn't move the moment.
   if not event.touch { scrub(event) }
@@ -49,7 +49,7 @@ fn lift(event: PointerEvent) {
 fn finish_gesture() {
   if @pointers.count() > 0 { return }
   @is_pinching = false
-  moment.hold(false)
+  moment.release(:timeline)
 }
 
 fn turn_wheel(event: PointerEvent) {
