@@ -30,8 +30,21 @@ html, body, .page { background: var(--paper); color: var(--ink) }
 .drawing .felt { filter: url(#felt) }
 .pens { position: absolute; width: 0; height: 0 }
 
-.page { max-width: 1440px; margin: 0 auto; padding: 8px 16px 12px; display: grid; gap: 8px }
-.masthead { display: flex; flex-wrap: wrap; align-items: center; gap: 0 18px }
+.page {
+  display: grid;
+  grid-template: "masthead masthead" "scene panel" "below below" / minmax(0, 1fr) 320px;
+  gap: 8px 14px;
+  max-width: 1440px;
+  margin: 0 auto;
+  padding: 8px 16px;
+}
+.below { grid-area: below; display: grid; grid-template-columns: minmax(0, 1fr) }
+
+@media (max-width: 1049px) {
+  .page { grid-template: "masthead" "scene" "below" "panel" / minmax(0, 1fr) }
+}
+
+.masthead { grid-area: masthead; display: flex; flex-wrap: wrap; align-items: center; gap: 0 18px }
 .masthead h1 { margin: 0; font-size: 34px }
 .masthead p { flex: 1 1 16rem; margin: 0; color: var(--pencil); font-style: italic }
 

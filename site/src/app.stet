@@ -4,6 +4,7 @@ import widgets/tooltips
 import ./controls { Controls, EveningSlider, PlanButtons }
 import ./felt
 import ./lettering { Lettering }
+import ./panel/panel { Panel }
 import ./scene/scene { Scene }
 import ./timeline/timeline { Timeline }
 
@@ -16,9 +17,12 @@ view Page() {
       <PlanButtons/>
     </header>
     <Scene/>
-    <Controls/>
-    <Timeline/>
-    <EveningSlider/>
+    <section class="below" aria-label="The evening">
+      <Controls/>
+      <Timeline/>
+      <EveningSlider/>
+    </section>
+    <Panel/>
     <toasts.ToastList/>
     <tooltips.Tooltips/>
   </main>

@@ -4,6 +4,7 @@ import test_tabs { BrowserTab, css, open_tab, role }
 // Opens the page, paused at this many seconds after seven.
 pub fn open_at(seconds: Int) -> BrowserTab {
   tab = open_tab("/")
+  tab.set_frame_rate(20)
   tab.click("Pause")
   scrub(tab, seconds)
   tab

@@ -29,6 +29,12 @@ pub fn Rhythm.end(self) -> Int { @bar_lines[@bar_lines.size - 1] }
 pub fn Rhythm.is_playing_at(self, time: Int) -> Bool { @start() <= time <= @end() }
 pub fn Rhythm.has(self, dish: Dish) -> Bool { dish == @quick or dish == @slow }
 
+// The start and end of the bar that a time is in, or else of the nearest bar.
+pub fn Rhythm.bar_at(self, time: Int) -> (Int, Int) {
+  next = @bar_lines.partition_point(line => line <= time).clamp(1, @bar_lines.size - 1)
+  (@bar_lines[next - 1], @bar_lines[next])
+}
+
 // One drip lands exactly at `from`, and `beats` drips later one lands exactly at `to`. Each gap on
 // the way is within an eighth of an even beat.
 spec fn fills_bar(drips: [Int], beats: Int, from: Int, to: Int) -> Bool {

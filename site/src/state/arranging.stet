@@ -1,6 +1,7 @@
 // The person's plan for the rack, and the evening that follows from it.
 import extra/undo { History }
 import widgets/toasts
+import ../rules/almanac
 import ../rules/clock { Time }
 import ../rules/dish { Dish }
 import ../rules/evening { Evening }
@@ -16,6 +17,7 @@ pub var chosen = Dish.plate
 
 pub live evening = Evening(@plan)
 pub live rhythms = rhythm.find_all(@evening)
+pub live entries = almanac.compile(@evening, @rhythms)
 
 pub fn choose(dish: Dish) { @chosen = dish }
 

@@ -1,4 +1,5 @@
 // The moment that's on show. All that's drawn follows from its time and the plan.
+import ../rules/almanac { Entry }
 import ../rules/clock { midnight, minute, second }
 import ../rules/lens as lenses
 import ./arranging
@@ -24,12 +25,26 @@ pub live rack = arranging.plan.rack_at(@time)
 pub live rhythms = arranging.rhythms.filter(rhythm => rhythm.is_playing_at(@time))
 pub live speed = if @is_hurrying { hurried_speed } else { 1.0 }
 
+// The most remarkable thing that's going on. Among rhythms, that's the newest.
+pub live headliner = arranging.entries.first_where(
+  entry => entry.is_rare() and entry.is_on_at(@time)
+) else arranging.entries.last_where(entry => entry.sight is :rhythm(_) and entry.is_on_at(@time))
+
+pub live next_entry = arranging.entries.first_where(entry => entry.arrival() > @time)
+
 pub fn go_to(time: Int) { @lens = lenses.centred(time, @span) }
 pub fn scrub_to(time: Int) { @lens = @lens.scrubbed_to(time) }
 pub fn zoom_to(span: Int) { @lens = @lens.zoomed_to(span) }
 pub fn zoom_by(factor: F64) { zoom_to((F64(@span) / factor).round().to_int_clamped()) }
 pub fn hold(drag: Drag) { @drags.add(drag) }
 pub fn release(drag: Drag) { @drags.swap_remove(drag) }
+
+// Goes to watch something, from close enough to see its drips.
+pub fn visit(entry: Entry) {
+  @lens = lenses.centred(entry.arrival(), if entry.is_rare() { 20 * second } else { minute })
+  @is_hurrying = false
+  @is_playing = entry.sight is not :change
+}
 
 pub fn play_or_pause() {
   if @is_playing { pause() } else { play() }

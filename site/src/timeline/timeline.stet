@@ -6,6 +6,7 @@ import ../scene/crockery { Crock }
 import ../state/arranging
 import ../state/moment
 import ../state/screen
+import ./doodles { Doodles }
 import ./paper { Paper, height, lane }
 import ./ribbons { Ribbons }
 
@@ -83,6 +84,7 @@ pub view Timeline() {
     <Ticks/>
     <Names/>
     <g clip-path="url(#sheet)"><Ribbons paper={@sheet}/></g>
+    <Doodles paper={@sheet}/>
     <g id="playhead" transform="translate({@sheet.x(moment.time).round()})">
       <path class="ink fine" d="M0 34 V204 l-7 9 h14 l-7-9"/>
     </g>

@@ -1,0 +1,59 @@
+import test_tabs { css, wait }
+import ../visits { clock_of, open_at, pose_of, scrub }
+
+with test_tabs
+
+test "the almanac lists the evening's sights in order, and marks the one that's on" {
+  tab = open_at(7_500)
+  rows = tab.texts(css("#tonight li"))
+  expect rows.size == 21 + 3 + 2
+  expect rows.filter(row => row.contains("Colander and saucer") or not row.contains(", for")) == [
+    "7:00 Colander and saucer two against one, for 4 min",
+    "8:23 An eclipse all six land together",
+    "9:02 Colander and saucer three against two, for 10 min",
+    "9:29 An eclipse all six land together",
+    "9:58 Colander and saucer four against three, for 4 min",
+    "10:07 An eclipse all six land together",
+    "10:50 The teapot’s last drip and it nods off",
+    "11:18 The ladle’s last drip and it nods off",
+    "11:40 Colander and saucer in step, for 13 min",
+  ]
+  expect tab.texts(css("#tonight [aria-current=true] time")) == ["9:02"]
+}
+
+test "a rhythm is named, and its bar has a dot for each drip and for the next bar's first" {
+  tab = open_at(7_500)
+  expect tab.texts(css(".now h2, .now p"))
+    == ["Colander and saucer", "three against two, until 9:12"]
+  expect tab.count(css(".bar .pen-colander circle")) == 4
+  expect tab.count(css(".bar .pen-saucer circle")) == 3
+}
+
+test "an eclipse's doodle leads to six splashes at once" {
+  tab = open_at(0)
+  tab.click("9:29, An eclipse")
+  wait(3.8s)
+  expect tab.is_visible("in 1…") and tab.count(css(".falling")) == 6
+  wait(0.4s)
+  expect tab.is_visible("There!") and tab.count(css(".splash")) == 6
+}
+
+test "in a lull the page offers the next sight, if there is one" {
+  tab = open_at(8_700)
+  expect tab.is_visible("Next, at 9:29: an eclipse.")
+  tab.click("Take me there")
+  expect clock_of(tab).starts_with("9:29") and tab.is_visible("in 4…")
+  scrub(tab, 17_990)
+  expect tab.is_visible("Nothing more is foretold tonight.")
+}
+
+test "a ladle that's fed is foretold to tip, and does" {
+  tab = open_at(7_400)
+  tab.click("Tilt the plate right")
+  tab.click("Tilt the plate right")
+  tab.click("10:06, The ladle tips")
+  expect pose_of(tab, "ladle") == "translate(993 362) rotate(0.0)"
+  wait(5s)
+  expect pose_of(tab, "ladle") == "translate(993 362) rotate(-48.0)"
+    and tab.count(css(".stream")) == 1
+}

@@ -1,0 +1,10 @@
+.doodle { cursor: pointer }
+.doodle:hover > circle:first-child { fill: var(--highlighter) }
+.plumb { stroke: var(--ink); stroke-width: 2; stroke-dasharray: 0.5 6 }
+.ray { stroke: var(--pen); stroke-width: 3 }
+.corona { fill: #ffcf33 }
+.shadow { fill: var(--ink) }
+.bowl { fill: var(--pen) }
+.spill { stroke: var(--water); stroke-width: 4 }
+.twist { stroke: var(--pen); stroke-width: 5 }
+.pencil { fill: #f7b9b0; stroke: var(--ink); stroke-width: 2.2 }

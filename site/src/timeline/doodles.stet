@@ -1,0 +1,61 @@
+// The doodles above the ribbons, which the almanac's list uses too.
+import ../rules/almanac { Entry, Sight }
+import ../rules/clock
+import ../rules/dish { Dish }
+import ../rules/words
+import ../state/arranging
+import ../state/moment
+import ./paper { Paper }
+
+// Each is about 36 across, with its middle at the origin.
+pub view Doodle(sight: Sight) {
+  match sight {
+    :eclipse => {
+      for ray in 0..12 {
+        <path
+          class="ray pen-{Dish.all[ray % 6].name}"
+          d="M0-12 V{-15 - ray % 2 * 2}"
+          transform="rotate({ray * 30})"
+        />
+      }
+      <circle class="corona" cx="1" cy="-1" r="9"/>
+      <circle class="shadow" cx="-0.5" cy="0.5" r="8"/>
+    }
+    :pour => {
+      <path class="ink fine bowl pen-ladle" d="M-8 0 C0 17 22 3 11-11Z M11-11 L6-17"/>
+      <path class="spill" d="M-10-2 Q-15 2-14 9 M-14 14 v1 M-8 11 v3"/>
+    }
+    :rhythm(rhythm) => {
+      <path class="twist pen-{rhythm.slow.name}" d="M-15 6 C-6 6-7-6 0-6 S6 6 15 6"/>
+      <path class="twist pen-{rhythm.quick.name}" d="M-15-6 C-6-6-7 6 0 6 S6-6 15-6"/>
+    }
+    :last_drip(dish) => <path class="ray pen-{dish.name}" d="M-9 3 h7 l-7 8 h7 M1-8 h9 l-9 10 h9"/>
+    :change => <path class="pencil" d="M0 15 L0 7 L9-9 L15-5 L6 11Z M0 7 L6 11"/>
+  }
+}
+
+pub view Doodles(paper: Paper) {
+  for at, entry in arranging.entries key at {
+    if entry.sight is not :rhythm(_) and paper.start <= entry.at <= paper.end() {
+      <Marker entry={entry} x={paper.x(entry.at)}/>
+    }
+  }
+}
+
+view Marker(entry: Entry, x: F64) {
+  live label = "{clock.to_the_minute(entry.at)}, {words.headline(entry.sight)}"
+
+  if entry.is_rare() { <path class="plumb" d="M{x} 38 V204"/> }
+  <g
+    class="doodle"
+    transform="translate({x.to_fixed(1)} 19)"
+    role="button"
+    aria-label={@label}
+    data-tip={@label}
+    on.pointerdown={event.stop_propagation()}
+    on.click={moment.visit(entry)}
+  >
+    <circle r={if entry.is_rare() { 18 } else { 11 }} fill="transparent"/>
+    <Doodle sight={entry.sight}/>
+  </g>
+}
