@@ -20,6 +20,8 @@ table glyph(letter: Char) -> (F64, Str) {
   's'  => (7.0, "M6.5-9.5 C0-12-2-6 3.5-5 C9-4 7 2 0-.8")
   't'  => (7.0, "M3-15 Q1.5 2 7-.5 M0-9.5 L7-10")
   'u'  => (8.5, "M.3-10 C-1 3 7 2 8-10 Q7.5-3 8.5 0")
+  'v'  => (8.0, "M0-10 L4 0 L8-10.3")
+  'y'  => (8.5, "M0-10 L4.3-.5 M8.5-10.3 Q4 8 0 6")
   'A'  => (12.0, "M0 0 L6-17 L12 .3 M1.5-5.5 L11-6.5")
   'D'  => (11.5, "M1-17 L1.3 0 M-.5-17 C15-17 15 0 0 .2")
   'R'  => (11.0, "M1-17 L.8 0 M-.5-16.5 C13-19 13-7 2-7.5 L11 .3")

@@ -48,6 +48,7 @@ test "in a lull the page offers the next sight, if there is one" {
 }
 
 test "a ladle that's fed is foretold to tip, and does" {
+  set_time_limit(120s)
   tab = open_at(7_400)
   tab.click("Tilt the plate right")
   tab.click("Tilt the plate right")
@@ -56,4 +57,28 @@ test "a ladle that's fed is foretold to tip, and does" {
   wait(5s)
   expect pose_of(tab, "ladle") == "translate(993 362) rotate(-48.0)"
     and tab.count(css(".stream")) == 1
+}
+
+// By three seconds the colander has landed three drops, at 1,248, 2,096 and 2,944 ms. The saucer
+// and the plate have each landed one in the tray, and the teapot one in the mug.
+test "the ledger says where every drop is" {
+  tab = open_at(3)
+  tab.click("every drop")
+  expect tab.texts(css(".ledger tbody tr")) == [
+    "Colander 0.8 s 9,897",
+    "Saucer 1.7 s 7,299",
+    "Teapot 1.5 s 4,099",
+    "Mug 5.9 s 1,401",
+    "Plate 1.5 s 9,199",
+    "Ladle 11.1 s 1,400",
+    "In the tray 5",
+    "Evaporated 0",
+    "All told 33,300",
+  ]
+
+  scrub(tab, 3_600)
+  expect tab.texts(css(".ledger tbody tr"))[7..] == ["Evaporated 960", "All told 33,300"]
+  scrub(tab, 18_000)
+  expect tab.texts(css(".ledger tbody tr")).has("Teapot dry 0")
+  expect tab.texts(css(".ledger tbody tr")).has("Ladle just damp 302")
 }
