@@ -46,6 +46,28 @@ test "dusk passes the window" {
   expect tab.attribute(css("#sun"), "transform") == "translate(150 62)"
   expect tab.count(css(".lit, .neighbour")) == 0
   scrub(tab, 3 * 3_600)
-  expect tab.attribute(css("#sun"), "transform") == "translate(250 277)"
+  expect tab.attribute(css("#sun"), "transform") == "translate(250 307)"
   expect tab.count(css(".lit")) == 1 and tab.count(css(".neighbour")) == 7
+}
+
+test "a dish hums while it's in a rhythm, and sleeps once it has stopped dripping" {
+  tab = open_at(7_500)
+  expect tab.count(css(".humming, .singing")) == 2
+  expect tab.count(css("#face-colander.content, #face-saucer.content")) == 0
+  scrub(tab, 14_400)
+  expect tab.attribute(css(".asleep"), "id") == "face-teapot"
+}
+
+test "the last of the zoom closes in on the chosen dish's drop, at a quarter of the speed" {
+  tab = open_at(7_500)
+  tab.click("One drop")
+  tab.click("Choose the ladle")
+
+  // The ladle's drop hangs at (993, 375.1), which is the middle of this frame.
+  expect tab.attribute(css("#rack"), "viewBox") == "900.6 333.1 184.8 84.0"
+  tab.click("Play")
+  wait(5s)
+  expect clock_of(tab) == "9:05:01" and tab.is_visible("A drop on the ladle, in slow motion")
+  tab.click("Whole evening")
+  expect tab.attribute(css("#rack"), "viewBox") == "0.0 0.0 1100.0 500.0"
 }

@@ -35,7 +35,7 @@ pub view Pens() {
           xChannelSelector="R"
           yChannelSelector="G"
         />
-        <feGaussianBlur stdDeviation="0.35"/>
+        <feGaussianBlur stdDeviation="0.25"/>
       </filter>
     </defs>
   </svg>

@@ -1,4 +1,4 @@
-.drop { fill: var(--water); stroke: var(--deep-water); stroke-width: 2.2 }
+.drop { fill: var(--water); stroke: var(--deep-water); stroke-width: 1.8 }
 .glint { stroke: white; stroke-width: 1.8 }
 .glint.tinted { stroke: var(--pen); stroke-width: 1.3 }
 .splash { stroke: var(--pen); stroke-width: 5 }

@@ -42,7 +42,7 @@ view HangingDrop(lip: Point, ripeness: F64) {
       d={
         "M{@root} 0 C{@neck} {@sag * 0.3} {@radius} {@sag * 0.6} {@radius} {@sag}"
           + " A{@radius} {@radius} 0 0 1 {-@radius} {@sag}"
-          + " C{-@radius} {@sag * 0.6} {-@neck} {@sag * 0.3} {-@root} 0Z"
+          + " C{-@radius} {@sag * 0.6} {-@neck} {@sag * 0.3} {-@root} 0"
       }
     />
     <g

@@ -63,7 +63,7 @@ view Outside(minutes: Int) {
   }
   <g
     id="sun"
-    transform="translate({150.0 + 100.0 * @sunset} {(62.0 + 215.0 * @sunset * @sunset).round()})"
+    transform="translate({150.0 + 100.0 * @sunset} {(62.0 + 245.0 * @sunset * @sunset).round()})"
   >
     <circle r="27"/>
     for ray in 0..10 {

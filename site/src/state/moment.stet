@@ -23,7 +23,8 @@ pub live span = @lens.span
 pub live kitchen = arranging.evening.at(@time)
 pub live rack = arranging.plan.rack_at(@time)
 pub live rhythms = arranging.rhythms.filter(rhythm => rhythm.is_playing_at(@time))
-pub live speed = if @is_hurrying { hurried_speed } else { 1.0 }
+pub live closeness = lenses.closeness(@span)
+pub live speed = if @is_hurrying { hurried_speed } else { 1.0 - 0.75 * @closeness }
 
 // The most remarkable thing that's going on. Among rhythms, that's the newest.
 pub live headliner = arranging.entries.first_where(

@@ -82,7 +82,7 @@ pub view Timeline() {
       <rect x={@sheet.left} width={@sheet.right - @sheet.left} height={height}/>
     </clipPath>
     <Ticks/>
-    <Names/>
+    for dish in Dish.all { <Name dish={dish}/> }
     <g clip-path="url(#sheet)"><Ribbons paper={@sheet}/></g>
     <Doodles paper={@sheet}/>
     <g id="playhead" transform="translate({@sheet.x(moment.time).round()})">
@@ -100,13 +100,26 @@ view Ticks() {
   }
 }
 
-view Names() {
-  for dish in Dish.all {
-    <g transform="translate(16 {lane(dish) + 9.0}) scale(0.19)"><Crock dish={dish}/></g>
+// Choosing a dish by its name works even when the picture is too close to show it.
+view Name(dish: Dish) {
+  <g
+    class="name pen-{dish.name}"
+    transform="translate(0 {lane(dish)})"
+    role="button"
+    aria-label="Choose the {dish.name}"
+    on.click={arranging.choose(dish)}
+    on.pointerdown={event.stop_propagation()}
+  >
+    <rect
+      class.chosen={arranging.chosen == dish}
+      y="-14"
+      width={@sheet.left - 3.0}
+      height="28"
+      rx="9"
+    />
+    <g transform="translate(16 10) scale(0.18)"><Crock dish={dish}/></g>
     if @sheet.has_room_for_names() {
-      <g class="name pen-{dish.name}" transform="translate(37 {lane(dish) + 5.0}) scale(0.78)">
-        <Strokes words={dish.name}/>
-      </g>
+      <g class="letters" transform="translate(35 5) scale(0.78)"><Strokes words={dish.name}/></g>
     }
-  }
+  </g>
 }
