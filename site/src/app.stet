@@ -6,7 +6,10 @@ import ./felt
 import ./lettering { Lettering }
 import ./panel/panel { Panel }
 import ./scene/scene { Scene }
+import ./sound/speaker { BrowserSpeaker, Speaker }
 import ./timeline/timeline { Timeline }
+
+with Speaker = BrowserSpeaker {}
 
 view Page() {
   <main class="page light">

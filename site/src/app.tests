@@ -29,7 +29,7 @@ test "hurrying stops at midnight, and Play then starts the evening again" {
 }
 
 // The colander lets go at 848 ms. By two seconds the teapot's and the plate's first drops have
-// landed, at 1,863 and 1,900 ms, and the saucer's first and the colander's second are in the air.
+// landed, at 1,863 ms, and the saucer's first and the colander's second are in the air.
 test "drops swell, fall and splash when the rules say" {
   tab = open_at(0)
   expect tab.count(css(".swelling")) == 6 and tab.count(css(".falling, .splash")) == 0

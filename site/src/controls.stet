@@ -3,6 +3,7 @@ import icons { Icon }
 import ./lettering { Lettering }
 import ./rules/clock { midnight, second }
 import ./rules/lens { shortest_span }
+import ./sound/listening
 import ./state/arranging
 import ./state/moment
 
@@ -24,6 +25,9 @@ pub view Controls() {
       on.click={moment.hurry_or_linger()}
     >
       <Icon name={icons.fast_forward}/>"Hurry"
+    </button>
+    <button class="felt-button" aria-pressed={listening.is_on} on.click={listening.switch()}>
+      <Icon name={if listening.is_on { icons.volume_2 } else { icons.volume_x }}/>"Listen"
     </button>
     <ZoomSlider/>
   </div>

@@ -59,7 +59,7 @@ test "a ladle that's fed is foretold to tip, and does" {
     and tab.count(css(".stream")) == 1
 }
 
-// By three seconds the colander has landed three drops, at 1,248, 2,096 and 2,944 ms. The saucer
+// By three seconds the colander has landed three drops, at 1,248, 2,085 and 2,933 ms. The saucer
 // and the plate have each landed one in the tray, and the teapot one in the mug.
 test "the ledger says where every drop is" {
   tab = open_at(3)

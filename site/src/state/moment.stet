@@ -2,6 +2,7 @@
 import ../rules/almanac { Entry }
 import ../rules/clock { midnight, minute, second }
 import ../rules/lens as lenses
+import ../sound/listening
 import ./arranging
 
 // The page opens on the colander and the saucer going three against two.
@@ -66,6 +67,12 @@ pub fn pause() {
   @is_hurrying = false
 }
 
+fn play_for(elapsed: Int) {
+  before = @time
+  @lens = @lens.played_for(elapsed)
+  if not @is_hurrying { listening.hear(before, @time, @speed) }
+}
+
 task pass_time {
   run while @is_playing and @drags.is_empty()
 
@@ -77,7 +84,7 @@ task pass_time {
     // A hidden tab gets no frames, so a long gap counts as a short one.
     owed += min(frame - last_frame, 250.0) * @speed
     last_frame = frame
-    @lens = @lens.played_for(owed.floor().to_int_clamped())
+    play_for(owed.floor().to_int_clamped())
     owed -= owed.floor()
   }
 

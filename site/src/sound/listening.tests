@@ -1,0 +1,64 @@
+import test_tabs { role, wait }
+import ../visits { open_at, scrub }
+import ./score { Plink }
+
+type FakeSpeaker { works: Bool = true }
+
+FakeSpeaker is Speaker {
+  fn switch_on(self) -> Bool { @works }
+  fn play(self, _plink: Plink, _delay_seconds: F64) {}
+}
+
+fn heard() -> List<Text> {
+  Speaker.play.calls
+    .map(call => "{call.args.plink.at} {call.args.plink.dish.name} {call.args.plink.noise.name}")
+    .sorted()
+}
+
+// Left alone, the plate's drop would land at 1,900 ms and the colander's second at 2,096. The
+// teapot and the saucer shake them loose early.
+test "each drip is heard once, even across a pause" with test_tabs, Speaker = FakeSpeaker {} {
+  tab = open_at(0)
+  tab.click("Listen")
+  for _ in 0..2 {
+    tab.click("Play")
+    wait(1.3s)
+    tab.click("Pause")
+  }
+
+  expect heard() == [
+    "1248 colander in_tray",
+    "1863 plate in_tray",
+    "1863 teapot on_dish",
+    "2085 colander in_tray",
+    "2085 saucer in_tray",
+  ]
+}
+
+test "nothing is heard while scrubbing or hurrying, or once the sound is off"
+    with test_tabs, Speaker = FakeSpeaker {} {
+  tab = open_at(0)
+  tab.click("Listen")
+  scrub(tab, 60)
+  tab.click("Hurry")
+  wait(1s)
+  tab.click("Listen")
+  tab.click("Hurry")
+  wait(3s)
+  expect heard().is_empty()
+}
+
+test "a browser without sound says so" with test_tabs, Speaker = FakeSpeaker { works: false } {
+  tab = open_at(0)
+  tab.click("Listen")
+  expect tab.is_visible("This browser can’t play the plinks.")
+  expect tab.attribute("Listen", "aria-pressed") == "false"
+}
+
+test "the browser's own speaker accepts the plinks" with test_tabs {
+  tab = open_at(1)
+  tab.click("Listen")
+  tab.click("Play")
+  wait(2s)
+  expect tab.attribute("Listen", "aria-pressed") == "true"
+}
