@@ -44,10 +44,6 @@ html, body, .page { background: var(--paper); color: var(--ink) }
   .page { grid-template: "masthead" "scene" "below" "panel" / minmax(0, 1fr) }
 }
 
-.masthead { grid-area: masthead; display: flex; flex-wrap: wrap; align-items: center; gap: 0 18px }
-.masthead h1 { margin: 0; font-size: 34px }
-.masthead p { flex: 1 1 16rem; margin: 0; color: var(--pencil); font-style: italic }
-
 button.felt-button {
   border: 2.5px solid var(--ink);
   border-radius: 13px 8px 14px 9px / 9px 13px 8px 14px;

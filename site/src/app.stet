@@ -1,9 +1,9 @@
 // The Dish Rack Almanac: an evening of drying dishes, and the rhythms in their drips.
 import widgets/toasts
 import widgets/tooltips
-import ./controls { Controls, EveningSlider, PlanButtons }
+import ./controls { Controls, EveningSlider }
 import ./felt
-import ./lettering { Lettering }
+import ./masthead { Masthead }
 import ./panel/panel { Panel }
 import ./scene/scene { Scene }
 import ./sound/speaker { BrowserSpeaker, Speaker }
@@ -14,11 +14,7 @@ with Speaker = BrowserSpeaker {}
 view Page() {
   <main class="page light">
     <felt.Pens/>
-    <header class="masthead">
-      <h1><Lettering words="The Dish Rack Almanac"/></h1>
-      <p>"Six dishes, one evening, and the moments when their drips agree."</p>
-      <PlanButtons/>
-    </header>
+    <Masthead/>
     <Scene/>
     <section class="below" aria-label="The evening">
       <Controls/>

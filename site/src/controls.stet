@@ -1,4 +1,4 @@
-// The clock, and the page's buttons and sliders.
+// The clock, and the controls that move it.
 import icons { Icon }
 import ./lettering { Lettering }
 import ./rules/clock { midnight, second }
@@ -72,36 +72,4 @@ pub view EveningSlider() {
     value={@seconds}
     on.input={moment.go_to(value * second)}
   />
-}
-
-pub view PlanButtons() {
-  <div class="controls">
-    <button
-      class="felt-button icon"
-      aria-label="Undo"
-      data-tip="Undo"
-      disabled={not arranging.history.can_undo()}
-      on.click={arranging.undo()}
-    >
-      <Icon name={icons.undo_2}/>
-    </button>
-    <button
-      class="felt-button icon"
-      aria-label="Redo"
-      data-tip="Redo"
-      disabled={not arranging.history.can_redo()}
-      on.click={arranging.redo()}
-    >
-      <Icon name={icons.redo_2}/>
-    </button>
-    <button
-      class="felt-button icon"
-      aria-label="Rub out my changes"
-      data-tip="Rub out my changes"
-      disabled={arranging.plan.changes.is_empty()}
-      on.click={arranging.start_over()}
-    >
-      <Icon name={icons.eraser}/>
-    </button>
-  </div>
 }

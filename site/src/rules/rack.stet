@@ -38,6 +38,15 @@ pub fn Rack.new() -> Rack {
   }
 }
 
+// Returns none if two dishes would share a peg.
+pub fn Rack.from_spots(spots: [Spot; dish_count]) -> Rack? {
+  for at, spot in spots {
+    if spots[..at].any(other => other.peg == spot.peg) { return none }
+  }
+
+  Rack { spots }
+}
+
 pub fn Rack.spot(self, dish: Dish) -> Spot { @spots[Int(dish)] }
 
 pub fn Rack.dish_on(self, peg: Int) -> Dish? {

@@ -46,6 +46,7 @@ fn rearrange(rack: Rack, time: Time) {
   @history.change(edit @plan, it => it = it.changed(time, rack))
 }
 
-pub fn start_over() { @history.change(edit @plan, it => it = Plan()) }
+pub fn adopt(other: Plan) { @history.change(edit @plan, it => it = other) }
+pub fn start_over() { adopt(Plan()) }
 pub fn undo() { @history.undo(edit @plan) }
 pub fn redo() { @history.redo(edit @plan) }

@@ -67,6 +67,11 @@ pub fn pause() {
   @is_hurrying = false
 }
 
+pub fn pause_at(time: Int, span: Int) {
+  @lens = lenses.centred(time, span)
+  pause()
+}
+
 fn play_for(elapsed: Int) {
   before = @time
   @lens = @lens.played_for(elapsed)

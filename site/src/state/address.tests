@@ -1,0 +1,54 @@
+import test_tabs { BrowserTab, css, open_tab, wait }
+import ../visits { clock_of, open_at, scrub }
+
+with test_tabs
+
+// All that the page says, and the shape and place of each hanging drop.
+fn snapshot(tab: BrowserTab) -> List<Text> {
+  tab.click("every drop")
+  var seen = tab.texts(css(".ledger tr, .now, .clock"))
+  for dish in ["colander", "saucer", "teapot", "mug", "plate", "ladle"] {
+    seen.push(tab.attribute(css("#drips-{dish} .swelling .drop"), "d") else panic("no drop"))
+    seen.push(tab.attribute(css("#drips-{dish} .swelling"), "transform") else panic("no place"))
+  }
+
+  seen
+}
+
+test "a moment that was played up to looks the same from its link, in another browser" {
+  tab = open_at(7_200)
+  tab.press_in(css("#grip-plate"), "right")
+  scrub(tab, 17_000)
+  scrub(tab, 7_000)
+  tab.click("Hurry")
+  wait(2s)
+  tab.click("Hurry")
+  wait(1s)
+  tab.click("Pause")
+  tab.click("Copy a link to this moment")
+  address = tab.copied() else panic("nothing was copied")
+
+  other = open_tab("/#{address.cut('#').1 else ""}", browser: "friend")
+  expect snapshot(other) == snapshot(tab) and clock_of(other).starts_with("9:04")
+}
+
+test "a reload keeps the changes and the moment" {
+  tab = open_at(3_600)
+  tab.press_in(css("#grip-mug"), "shift+right")
+  wait(1s)
+  tab.reload()
+  expect clock_of(tab) == "8:00:00"
+    and visits.pose_of(tab, "mug") == "translate(765 172) rotate(7.0)"
+}
+
+test "saving a change doesn't pause the evening" {
+  tab = open_tab("/")
+  tab.press_in(css("#grip-mug"), "right")
+  wait(2.5s)
+  expect clock_of(tab) == "9:03:12" and tab.address().ends_with(".123478145523")
+}
+
+test "a link that can't be read says so, and opens the usual evening" {
+  tab = open_tab("/#12-oops")
+  expect tab.is_visible("That link is too smudged to read.") and clock_of(tab) == "9:03:10"
+}
