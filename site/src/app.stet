@@ -3,6 +3,7 @@ import widgets/toasts
 import widgets/tooltips
 import ./controls { Controls, EveningSlider }
 import ./felt
+import ./keys
 import ./masthead { Masthead }
 import ./panel/panel { Panel }
 import ./scene/scene { Scene }
@@ -12,7 +13,7 @@ import ./timeline/timeline { Timeline }
 with Speaker = BrowserSpeaker {}
 
 view Page() {
-  <main class="page light">
+  <main class="page light" on.keydown={keys.press(event)}>
     <felt.Pens/>
     <Masthead/>
     <Scene/>
@@ -22,6 +23,7 @@ view Page() {
       <EveningSlider/>
     </section>
     <Panel/>
+    <keys.Help/>
     <toasts.ToastList/>
     <tooltips.Tooltips/>
   </main>

@@ -1,5 +1,6 @@
 // The title, and the buttons that act on the whole plan.
 import icons { Icon }
+import ./keys
 import ./lettering { Lettering }
 import ./state/address
 import ./state/arranging
@@ -27,6 +28,7 @@ pub view Masthead() {
       <Tool label="Copy a link to this moment" on.click={address.copy_link()}>
         <Icon name={icons.link}/>
       </Tool>
+      <Tool label="How it works" on.click={keys.show_help()}>"?"</Tool>
     </div>
   </header>
 }
