@@ -34,7 +34,6 @@ html, body, .page { background: var(--paper); color: var(--ink) }
   display: grid;
   grid-template: "masthead masthead" "scene panel" "below below" / minmax(0, 1fr) 320px;
   gap: 8px 14px;
-  max-width: 1440px;
   margin: 0 auto;
   padding: 8px 16px;
 }

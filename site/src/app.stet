@@ -8,12 +8,13 @@ import ./masthead { Masthead }
 import ./panel/panel { Panel }
 import ./scene/scene { Scene }
 import ./sound/speaker { BrowserSpeaker, Speaker }
+import ./state/screen
 import ./timeline/timeline { Timeline }
 
 with Speaker = BrowserSpeaker {}
 
 view Page() {
-  <main class="page light" on.keydown={keys.press(event)}>
+  <main class="page light" style.max-width="{screen.page_width}px" on.keydown={keys.press(event)}>
     <felt.Pens/>
     <Masthead/>
     <Scene/>

@@ -71,3 +71,17 @@ test "the last of the zoom closes in on the chosen dish's drop, at a quarter of 
   tab.click("Whole evening")
   expect tab.attribute(css("#rack"), "viewBox") == "0.0 0.0 1100.0 500.0"
 }
+
+test "the page fits a phone, and a laptop shows the rack and the timeline together" {
+  tab = open_at(7_200)
+  tab.resize(360, 740)
+  expect not tab.overflows_horizontally(css("html"))
+  tab.resize(1_536, 730)
+  slider = tab.bounding_box("Time of evening")
+  expect slider.y + slider.height <= 730.0
+}
+
+test "pressing things at random breaks nothing" {
+  set_time_limit(240s)
+  open_at(7_200).run_random_steps(40)
+}

@@ -18,4 +18,8 @@ input.evening { width: auto; margin: 2px 9px 4px 103px }
 @media (max-width: 731px) {
   input.evening { margin-left: 23px }
   .zoom { flex-basis: 100% }
+  .controls { column-gap: 5px }
+  .clock { flex: 1; width: 0; font-size: 26px }
+  .felt-button { gap: 4px; padding-inline: 6px; font-size: 13px }
+  .play { width: 6.2em }
 }

@@ -10,6 +10,8 @@ pub const top_shelf = 172.0
 pub const bottom_shelf = 362.0
 pub const tray_floor = 474.0
 
+const tray_left = 320.0
+const tray_right = 1060.0
 const first_peg_x = 385.0
 const peg_spacing = 76.0
 const degrees_a_notch = 7.0
@@ -84,7 +86,8 @@ pub fn tray_surface(water: Water) -> F64 {
 
 // Where water lands if it leaves a dish on this spot at `from`.
 pub fn landing(from: Point, spot: Spot, rack: Rack, water: Water) -> Point {
-  catcher = rack.beneath(spot) else return Point { x: from.x, y: tray_surface(water) }
+  in_tray = Point { x: from.x.clamp(tray_left, tray_right), y: tray_surface(water) }
+  catcher = rack.beneath(spot) else return in_tray
   (x, y) = right_rim(catcher)
   pose_on(rack.spot(catcher)).place(Point { x: x.copysign(F64(-spot.tilt)), y })
 }

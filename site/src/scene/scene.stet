@@ -14,7 +14,7 @@ import ./geometry { Point }
 import ./handling { Grip, Guides, pose_of }
 import ./room { Room }
 
-live wide_frame = if screen.width < 732 { camera.just_the_rack } else { camera.whole_room }
+live wide_frame = if screen.is_phone { camera.just_the_rack } else { camera.whole_room }
 live frame = @wide_frame.closed_in(chosen_drop(), moment.closeness)
 
 fn chosen_drop() -> Point {

@@ -1,16 +1,17 @@
 // The moment that's on show. All that's drawn follows from its time and the plan.
 import ../rules/almanac { Entry }
-import ../rules/clock { midnight, minute, second }
+import ../rules/clock { hour, midnight, minute, second }
 import ../rules/lens as lenses
 import ../sound/listening
 import ./arranging
+import ./screen
 
 // The page opens on the colander and the saucer going three against two.
 const opening_time = 123 * minute + 10 * second
 
 const hurried_speed = 240.0
 
-pub var lens = lenses.centred(opening_time, midnight)
+pub var lens = lenses.centred(opening_time, if screen.is_phone { hour } else { midnight })
 pub var is_playing = not Window.matches_media("(prefers-reduced-motion: reduce)")
 pub var is_hurrying = false
 

@@ -3,9 +3,6 @@ import ../rules/dish { Dish, dish_count }
 import ../rules/rhythm { Rhythm }
 import ./paper { Paper, lane, lane_height }
 
-// How many pixels before and after its rhythm a ribbon is out of its lane.
-pub const approach = 17.0
-
 pub data Braid { rhythm: Rhythm, y: F64 }
 
 // Braids go between the lanes, where they hide no ribbon. Each takes the gap nearest to its two
@@ -27,5 +24,6 @@ pub fn Braid.left(self, paper: Paper) -> F64 { paper.x(@rhythm.start()) }
 pub fn Braid.right(self, paper: Paper) -> F64 { paper.x(@rhythm.end()) }
 
 pub fn Braid.is_on(self, paper: Paper) -> Bool {
-  @right(paper) + 2.0 * approach > paper.left and @left(paper) - 2.0 * approach < paper.right
+  @right(paper) + 2.0 * paper.approach() > paper.left
+    and @left(paper) - 2.0 * paper.approach() < paper.right
 }

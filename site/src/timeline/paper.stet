@@ -33,6 +33,12 @@ pub fn Paper.length(self, pixels: F64) -> Int {
   (pixels * F64(@span) / (@right - @left)).round().to_int_clamped()
 }
 
+// How many pixels before and after its rhythm a ribbon is out of its lane.
+pub fn Paper.approach(self) -> F64 { @pixels(4 * minute).clamp(6.0, 26.0) }
+
+// Whether the braids are so close together that they need a finer pen.
+pub fn Paper.is_crowded(self) -> Bool { @pixels(minute) < 2.0 }
+
 pub fn lane(dish: Dish) -> F64 { first_lane + F64(Int(dish)) * lane_height }
 
 // A point, as it's written in a path.

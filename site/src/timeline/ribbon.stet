@@ -4,7 +4,7 @@ import ../rules/dish { Dish }
 import ../rules/drip { fall_time, slowest }
 import ../rules/evening { Evening }
 import ../rules/lens
-import ./braid { Braid, approach }
+import ./braid { Braid }
 import ./paper { Paper, lane, point }
 import ./strand
 
@@ -20,7 +20,7 @@ pub fn outline(evening: Evening, braids: [Braid], dish: Dish, paper: Paper) -> T
   for sample in paper.start / step..=paper.end().ceil_div(step) {
     time = sample * step
     full_width = width_at(evening.landings[Int(dish)], time, closeness)
-    width = max(full_width * share_in_lane(paper.x(time), braided), thread_width)
+    width = max(full_width * share_in_lane(paper.x(time), braided, paper.approach()), thread_width)
     top.push(point(paper.x(time), lane(dish) - width / 2.0))
     bottom.push(point(paper.x(time), lane(dish) + width / 2.0))
   }
@@ -29,7 +29,7 @@ pub fn outline(evening: Evening, braids: [Braid], dish: Dish, paper: Paper) -> T
 }
 
 // How much of a ribbon is in its lane at `x`, from 0 to 1, given the stretches where it's braided.
-fn share_in_lane(x: F64, braided: [(F64, F64)]) -> F64 {
+fn share_in_lane(x: F64, braided: [(F64, F64)], approach: F64) -> F64 {
   var share = 1.0
   for (from, to) in braided {
     share = min(share, (max(from - x, x - to) / approach - 0.5).clamp(0.0, 1.0))

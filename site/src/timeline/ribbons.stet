@@ -1,5 +1,6 @@
 // Draws the ribbons, their braids and their beads.
 import ../rules/dish { Dish }
+import ../rules/drip { settling_time }
 import ../state/arranging
 import ../state/moment
 import ./braid { Braid, lay_out }
@@ -12,6 +13,12 @@ live all_braids = lay_out(arranging.rhythms)
 pub view Ribbons(paper: Paper) {
   live braids = @all_braids.filter(braid => braid.is_on(paper))
 
+  for poured in arranging.evening.pours {
+    <path
+      class="wake"
+      d="M{paper.x(poured)} 38 l{paper.pixels(settling_time)} 83 L{paper.x(poured)} 204Z"
+    />
+  }
   for at, braid in @braids key at {
     if braid.rhythm.is_playing_at(moment.time) {
       <path
@@ -38,7 +45,7 @@ view Twists(braid: Braid, braids: [Braid], paper: Paper) {
   live strands =
     [braid.rhythm.quick, braid.rhythm.slow].map(dish => Strand(braid, dish, braids, paper))
 
-  <g class="braid">
+  <g class="braid" class.crowded={paper.is_crowded()}>
     for strand in @strands { <path class="gap" d="{strand.leads}{strand.under}"/> }
     for strand in @strands {
       <path class="strand pen-{strand.dish.name}" d="{strand.leads}{strand.under}"/>

@@ -2,7 +2,7 @@
 // crossing where their drips land together.
 import math { pi }
 import ../rules/dish { Dish }
-import ./braid { Braid, approach }
+import ./braid { Braid }
 import ./paper { Paper, lane, point }
 
 const tightest_twist = 9.5
@@ -52,19 +52,19 @@ fn arc(x: F64, y: F64, peak_x: F64, peak_y: F64) -> Text {
 fn leads(braid: Braid, dish: Dish, braids: [Braid], paper: Paper) -> Text {
   (left, right) = (braid.left(paper), braid.right(paper))
   is_joined = braids.any(other => runs_on(dish, other, braid, paper))
-  arrival = if is_joined { "" } else { lead(left - approach, lane(dish), left, braid.y) }
+  arrival = if is_joined { "" } else { lead(left - paper.approach(), lane(dish), left, braid.y) }
   if braids.first_where(other => runs_on(dish, braid, other, paper)) is some(next) {
     return "{arrival}M{point(right, braid.y)} {point(next.left(paper), next.y)}"
   }
 
-  arrival + lead(right + approach, lane(dish), right, braid.y)
+  arrival + lead(right + paper.approach(), lane(dish), right, braid.y)
 }
 
 // Whether a dish is in two braids that are too close for it to get back to its lane in between.
 fn runs_on(dish: Dish, first: Braid, second: Braid, paper: Paper) -> Bool {
   first.rhythm.has(dish)
     and second.rhythm.has(dish)
-    and 0.0 <= second.left(paper) - first.right(paper) < 1.5 * approach
+    and 0.0 <= second.left(paper) - first.right(paper) < 1.5 * paper.approach()
 }
 
 fn lead(lane_x: F64, lane_y: F64, x: F64, y: F64) -> Text {

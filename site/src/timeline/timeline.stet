@@ -1,6 +1,7 @@
 // The timeline under the rack, which is dragged to choose a moment.
 import extra/gestures
 import ../lettering { Strokes }
+import ../rules/clock { midnight }
 import ../rules/dish { Dish }
 import ../scene/crockery { Crock }
 import ../state/arranging
@@ -10,8 +11,8 @@ import ./doodles { Doodles }
 import ./paper { Paper, height, lane }
 import ./ribbons { Ribbons }
 
-// This follows the page's width and padding in style.css, so that a unit is about a pixel.
-live width = F64(screen.width.clamp(300, 1_440) - 32)
+// This is the page's width less its padding, so that a unit is about a pixel.
+live width = F64(max(screen.page_width, 300) - 32)
 live sheet = Paper(moment.lens, @width)
 
 var pointers = gestures.Pointers.new()
@@ -54,6 +55,8 @@ fn finish_gesture() {
 }
 
 fn turn_wheel(event: PointerEvent) {
+  // Once there's no further to zoom out, the wheel scrolls the page again.
+  if moment.span == midnight and event.dy > event.dx.abs() and not event.ctrl { return }
   event.prevent_default()
   if event.dx.abs() > event.dy.abs() {
     moment.scrub_to(moment.time + @sheet.length(event.dx))
