@@ -28,6 +28,7 @@ html, body, .page { background: var(--paper); color: var(--ink) }
 .drawing .ink.fine { stroke-width: 3 }
 .drawing .streaks { fill: url(#streaks) }
 .drawing .felt { filter: url(#felt) }
+.drawing :focus:not(:focus-visible) { outline: none }
 .pens { position: absolute; width: 0; height: 0 }
 
 .page {

@@ -35,25 +35,41 @@ pub view Doodle(sight: Sight) {
 }
 
 pub view Doodles(paper: Paper) {
-  for at, entry in arranging.entries key at {
-    if entry.sight is not :rhythm(_) and paper.start <= entry.at <= paper.end() {
-      <Marker entry={entry} x={paper.x(entry.at)}/>
-    }
+  live entries = arranging.entries.filter(
+    entry => entry.sight is not :rhythm(_) and paper.start <= entry.at <= paper.end()
+  )
+
+  for at, entry in @entries key at {
+    if entry.is_rare() { <path class="plumb" d="M{paper.x(entry.at)} 38 V204"/> }
   }
+  for at, entry in thinned(@entries, paper) key at { <Marker entry={entry} x={paper.x(entry.at)}/> }
+}
+
+// Sights of one kind that would be drawn on top of each other share the first one's doodle.
+fn thinned(entries: [Entry], paper: Paper) -> List<Entry> {
+  var kept = List<Entry>()
+  for entry in entries {
+    is_covered =
+      kept.any(other => other.sight == entry.sight and paper.pixels(entry.at - other.at) < 20.0)
+    if not is_covered { kept.push(entry) }
+  }
+
+  kept
 }
 
 view Marker(entry: Entry, x: F64) {
   live label = "{clock.to_the_minute(entry.at)}, {words.headline(entry.sight)}"
 
-  if entry.is_rare() { <path class="plumb" d="M{x} 38 V204"/> }
   <g
     class="doodle"
     transform="translate({x.to_fixed(1)} 19)"
+    tabindex="0"
     role="button"
     aria-label={@label}
     data-tip={@label}
     on.pointerdown={event.stop_propagation()}
     on.click={moment.visit(entry)}
+    on.keydown.enter={moment.visit(entry)}
   >
     <circle r={if entry.is_rare() { 18 } else { 11 }} fill="transparent"/>
     <Doodle sight={entry.sight}/>

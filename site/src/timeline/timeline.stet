@@ -108,9 +108,11 @@ view Name(dish: Dish) {
   <g
     class="name pen-{dish.name}"
     transform="translate(0 {lane(dish)})"
+    tabindex="0"
     role="button"
     aria-label="Choose the {dish.name}"
     on.click={arranging.choose(dish)}
+    on.keydown.enter={arranging.choose(dish)}
     on.pointerdown={event.stop_propagation()}
   >
     <rect

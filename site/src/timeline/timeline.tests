@@ -80,3 +80,14 @@ fn beads(tab: BrowserTab, dish: Str) -> List<Text> {
   path = (tab.attribute(css(".beads.pen-{dish}"), "d") else "").replace("h0", "")
   path.split('M').list().filter(bead => not bead.is_empty()).map(bead => "{bead}")
 }
+
+test "changes that are two seconds apart share a doodle until there's room for two" {
+  tab = open_at(3_600)
+  tab.press_in(css("#grip-plate"), "right")
+  visits.scrub(tab, 3_602)
+  tab.press_in(css("#grip-plate"), "right")
+  pencil = css(".doodle:has(.pencil)")
+  expect tab.attribute(pencil, "transform") == "translate(338.0 19)"
+  tab.press_in(pencil, "enter")
+  expect clock_of(tab) == "8:00:00" and tab.count(pencil) == 2
+}
