@@ -3,7 +3,7 @@ import ./clock { Time, midnight, second }
 import ./dish { Dish, dish_count }
 import ./kitchen { Kitchen }
 import ./plan { Plan }
-import ./watching { watched_until }
+import ./watching { lists_the_drips, watched_until }
 
 const bookmark_interval = 15 * second
 
@@ -11,7 +11,9 @@ const bookmark_interval = 15 * second
 data Bookmark { at: Int = -1, kitchen: Kitchen = Kitchen() }
 
 spec fn Bookmark.is_true_of(self, plan: Plan) -> Bool {
-  -1 <= @at < @kitchen.next_event and @kitchen == watched_until(plan, @at)
+  -1 <= @at < @kitchen.next_event
+    and @kitchen == watched_until(plan, @at)
+    and @kitchen.nothing_lands_between(@at, @kitchen.next_event)
 }
 
 // Skips to the next event.
@@ -24,42 +26,48 @@ fn Bookmark.advance(edit self, plan: Plan) {
   @kitchen.step(plan.rack_at(@at))
 }
 
+// When each dish's drips land, in order.
+pub type Landings = [List<Int>; dish_count]
+
 pub type Evening {
   pub readonly plan: Plan,
-  // When each dish's drips land, in order.
-  pub readonly landings: [List<Int>; dish_count],
+  pub readonly landings: Landings,
   // When the ladle's pours land.
   pub readonly pours: List<Int>,
   bookmarks: List<Bookmark>,
 }
   claim every mark in @bookmarks { mark.is_true_of(@plan) }
-  // Every drip that's listed is one that a watcher would see land.
-  claim every dish: Dish {
-    every time in @landings[Int(dish)] { watched_until(@plan, time).lands(dish, time) }
-  }
+  claim lists_the_drips(@landings, @plan, midnight)
 
 pub fn Evening.new(plan: Plan) -> Evening {
   claim result.plan == plan
 
-  var landings: [List<Int>; dish_count] = [[]; dish_count]
+  var landings: Landings = [[]; dish_count]
   var pours = List<Int>(), bookmarks = List<Bookmark>(), now = Bookmark {}
   while now.kitchen.next_event <= midnight {
     invariant now.is_true_of(plan)
     invariant every mark in bookmarks { mark.is_true_of(plan) }
-    invariant every dish: Dish {
-      every time in landings[Int(dish)] { watched_until(plan, time).lands(dish, time) }
-    }
+    invariant now.at <= midnight and lists_the_drips(landings, plan, now.at)
 
+    proof watching.no_drips_between_events(landings, plan, now.at, now.kitchen.next_event - 1)
     now.advance(plan)
-    for dish in Dish.all {
-      if now.kitchen.lands(dish, now.at) { landings[Int(dish)].push(now.at) }
-    }
-
+    spec before = landings
+    note_landings(edit landings, now.kitchen, now.at)
+    proof watching.one_more_millisecond(before, landings, plan, now.at)
     if now.kitchen.woken_at == now.at { pours.push(now.at) }
     if now.at >= bookmarks.size * bookmark_interval { bookmarks.push(now) }
   }
 
+  proof watching.no_drips_between_events(landings, plan, now.at, midnight)
   Evening { plan, landings, pours, bookmarks }
+}
+
+fn note_landings(edit landings: Landings, kitchen: Kitchen, now: Int) {
+  claim watching.adds_what_lands(old landings, landings, kitchen, now)
+
+  for dish in Dish.all {
+    if kitchen.lands(dish, now) { landings[Int(dish)].push(now) }
+  }
 }
 
 pub fn Evening.at(self, time: Time) -> Kitchen {

@@ -34,9 +34,15 @@ pub fn Kitchen.lands(self, dish: Dish, now: Int) -> Bool {
   @last_fall(dish) is some(fall) and fall.lands_at == now
 }
 
+pub spec fn Kitchen.nothing_lands_between(self, from: Int, to: Int) -> Bool {
+  every dish: Dish {
+    not (@last_fall(dish) is some(fall) and from < fall.lands_at < to)
+  }
+}
+
 // Does everything that happens at `next_event`, with the dishes standing as they do in `rack`.
 pub fn Kitchen.step(edit self, rack: Rack) {
-  claim @next_event > old @next_event
+  claim @next_event > old @next_event and @nothing_lands_between(old @next_event, @next_event)
 
   now = @next_event
   @land(rack, now)
@@ -88,7 +94,7 @@ fn Kitchen.gather(edit self, rack: Rack, now: Int) {
 }
 
 fn Kitchen.first_event_after(self, now: Int) -> Int {
-  claim result > now
+  claim result > now and @nothing_lands_between(now, result)
 
   var first = (now / draft_interval + 1) * draft_interval
   for dish in Dish.all {

@@ -1,5 +1,7 @@
 // What a moment means, for the proofs. None of this runs in the page.
 import ./clock { Time }
+import ./dish { Dish }
+import ./evening { Landings }
 import ./kitchen { Kitchen }
 import ./plan { Plan }
 import ./rack { Rack }
@@ -30,4 +32,52 @@ pub proof fn the_past_stays_put(plan: Plan, at: Time, rack: Rack, earlier: Int) 
   claim watched_until(plan.changed(at, rack), earlier) == watched_until(plan, earlier)
 
   if earlier >= 0 { the_past_stays_put(plan, at, rack, earlier - 1) }
+}
+
+// Each dish's list has, in order, just the times up to `until` at which a watcher sees its drips
+// land.
+pub spec fn lists_the_drips(landings: Landings, plan: Plan, until: Int) -> Bool {
+  every dish: Dish { are_drips_of(dish, landings[Int(dish)], plan, until) }
+}
+
+spec fn are_drips_of(dish: Dish, times: [Int], plan: Plan, until: Int) -> Bool {
+  opaque
+
+  is_in_order = every at in 1..times.size { times[at - 1] < times[at] }
+  none_made_up = every time in times {
+    0 <= time <= until and watched_until(plan, time).lands(dish, time)
+  }
+
+  none_missed = every time in 0..=until {
+    if watched_until(plan, time).lands(dish, time) { times.has(time) }
+  }
+
+  is_in_order and none_made_up and none_missed
+}
+
+pub proof fn no_drips_between_events(landings: Landings, plan: Plan, from: Int, to: Int) {
+  require -1 <= from <= to < watched_until(plan, from).next_event
+  require watched_until(plan, from).nothing_lands_between(from, to + 1)
+  require lists_the_drips(landings, plan, from)
+  claim lists_the_drips(landings, plan, to)
+
+  prove every time in from + 1..=to { watched_until(plan, time) == watched_until(plan, from) } by {
+    nothing_happens_between_events(plan, from, time)
+  }
+}
+
+pub spec fn adds_what_lands(before: Landings, after: Landings, kitchen: Kitchen, now: Int) -> Bool {
+  every dish: Dish {
+    if kitchen.lands(dish, now) {
+      after[Int(dish)] == before[Int(dish)] + [now]
+    } else {
+      after[Int(dish)] == before[Int(dish)]
+    }
+  }
+}
+
+pub proof fn one_more_millisecond(before: Landings, after: Landings, plan: Plan, now: Int) {
+  require now >= 0 and lists_the_drips(before, plan, now - 1)
+  require adds_what_lands(before, after, watched_until(plan, now), now)
+  claim lists_the_drips(after, plan, now)
 }
