@@ -45,8 +45,6 @@ pub fn Evening.new(plan: Plan) -> Evening {
   var landings: Landings = [[]; dish_count]
   var pours = List<Int>(), bookmarks = List<Bookmark>(), now = Bookmark {}
   while now.kitchen.next_event <= midnight {
-    invariant now.is_true_of(plan)
-    invariant every mark in bookmarks { mark.is_true_of(plan) }
     invariant now.at <= midnight and lists_the_drips(landings, plan, now.at)
 
     proof watching.no_drips_between_events(landings, plan, now.at, now.kitchen.next_event - 1)
@@ -58,7 +56,6 @@ pub fn Evening.new(plan: Plan) -> Evening {
     if now.at >= bookmarks.size * bookmark_interval { bookmarks.push(now) }
   }
 
-  proof watching.no_drips_between_events(landings, plan, now.at, midnight)
   Evening { plan, landings, pours, bookmarks }
 }
 
@@ -75,11 +72,7 @@ pub fn Evening.at(self, time: Time) -> Kitchen {
   claim result == watched_until(@plan, time)
 
   var now = @bookmarks.last_where(mark => mark.at <= time) else Bookmark {}
-  while now.kitchen.next_event <= time {
-    invariant now.is_true_of(@plan) and now.at <= time
-
-    now.advance(@plan)
-  }
+  while now.kitchen.next_event <= time { now.advance(@plan) }
 
   proof watching.nothing_happens_between_events(@plan, now.at, time)
   now.kitchen

@@ -128,8 +128,9 @@ fn follow(
   while is_even(quick, at_quick, meter.quick)
       and is_even(slow, at_slow, meter.slow)
       and quick[at_quick + meter.quick] == slow[at_slow + meter.slow] {
-    invariant at_quick < quick.size and at_slow < slow.size
     invariant bar_lines.last() == quick[at_quick] and quick[at_quick] == slow[at_slow]
+
+    // Each bar so far has passed the loop's test.
     invariant is_played(quick, slow, meter, bar_lines)
 
     at_quick += meter.quick

@@ -61,9 +61,7 @@ pub proof fn no_drips_between_events(landings: Landings, plan: Plan, from: Int, 
   require lists_the_drips(landings, plan, from)
   claim lists_the_drips(landings, plan, to)
 
-  prove every time in from + 1..=to { watched_until(plan, time) == watched_until(plan, from) } by {
-    nothing_happens_between_events(plan, from, time)
-  }
+  prove every time in from + 1..=to { watched_until(plan, time) == watched_until(plan, from) }
 }
 
 pub spec fn adds_what_lands(before: Landings, after: Landings, kitchen: Kitchen, now: Int) -> Bool {
