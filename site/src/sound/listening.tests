@@ -62,3 +62,12 @@ test "the browser's own speaker accepts the plinks" with test_tabs {
   wait(2s)
   expect tab.attribute("Listen", "aria-pressed") == "true"
 }
+
+// Frames are 50 ms apart here, so the drip at 1,248 ms is 48 ms into its frame.
+test "a plink is timed more finely than the frames" with test_tabs, Speaker = FakeSpeaker {} {
+  tab = open_at(0)
+  tab.click("Listen")
+  tab.click("Play")
+  wait(1.5s)
+  expect Speaker.play.calls[0].args.delay_seconds.is_near(lead_seconds + 0.048, 0.0015)
+}

@@ -91,3 +91,11 @@ test "changes that are two seconds apart share a doodle until there's room for t
   tab.press_in(pencil, "enter")
   expect clock_of(tab) == "8:00:00" and tab.count(pencil) == 2
 }
+
+// At 1,001 ms, which is x = 671.6, the saucer's drop is 59% grown and the teapot's 68%.
+test "from close up, each ribbon is as wide as its own dish's drop is ripe" {
+  tab = open_at(0)
+  tab.click("One drop")
+  expect (tab.attribute(css(".ribbon.pen-saucer"), "d") else "").contains(" 671.6 73.4 ")
+  expect (tab.attribute(css(".ribbon.pen-teapot"), "d") else "").contains(" 671.6 100.5 ")
+}
