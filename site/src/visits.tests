@@ -10,6 +10,13 @@ pub fn open_at(seconds: Int) -> BrowserTab {
   tab
 }
 
+// Opens a link, which pauses at its moment.
+pub fn open_link(fragment: Str) -> BrowserTab {
+  tab = open_tab("/#{fragment}")
+  tab.set_frame_rate(20)
+  tab
+}
+
 pub fn scrub(tab: BrowserTab, seconds: Int) { tab.type("Time of evening", "{seconds}") }
 
 pub fn clock_of(tab: BrowserTab) -> Text { tab.texts(role(:timer)).join("") }

@@ -1,5 +1,6 @@
 import test_tabs { css, wait }
-import ../visits { clock_of, open_at, pose_of, scrub }
+import ../rules/plans { five_pours_link }
+import ../visits { clock_of, open_at, open_link, pose_of, scrub }
 
 with test_tabs
 
@@ -57,6 +58,25 @@ test "a ladle that's fed is foretold to tip, and does" {
   wait(5s)
   expect pose_of(tab, "ladle") == "translate(993 362) rotate(-48.0)"
     and tab.count(css(".stream")) == 1
+}
+
+test "each pour is listed and startles the dishes, and a rhythm that comes back is listed again" {
+  tab = open_link(five_pours_link)
+  rows = tab.texts(css("#tonight li"))
+  expect rows.filter(row => row.contains("tips") or row.contains("Saucer and plate in step")) == [
+    "7:00 Saucer and plate in step, for 7 min",
+    "7:05 The ladle tips and wakes the whole rack",
+    "7:07 Saucer and plate in step, for 26 min",
+    "7:28 The ladle tips and wakes the whole rack",
+    "8:00 The ladle tips and wakes the whole rack",
+    "8:47 The ladle tips and wakes the whole rack",
+    "10:33 The ladle tips and wakes the whole rack",
+  ]
+
+  scrub(tab, 12_800)
+  expect tab.count(css(".startled")) == 0
+  scrub(tab, 12_801)
+  expect tab.count(css(".startled")) == 6 and tab.texts(css(".now h2")) == ["The ladle tips"]
 }
 
 // By three seconds the colander has landed three drops, at 1,248, 2,085 and 2,933 ms. The saucer

@@ -1,5 +1,5 @@
 import ./clock { hour, minute }
-import ./plans { Move, feeding_the_ladle, plan_of }
+import ./plans { Move, feeding_the_ladle, five_pours, plan_of, pouring_on_the_saucer }
 
 // The colander's first drop takes 8,400,000 / 9,900 = 848 ms to swell, and 400 ms to fall.
 test "the first drop is on the colander until the millisecond that it lands" {
@@ -40,6 +40,46 @@ test "a ladle that the plate feeds tips about an hour later, and wakes every dis
     before = evening.landings_between(dish, poured - 5 * minute, poured).size
     after = evening.landings_between(dish, poured, poured + 5 * minute).size
     expect dish == :ladle or after * 2 > before * 3
+  }
+}
+
+test "a ladle that keeps filling tips again and again, and each pour wakes the rack" {
+  evening = Evening(five_pours())
+  expect evening.pours.map(clock.to_the_minute) == ["7:05", "7:28", "8:00", "8:47", "10:33"]
+  for poured in evening.pours {
+    expect evening.at(poured).woken_at == poured
+    before = evening.landings_between(:saucer, poured - 2 * minute, poured).size
+    after = evening.landings_between(:saucer, poured, poured + 2 * minute).size
+    expect after * 2 > before * 3
+  }
+}
+
+test "a ladle on the top shelf pours into the dish that it leans over" {
+  evening = Evening(pouring_on_the_saucer())
+  [poured] = evening.pours else panic("the ladle should tip once")
+  (before, after) = (evening.at(poured - 1).water, evening.at(poured).water)
+  expect before.on(:ladle) >= 1_600 and after.on(:ladle) == 500
+
+  // The saucer, the teapot and the plate each drip into the tray on the same millisecond.
+  expect after.on(:saucer) == before.on(:saucer) - 1 + (before.on(:ladle) - 500)
+  expect after.in_tray == before.in_tray + 3
+}
+
+// Just after the first pour, the colander would drip every 300 ms if nothing held it back.
+test "each drop that lets go lands 400 ms later, even while the rack is at its quickest" {
+  evening = Evening(five_pours())
+  (from, to) = (evening.pours[0], evening.pours[0] + 5_000)
+  var landings: Landings = [[]; dish_count]
+  for time in from + 1..=to {
+    (before, after) = (evening.at(time - 1), evening.at(time))
+    for dish in Dish.all {
+      if before.swelling(dish) != after.swelling(dish) { landings[Int(dish)].push(time + 400) }
+    }
+  }
+
+  expect landings[Int(Dish.colander)].size >= 7
+  for dish in Dish.all {
+    expect evening.landings_between(dish, from + 400, to + 400) == landings[Int(dish)]
   }
 }
 

@@ -1,11 +1,24 @@
 // Plans for other tests to use.
 import ./clock { Time, minute }
 import ./dish { Dish }
+import ./link
 import ./plan { Plan }
 import ./rack { Peg, Rack, Tilt }
 
 // The plate is tilted over the ladle at three minutes past nine.
 pub fn feeding_the_ladle() -> Plan { Plan().changed(123 * minute, Rack().tilted(:plate, 1)) }
+
+// The plate feeds the ladle from seven, so it tips five times.
+pub const five_pours_link = "0-18000000-0.580612006255"
+
+pub fn five_pours() -> Plan {
+  link.parse(five_pours_link)?.plan else panic("the link should read")
+}
+
+// Just as the ladle first tips, it's lifted to the top shelf, where it leans over the saucer.
+pub fn pouring_on_the_saucer() -> Plan {
+  five_pours().changed(315_453, five_pours().rack_at(0).moved(:ladle, 7))
+}
 
 pub data Move { at: Time, dish: Dish, peg: Peg, tilt: Tilt }
 

@@ -1,5 +1,5 @@
 import ./plan { Plan }
-import ./plans { Move, plan_of }
+import ./plans { Move, five_pours, plan_of }
 
 test "a rhythm is followed until its dishes miss each other, even by a millisecond" {
   threes = [0, 200, 400, 600, 800, 1_000, 1_200, 1_400, 1_600, 1_800]
@@ -16,6 +16,11 @@ test "a bar that limps isn't a rhythm" {
 test "colander and saucer go three against two, just after nine" {
   rhythms = find_between(Evening(Plan()), :colander, :saucer).filter(it => it.meter == :three_two)
   expect rhythms.map(it => (it.start() / minute, it.end() / minute)) == [(122, 132)]
+}
+
+test "two dishes that fall out of step are marked again when they fall back in" {
+  rhythms = find_between(Evening(five_pours()), :saucer, :plate).filter(it => it.meter == :unison)
+  expect rhythms.map(it => (it.start() / minute, it.end() / minute)) == [(0, 6), (7, 33)]
 }
 
 test "under any plan, each bar has the drips that its meter says, and none is marked twice" (

@@ -1,5 +1,6 @@
 import test_tabs { BrowserTab, css, open_tab, wait }
-import ../visits { clock_of, open_at }
+import ../rules/plans { five_pours_link }
+import ../visits { clock_of, open_at, open_link }
 
 with test_tabs
 
@@ -79,6 +80,17 @@ test "the colander and the saucer braid just after nine, three beads against two
 fn beads(tab: BrowserTab, dish: Str) -> List<Text> {
   path = (tab.attribute(css(".beads.pen-{dish}"), "d") else "").replace("h0", "")
   path.split('M').list().filter(bead => not bead.is_empty()).map(bead => "{bead}")
+}
+
+test "every pour has its doodle and its wake, and every listed rhythm has its braid" {
+  tab = open_link(five_pours_link)
+  doodles = ["7:05", "7:28", "8:00", "8:47", "10:33"].filter_map(
+    time => tab.attribute("{time}, The ladle tips", "transform")
+  )
+  expect doodles == ["135.5", "222.1", "338.7", "512.7", "905.4"].map(x => "translate({x} 19)")
+  expect tab.count(css(".wake")) == 5
+  rhythms = tab.texts(css("#tonight li")).count(row => row.contains(", for"))
+  expect rhythms > 20 and tab.count(css(".braid")) == rhythms
 }
 
 test "changes that are two seconds apart share a doodle until there's room for two" {
