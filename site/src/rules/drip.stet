@@ -41,6 +41,22 @@ pub fn swelling_time(dish: Dish, drops: Size, tilt: Tilt, calm_for: Int) -> Int?
   if time > slowest { none } else { max(time, fastest) }
 }
 
+// A dish never drips faster for being emptier, flatter, or longer since the ladle last tipped.
+pub proof fn only_slows(
+  dish: Dish,
+  drops: Size,
+  tilt: Tilt,
+  calm_for: Size,
+  fewer: Size,
+  flatter: Tilt,
+  longer: Size,
+) {
+  require fewer <= drops and flatter.abs() <= tilt.abs() and longer >= calm_for
+  claim if swelling_time(dish, fewer, flatter, longer) is some(slower) {
+    swelling_time(dish, drops, tilt, calm_for) is some(time) and time <= slower
+  }
+}
+
 // Whether this drop lets go now, while `shakes` drops are shaking the rack.
 pub fn Swelling.lets_go(self, now: Int, shakes: Int) -> Bool {
   (@due - now) * 1_000 <= shakes * shiver * (@due - @since)

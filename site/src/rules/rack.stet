@@ -60,6 +60,12 @@ pub fn Rack.beneath(self, spot: Spot) -> Dish? {
   // Water never runs uphill.
   claim if result is some(catcher) { is_on_top(spot.peg) and not is_on_top(@spot(catcher).peg) }
 
+  // It's caught by whatever is on the next peg along, on the side that it leans to.
+  claim every dish: Dish {
+    side = @spot(dish).peg - spot.peg
+    (result == dish) == (is_on_top(spot.peg) and side.abs() == 1 and side * spot.tilt > 0)
+  }
+
   if spot.tilt == 0 or not is_on_top(spot.peg) { return none }
   @dish_on(if spot.tilt < 0 { spot.peg - 1 } else { spot.peg + 1 })
 }
@@ -67,6 +73,11 @@ pub fn Rack.beneath(self, spot: Spot) -> Dish? {
 // Puts a dish on a peg. If another is there already, the two change places.
 pub fn Rack.moved(self, dish: Dish, peg: Peg) -> Rack {
   claim result.spot(dish).peg == peg
+  claim every other: Dish { result.spot(other).tilt == @spot(other).tilt }
+  claim every other: Dish {
+    was_on = @spot(other).peg
+    other == dish or result.spot(other).peg == if was_on == peg { @spot(dish).peg } else { was_on }
+  }
 
   var spots = @spots
   if @dish_on(peg) is some(other) { spots[Int(other)].peg = @spot(dish).peg }
@@ -75,6 +86,9 @@ pub fn Rack.moved(self, dish: Dish, peg: Peg) -> Rack {
 }
 
 pub fn Rack.tilted(self, dish: Dish, tilt: Tilt) -> Rack {
+  claim result.spot(dish) == Spot { ..@spot(dish), tilt }
+  claim every other: Dish { other == dish or result.spot(other) == @spot(other) }
+
   var spots = @spots
   spots[Int(dish)].tilt = tilt
   Rack { spots }
