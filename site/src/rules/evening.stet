@@ -18,7 +18,9 @@ spec fn Bookmark.is_true_of(self, plan: Plan) -> Bool {
 
 // Skips to the next event.
 fn Bookmark.advance(edit self, plan: Plan) {
-  proved require @is_true_of(plan)
+  proved require @is_true_of(plan) and @kitchen.next_event <= midnight
+  claim never panics
+  claim terminates
   claim @is_true_of(plan) and @at == old @kitchen.next_event
 
   proof watching.nothing_happens_between_events(plan, @at, @kitchen.next_event - 1)
@@ -40,6 +42,8 @@ pub type Evening {
   claim lists_the_drips(@landings, @plan, midnight)
 
 pub fn Evening.new(plan: Plan) -> Evening {
+  claim never panics
+  claim terminates
   claim result.plan == plan
 
   var landings: Landings = [[]; dish_count]
@@ -68,6 +72,9 @@ fn note_landings(edit landings: Landings, kitchen: Kitchen, now: Int) {
 }
 
 pub fn Evening.at(self, time: Time) -> Kitchen {
+  claim never panics
+  claim terminates
+
   // A moment is identical however it's reached.
   claim result == watched_until(@plan, time)
 

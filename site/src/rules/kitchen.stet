@@ -1,15 +1,16 @@
 // All that's true of the water at one moment, and the step to the next thing that happens.
-import ./clock { second }
+import ./clock { Time, midnight, second }
 import ./dish { Dish, dish_count }
 import ./drip { Swelling }
 import ./rack { Rack, Spot }
+import ./soundness { has_water_to_last, is_on_time, is_sound }
 import ./water { Water }
 
 // The ladle tips when it holds this much, and pours out all but its dregs.
 pub const ladle_brim = 1_600
 pub const ladle_dregs = 500
 
-const draft_interval = 20 * second
+pub const draft_interval = 20 * second
 
 // Water that has let go of a dish. It's one drop, unless the ladle has tipped.
 pub data Fall { from: Spot, drops: Size, lands_at: Int }
@@ -34,6 +35,11 @@ pub fn Kitchen.lands(self, dish: Dish, now: Int) -> Bool {
   @last_fall(dish) is some(fall) and fall.lands_at == now
 }
 
+// How many of a dish's drops land now.
+pub spec fn Kitchen.landing(self, dish: Dish, now: Int) -> Int {
+  if @last_fall(dish) is some(fall) and fall.lands_at == now { fall.drops } else { 0 }
+}
+
 pub spec fn Kitchen.nothing_lands_between(self, from: Int, to: Int) -> Bool {
   every dish: Dish {
     not (@last_fall(dish) is some(fall) and from < fall.lands_at < to)
@@ -42,6 +48,10 @@ pub spec fn Kitchen.nothing_lands_between(self, from: Int, to: Int) -> Bool {
 
 // Does everything that happens at `next_event`, with the dishes standing as they do in `rack`.
 pub fn Kitchen.step(edit self, rack: Rack) {
+  proved require is_sound(self) and @next_event <= midnight
+  claim never panics
+  claim terminates
+  claim is_sound(self)
   claim @next_event > old @next_event and @nothing_lands_between(old @next_event, @next_event)
 
   now = @next_event
@@ -53,6 +63,14 @@ pub fn Kitchen.step(edit self, rack: Rack) {
 }
 
 fn Kitchen.land(edit self, rack: Rack, now: Int) {
+  proved require every dish: Dish { @landing(dish, now) <= @water.on(dish) }
+  claim never panics
+  claim self == Kitchen { ..old self, water: @water, woken_at: @woken_at }
+  claim @woken_at == now or @woken_at == old @woken_at
+  claim every dish: Dish {
+    @water.on(dish) >= (old @water).on(dish) - @landing(dish, now)
+  }
+
   for dish in Dish.all {
     if @last_fall(dish) is some(fall) and fall.lands_at == now {
       @water.pour(dish, rack.beneath(fall.from), fall.drops)
@@ -62,13 +80,29 @@ fn Kitchen.land(edit self, rack: Rack, now: Int) {
 }
 
 fn Kitchen.dry(edit self, now: Int) {
+  claim never panics
+  claim self == Kitchen { ..old self, water: @water }
+  claim every dish: Dish {
+    @water.on(dish) >= (old @water).on(dish) - (if now % draft_interval == 0 { 1 } else { 0 })
+  }
+
   if now == 0 or now % draft_interval != 0 { return }
   for dish in Dish.all {
     if now / draft_interval % dish.drafts_a_drop == 0 { @water.evaporate(dish) }
   }
 }
 
-fn Kitchen.let_go(edit self, rack: Rack, now: Int) {
+fn Kitchen.let_go(edit self, rack: Rack, now: Time) {
+  proved require every dish: Dish {
+    is_on_time(self, dish, now) and has_water_to_last(self, dish, now + 1)
+  }
+
+  claim never panics
+  claim self == Kitchen { ..old self, swellings: @swellings, last_falls: @last_falls }
+  claim every dish: Dish {
+    is_on_time(self, dish, now + 1) and has_water_to_last(self, dish, now + 1)
+  }
+
   shakes = drip.count_shakes(@swellings, now)
   for dish in Dish.all {
     if @swelling(dish) is some(drop) and drop.lets_go(now, shakes) {
@@ -84,7 +118,18 @@ fn drops_shed(dish: Dish, held: Size) -> Size {
 }
 
 // Starts a new drop on each bare lip, if its dish is wet enough.
-fn Kitchen.gather(edit self, rack: Rack, now: Int) {
+fn Kitchen.gather(edit self, rack: Rack, now: Time) {
+  proved require -drip.settling_time <= @woken_at <= now
+  proved require every dish: Dish {
+    is_on_time(self, dish, now + 1) and has_water_to_last(self, dish, now + 1)
+  }
+
+  claim never panics
+  claim self == Kitchen { ..old self, swellings: @swellings }
+  claim every dish: Dish {
+    is_on_time(self, dish, now + 1) and has_water_to_last(self, dish, now + 1)
+  }
+
   for dish in Dish.all {
     if @swelling(dish) is not none { continue }
     time =
@@ -93,8 +138,11 @@ fn Kitchen.gather(edit self, rack: Rack, now: Int) {
   }
 }
 
-fn Kitchen.first_event_after(self, now: Int) -> Int {
+fn Kitchen.first_event_after(self, now: Time) -> Int {
   claim result > now and @nothing_lands_between(now, result)
+  claim every dish: Dish {
+    not (@swelling(dish) is some(drop) and now < drop.due < result)
+  }
 
   var first = (now / draft_interval + 1) * draft_interval
   for dish in Dish.all {

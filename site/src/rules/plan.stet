@@ -14,6 +14,8 @@ pub fn Plan.rack_at(self, time: Int) -> Rack {
 
 // The plan in which the rack is left like this from `time` on. Any later changes are rubbed out.
 pub fn Plan.changed(take self, time: Time, rack: Rack) -> Plan {
+  claim never panics
+  claim terminates
   claim every earlier in 0..time { result.rack_at(earlier) == @rack_at(earlier) }
   claim every later: Time { later < time or result.rack_at(later) == rack }
 

@@ -1,19 +1,30 @@
 // What a moment means, for the proofs. None of this runs in the page.
-import ./clock { Time }
+import ./clock { Time, midnight }
 import ./dish { Dish }
 import ./evening { Landings }
 import ./kitchen { Kitchen }
 import ./plan { Plan }
 import ./rack { Rack }
+import ./soundness { is_sound }
 
 // The kitchen of someone who has sat through every millisecond since seven.
 pub spec fn watched_until(plan: Plan, time: Int) -> Kitchen {
+  claim is_sound(result)
+
   if time < 0 { return Kitchen() }
   before = watched_until(plan, time - 1)
-  if before.next_event == time { stepped(before, plan.rack_at(time)) } else { before }
+  if before.next_event == time and time <= midnight {
+    stepped(before, plan.rack_at(time))
+  } else {
+    before
+  }
 }
 
 fn stepped(kitchen: Kitchen, rack: Rack) -> Kitchen {
+  proved require is_sound(kitchen) and kitchen.next_event <= midnight
+  claim never panics
+  claim terminates
+
   var next = kitchen
   next.step(rack)
   next
