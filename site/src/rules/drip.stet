@@ -67,6 +67,10 @@ pub proof fn only_slows(
 pub fn Swelling.lets_go(self, now: Time, shakes: Int) -> Bool {
   proved require @is_tonight() and 0 <= shakes <= dish_count
   claim never panics
+  claim if @due <= now { result }
+
+  // However hard the rack is shaken, the drop before this one has had time to land.
+  claim if result and @due - @since >= fastest { now > @since + fall_time }
 
   (@due - now) * 1_000 <= shakes * shiver * (@due - @since)
 }

@@ -2,7 +2,8 @@
 import ./clock { Time, midnight }
 import ./dish { Dish }
 import ./evening { Landings }
-import ./kitchen { Kitchen }
+import ./kitchen { Kitchen, draft_interval }
+import ./laws
 import ./plan { Plan }
 import ./rack { Rack }
 import ./soundness { is_sound }
@@ -35,6 +36,28 @@ pub proof fn nothing_happens_between_events(plan: Plan, from: Int, to: Int) {
   claim watched_until(plan, to) == watched_until(plan, from)
 
   if to > from { nothing_happens_between_events(plan, from, to - 1) }
+}
+
+// Skipping from one event to the next misses nothing: the laws hold in the quiet milliseconds too.
+pub proof fn every_millisecond_keeps_the_laws(plan: Plan, now: Time) {
+  claim laws.are_kept(
+    watched_until(plan, now - 1),
+    watched_until(plan, now),
+    plan.rack_at(now),
+    now,
+  )
+
+  nothing_is_skipped(plan, now - 1)
+}
+
+proof fn nothing_is_skipped(plan: Plan, time: Int) {
+  require -1 <= time <= midnight
+
+  spec kitchen = watched_until(plan, time)
+  claim time < kitchen.next_event <= (time.floor_div(draft_interval) + 1) * draft_interval
+  claim kitchen.nothing_lands_between(time, kitchen.next_event)
+
+  if time >= 0 { nothing_is_skipped(plan, time - 1) }
 }
 
 // Rearranging the rack redraws only the future.
