@@ -10,7 +10,7 @@ pub const fall_time = 400
 // A dish that would take longer than this over a drop has stopped dripping.
 pub const slowest = 45 * second
 
-// This is long enough for a drop to land before the next can be shaken loose.
+// This is long enough for a drop to land before the next can be shaken loose, as `lets_go` claims.
 pub const fastest = 600
 
 // How long the rack takes to settle after the ladle has tipped.

@@ -2,6 +2,7 @@
 import ./clock { Time, midnight }
 import ./dish { Dish }
 import ./evening { Landings }
+import ./drip { fall_time }
 import ./kitchen { Kitchen, draft_interval }
 import ./laws
 import ./plan { Plan }
@@ -58,6 +59,38 @@ proof fn nothing_is_skipped(plan: Plan, time: Int) {
   claim kitchen.nothing_lands_between(time, kitchen.next_event)
 
   if time >= 0 { nothing_is_skipped(plan, time - 1) }
+}
+
+// Each drop that lets go lands exactly once, `fall_time` later, and nothing else ever lands.
+pub proof fn each_drop_lands_once(plan: Plan, dish: Dish, now: Time) {
+  spec left_at = now - fall_time
+  claim watched_until(plan, now).lands(dish, now) == lets_go_at(plan, dish, left_at)
+
+  // What lands is just what left, from the same spot.
+  claim if lets_go_at(plan, dish, left_at) {
+    watched_until(plan, now).last_fall(dish) == watched_until(plan, left_at).last_fall(dish)
+  }
+
+  stays_in_the_air(plan, dish, left_at, now)
+}
+
+spec fn lets_go_at(plan: Plan, dish: Dish, time: Int) -> Bool {
+  laws.lets_go(watched_until(plan, time - 1), watched_until(plan, time), dish)
+}
+
+proof fn stays_in_the_air(plan: Plan, dish: Dish, left_at: Int, now: Int) {
+  require -fall_time <= left_at <= midnight - fall_time and -1 <= now <= left_at + fall_time
+
+  spec is_falling = left_at <= now and lets_go_at(plan, dish, left_at)
+  claim watched_until(plan, now).lands(dish, left_at + fall_time) == is_falling
+  claim if is_falling {
+    watched_until(plan, now).last_fall(dish) == watched_until(plan, left_at).last_fall(dish)
+  }
+
+  if now >= 0 {
+    stays_in_the_air(plan, dish, left_at, now - 1)
+    every_millisecond_keeps_the_laws(plan, now)
+  }
 }
 
 // Rearranging the rack redraws only the future.
