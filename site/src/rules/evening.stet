@@ -3,7 +3,7 @@ import ./clock { Time, midnight, second }
 import ./dish { Dish, dish_count }
 import ./kitchen { Kitchen }
 import ./plan { Plan }
-import ./watching { lists_the_drips, watched_until }
+import ./watching { is_in_order, lists_the_drips, pours_among, watched_until }
 
 const bookmark_interval = 15 * second
 
@@ -22,6 +22,7 @@ fn Bookmark.advance(edit self, plan: Plan) {
   claim never panics
   claim terminates
   claim @is_true_of(plan) and @at == old @kitchen.next_event
+  claim (@kitchen.woken_at == @at) == @kitchen.pours(@at)
 
   proof watching.nothing_happens_between_events(plan, @at, @kitchen.next_event - 1)
   @at = @kitchen.next_event
@@ -40,6 +41,7 @@ pub type Evening {
 }
   claim every mark in @bookmarks { mark.is_true_of(@plan) }
   claim lists_the_drips(@landings, @plan, midnight)
+  claim @pours == pours_among(@landings, @plan)
 
 pub fn Evening.new(plan: Plan) -> Evening {
   claim never panics
@@ -50,6 +52,7 @@ pub fn Evening.new(plan: Plan) -> Evening {
   var pours = List<Int>(), bookmarks = List<Bookmark>(), now = Bookmark {}
   while now.kitchen.next_event <= midnight {
     invariant now.at <= midnight and lists_the_drips(landings, plan, now.at)
+    invariant pours == pours_among(landings, plan)
 
     proof watching.no_drips_between_events(landings, plan, now.at, now.kitchen.next_event - 1)
     now.advance(plan)
@@ -85,9 +88,21 @@ pub fn Evening.at(self, time: Time) -> Kitchen {
   now.kitchen
 }
 
+// Someone who watches the whole evening sees this dish's drip land at this time.
+pub spec fn Evening.has_drip(self, dish: Dish, time: Int) -> Bool {
+  0 <= time <= midnight and watched_until(@plan, time).lands(dish, time)
+}
+
 // When a dish's drips land, after `from` and up to `to`.
 pub fn Evening.landings_between(self, dish: Dish, from: Int, to: Int) -> [Int] {
   require from <= to
+  claim never panics
+  claim terminates
+  claim is_in_order(result)
+  claim every time in result { from < time <= to and @has_drip(dish, time) }
+  claim every time in from + 1..=to {
+    if @has_drip(dish, time) { result.has(time) }
+  }
 
   times = @landings[Int(dish)]
   times[times.partition_point(time => time <= from)..times.partition_point(time => time <= to)]

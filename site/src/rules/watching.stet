@@ -107,10 +107,15 @@ pub spec fn lists_the_drips(landings: Landings, plan: Plan, until: Int) -> Bool 
   every dish: Dish { are_drips_of(dish, landings[Int(dish)], plan, until) }
 }
 
+pub spec fn is_in_order(times: [Int]) -> Bool {
+  every later in 0..times.size {
+    every earlier in 0..later { times[earlier] < times[later] }
+  }
+}
+
 spec fn are_drips_of(dish: Dish, times: [Int], plan: Plan, until: Int) -> Bool {
   opaque
 
-  is_in_order = every at in 1..times.size { times[at - 1] < times[at] }
   none_made_up = every time in times {
     0 <= time <= until and watched_until(plan, time).lands(dish, time)
   }
@@ -119,7 +124,7 @@ spec fn are_drips_of(dish: Dish, times: [Int], plan: Plan, until: Int) -> Bool {
     if watched_until(plan, time).lands(dish, time) { times.has(time) }
   }
 
-  is_in_order and none_made_up and none_missed
+  is_in_order(times) and none_made_up and none_missed
 }
 
 pub proof fn no_drips_between_events(landings: Landings, plan: Plan, from: Int, to: Int) {
@@ -145,4 +150,9 @@ pub proof fn one_more_millisecond(before: Landings, after: Landings, plan: Plan,
   require now >= 0 and lists_the_drips(before, plan, now - 1)
   require adds_what_lands(before, after, watched_until(plan, now), now)
   claim lists_the_drips(after, plan, now)
+}
+
+// Those of the ladle's landings that a watcher sees to be pours.
+pub spec fn pours_among(landings: Landings, plan: Plan) -> List<Int> {
+  landings[Int(Dish.ladle)].filter(time => watched_until(plan, time).pours(time))
 }
