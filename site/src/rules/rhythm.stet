@@ -53,6 +53,10 @@ spec fn is_played(quick: [Int], slow: [Int], meter: Meter, bar_lines: [Int]) -> 
   }
 }
 
+spec fn is_long(bar_lines: [Int]) -> Bool {
+  bar_lines.size > fewest_bars and bar_lines[bar_lines.size - 1] - bar_lines[0] >= briefest
+}
+
 pub spec fn Rhythm.occurs_in(self, evening: Evening) -> Bool {
   @quick != @slow
     and @end() - @start() >= briefest
@@ -85,18 +89,49 @@ fn find_between(evening: Evening, quick: Dish, slow: Dish) -> List<Rhythm> {
   for meter in Meter.all {
     // Two dishes in step would otherwise be found once each way round.
     if meter == :unison and Int(quick) > Int(slow) { continue }
-    var searched_until = -1
-    for (at_quick, at_slow) in meetings {
-      if quick_drips[at_quick] <= searched_until { continue }
-      bar_lines = follow(quick_drips, slow_drips, meter, at_quick, at_slow)
-      searched_until = bar_lines[bar_lines.size - 1]
-      if bar_lines.size > fewest_bars and searched_until - bar_lines[0] >= briefest {
-        found.push(Rhythm { quick, slow, meter, bar_lines })
-      }
+    for bar_lines in find_stretches(quick_drips, slow_drips, meetings, meter) {
+      found.push(Rhythm { quick, slow, meter, bar_lines })
     }
   }
 
   found
+}
+
+// The bar lines of each stretch in one meter that's long enough to mark.
+fn find_stretches(
+  quick: [Int],
+  slow: [Int],
+  meetings: [(Size, Size)],
+  meter: Meter,
+) -> List<List<Int>> {
+  claim every bar_lines in result {
+    is_long(bar_lines) and is_played(quick, slow, meter, bar_lines)
+  }
+
+  var found = List<List<Int>>()
+  for (at_quick, at_slow) in meetings {
+    // A stretch is followed once, from the meeting that no bar leads up to.
+    if ends_a_bar(quick, slow, meter, at_quick, at_slow) { continue }
+    bar_lines = follow(quick, slow, meter, at_quick, at_slow)
+    if bar_lines.size > fewest_bars and bar_lines[bar_lines.size - 1] - bar_lines[0] >= briefest {
+      found.push(bar_lines)
+    }
+  }
+
+  found
+}
+
+fn ends_a_bar(quick: [Int], slow: [Int], meter: Meter, at_quick: Size, at_slow: Size) -> Bool {
+  at_quick >= meter.quick
+    and at_slow >= meter.slow
+    and quick[at_quick - meter.quick] == slow[at_slow - meter.slow]
+    and begins_a_bar(quick, slow, meter, at_quick - meter.quick, at_slow - meter.slow)
+}
+
+fn begins_a_bar(quick: [Int], slow: [Int], meter: Meter, at_quick: Size, at_slow: Size) -> Bool {
+  is_even(quick, at_quick, meter.quick)
+    and is_even(slow, at_slow, meter.slow)
+    and quick[at_quick + meter.quick] == slow[at_slow + meter.slow]
 }
 
 // The positions in two lists of drips at which they land together.
@@ -125,9 +160,7 @@ fn follow(
 
   var at_quick = first_quick, at_slow = first_slow
   var bar_lines: List<Int> = [quick[at_quick]]
-  while is_even(quick, at_quick, meter.quick)
-      and is_even(slow, at_slow, meter.slow)
-      and quick[at_quick + meter.quick] == slow[at_slow + meter.slow] {
+  while begins_a_bar(quick, slow, meter, at_quick, at_slow) {
     invariant bar_lines.last() == quick[at_quick] and quick[at_quick] == slow[at_slow]
 
     // Each bar so far has passed the loop's test.

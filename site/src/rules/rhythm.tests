@@ -13,6 +13,15 @@ test "a bar that limps isn't a rhythm" {
   expect follow([0, 451, 800], [0, 800], :two_one, 0, 0) == [0]
 }
 
+// There's a lone bar from 0 to 30,000, in the middle of which the two land together at 11,000.
+test "a rhythm is marked from its first bar, even if that begins inside a stray one" {
+  quick = [0, 5_500, 11_000, 17_300, 23_600, 30_000, 35_500]
+    + List.filled_by(36, beat => 41_000 + 6_000 * beat)
+  slow = [0, 11_000, 20_500, 30_000] + List.filled_by(22, beat => 41_000 + 10_000 * beat)
+  expect find_stretches(quick, slow, find_meetings(quick, slow), :five_three)
+    == [List.filled_by(9, bar => 11_000 + 30_000 * bar)]
+}
+
 test "colander and saucer go three against two, just after nine" {
   rhythms = find_between(Evening(Plan()), :colander, :saucer).filter(it => it.meter == :three_two)
   expect rhythms.map(it => (it.start() / minute, it.end() / minute)) == [(122, 132)]
