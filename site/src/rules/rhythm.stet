@@ -1,7 +1,10 @@
 // Finds where two dishes drip in rhythm. It looks only at when their drips land.
-import ./clock { minute }
+import ./clock { midnight, minute }
 import ./dish { Dish }
 import ./evening { Evening }
+import ./watching { is_in_order }
+
+part proofs/rhythm
 
 // Two dishes often agree for a few bars by chance. Marking all of those would bury the timeline.
 const fewest_bars = 8
@@ -63,13 +66,51 @@ pub spec fn Rhythm.occurs_in(self, evening: Evening) -> Bool {
     and is_played(evening.landings[Int(@quick)], evening.landings[Int(@slow)], @meter, @bar_lines)
 }
 
+// The same dishes play the same meter for the whole of the other's length. When they're in step,
+// either may be called the quicker.
+pub spec fn Rhythm.covers(self, other: Rhythm) -> Bool {
+  is_same_pair = @quick == other.quick and @slow == other.slow
+  is_swapped = @meter == :unison and @quick == other.slow and @slow == other.quick
+  (is_same_pair or is_swapped)
+    and @meter == other.meter
+    and @start() <= other.start()
+    and other.end() <= @end()
+}
+
+spec fn spans(stretches: [List<Int>], from: Int, to: Int) -> Bool {
+  any lines in stretches {
+    lines.size > 0 and lines[0] <= from and to <= lines[lines.size - 1]
+  }
+}
+
 pub fn find_all(evening: Evening) -> List<Rhythm> {
+  claim never panics
+  claim terminates
+
   // Every marked rhythm really occurs in the drips.
   claim every rhythm in result { rhythm.occurs_in(evening) }
 
+  // Every rhythm that occurs is marked, from its first bar to its last.
+  claim every rhythm: Rhythm {
+    if rhythm.occurs_in(evening) {
+      any marked in result { marked.covers(rhythm) }
+    }
+  }
+
   var found = List<Rhythm>()
-  for quick in Dish.all {
-    for slow in Dish.all {
+  for quicks_done, quick in Dish.all {
+    invariant every rhythm: Rhythm {
+      if Int(searched_as(rhythm).0) < quicks_done { is_marked(rhythm, evening, found) }
+    }
+
+    for slows_done, slow in Dish.all {
+      invariant every rhythm: Rhythm {
+        (one, other) = searched_as(rhythm)
+        if Int(one) < quicks_done or (one == quick and Int(other) < slows_done) {
+          is_marked(rhythm, evening, found)
+        }
+      }
+
       if quick != slow { found.append(find_between(evening, quick, slow)) }
     }
   }
@@ -80,18 +121,40 @@ pub fn find_all(evening: Evening) -> List<Rhythm> {
 
 fn find_between(evening: Evening, quick: Dish, slow: Dish) -> List<Rhythm> {
   require quick != slow
+  claim never panics
   claim every rhythm in result { rhythm.occurs_in(evening) }
+  claim every rhythm: Rhythm {
+    if searched_as(rhythm) == (quick, slow) { is_marked(rhythm, evening, result) }
+  }
 
   quick_drips = evening.landings[Int(quick)]
   slow_drips = evening.landings[Int(slow)]
   meetings = find_meetings(quick_drips, slow_drips)
   var found = List<Rhythm>()
-  for meter in Meter.all {
+  for done, meter in Meter.all {
+    invariant every rhythm in found { rhythm.occurs_in(evening) }
+    invariant every rhythm: Rhythm {
+      if searched_as(rhythm) == (quick, slow) and Int(rhythm.meter) < done {
+        is_marked(rhythm, evening, found)
+      }
+    }
+
     // Two dishes in step would otherwise be found once each way round.
     if meter == :unison and Int(quick) > Int(slow) { continue }
-    for bar_lines in find_stretches(quick_drips, slow_drips, meetings, meter) {
-      found.push(Rhythm { quick, slow, meter, bar_lines })
+    stretches = find_stretches(quick_drips, slow_drips, meetings, meter)
+    rhythms = stretches.map(bar_lines => Rhythm { quick, slow, meter, bar_lines })
+    prove every rhythm: Rhythm {
+      if searched_as(rhythm) == (quick, slow)
+          and rhythm.meter == meter
+          and rhythm.occurs_in(evening) {
+        is_marked(rhythm, evening, rhythms)
+      }
+    } by {
+      prove is_played(quick_drips, slow_drips, meter, rhythm.bar_lines)
+      prove spans(stretches, rhythm.start(), rhythm.end())
     }
+
+    found.append(rhythms)
   }
 
   found
@@ -104,12 +167,24 @@ fn find_stretches(
   meetings: [(Size, Size)],
   meter: Meter,
 ) -> List<List<Int>> {
+  proved require are_drips(quick) and are_drips(slow) and are_the_meetings(meetings, quick, slow)
+  claim never panics
   claim every bar_lines in result {
     is_long(bar_lines) and is_played(quick, slow, meter, bar_lines)
   }
 
+  claim every lines: List<Int> {
+    if is_long(lines) and is_played(quick, slow, meter, lines) {
+      spans(result, lines[0], lines[lines.size - 1])
+    }
+  } by {
+    none_is_missed(meetings, result, quick, slow, meter, lines)
+  }
+
   var found = List<List<Int>>()
-  for (at_quick, at_slow) in meetings {
+  for done, (at_quick, at_slow) in meetings {
+    invariant are_searched(meetings[..done], found, quick, slow, meter)
+
     // A stretch is followed once, from the meeting that no bar leads up to.
     if ends_a_bar(quick, slow, meter, at_quick, at_slow) { continue }
     bar_lines = follow(quick, slow, meter, at_quick, at_slow)
@@ -122,6 +197,10 @@ fn find_stretches(
 }
 
 fn ends_a_bar(quick: [Int], slow: [Int], meter: Meter, at_quick: Size, at_slow: Size) -> Bool {
+  proved require are_drips(quick) and are_drips(slow) and meet(quick, slow, at_quick, at_slow)
+  claim never panics
+  claim result == is_bar(quick, slow, meter, at_quick - meter.quick, at_slow - meter.slow)
+
   at_quick >= meter.quick
     and at_slow >= meter.slow
     and quick[at_quick - meter.quick] == slow[at_slow - meter.slow]
@@ -129,6 +208,10 @@ fn ends_a_bar(quick: [Int], slow: [Int], meter: Meter, at_quick: Size, at_slow: 
 }
 
 fn begins_a_bar(quick: [Int], slow: [Int], meter: Meter, at_quick: Size, at_slow: Size) -> Bool {
+  proved require are_drips(quick) and are_drips(slow) and meet(quick, slow, at_quick, at_slow)
+  claim never panics
+  claim result == is_bar(quick, slow, meter, at_quick, at_slow)
+
   is_even(quick, at_quick, meter.quick)
     and is_even(slow, at_slow, meter.slow)
     and quick[at_quick + meter.quick] == slow[at_slow + meter.slow]
@@ -136,9 +219,22 @@ fn begins_a_bar(quick: [Int], slow: [Int], meter: Meter, at_quick: Size, at_slow
 
 // The positions in two lists of drips at which they land together.
 fn find_meetings(one: [Int], other: [Int]) -> List<(Size, Size)> {
+  proved require is_in_order(one) and is_in_order(other)
+  claim are_the_meetings(result, one, other)
+
   var meetings = List<(Size, Size)>(), at_other = 0
   for at_one, time in one {
-    while at_other < other.size and other[at_other] < time { at_other += 1 }
+    invariant has_meetings_before(at_one, meetings, one, other)
+    invariant 0 <= at_other <= other.size
+    invariant at_other == 0 or (at_one > 0 and other[at_other - 1] < one[at_one - 1])
+
+    while at_other < other.size and other[at_other] < time {
+      invariant 0 <= at_other <= other.size
+      invariant at_other == 0 or other[at_other - 1] < time
+
+      at_other += 1
+    }
+
     if at_other < other.size and other[at_other] == time { meetings.push((at_one, at_other)) }
   }
 
@@ -156,12 +252,24 @@ fn follow(
   require first_quick < quick.size
     and first_slow < slow.size
     and quick[first_quick] == slow[first_slow]
+  proved require are_drips(quick) and are_drips(slow)
+  spec run = run_from(quick, slow, meter, first_quick, first_slow)
+  claim never panics
+  claim terminates
   claim is_played(quick, slow, meter, result)
+  claim result.size == run.bars + 1
+    and result[0] == quick[first_quick]
+    and result[run.bars] == run.end
 
   var at_quick = first_quick, at_slow = first_slow
   var bar_lines: List<Int> = [quick[at_quick]]
   while begins_a_bar(quick, slow, meter, at_quick, at_slow) {
     invariant bar_lines.last() == quick[at_quick] and quick[at_quick] == slow[at_slow]
+
+    invariant meet(quick, slow, at_quick, at_slow) and bar_lines[0] == quick[first_quick]
+    invariant run_from(quick, slow, meter, at_quick, at_slow)
+      == Run { bars: run.bars + 1 - bar_lines.size, end: run.end }
+    decreases quick.size - at_quick
 
     // Each bar so far has passed the loop's test.
     invariant is_played(quick, slow, meter, bar_lines)
@@ -175,6 +283,9 @@ fn follow(
 }
 
 fn is_even(drips: [Int], first: Size, beats: Beats) -> Bool {
+  proved require are_drips(drips)
+  claim never panics
+  claim result == keeps_time(drips, first, beats)
   claim if result {
     first + beats < drips.size and fills_bar(drips, beats, drips[first], drips[first + beats])
   }
