@@ -13,22 +13,75 @@ pub data Entry { at: Int, sight: Sight }
 // An eclipse or a pour is over in a blink, so it's announced for this long before and after.
 pub const fanfare = 4 * second
 
+spec fn Entry.occurs_in(self, evening: Evening, rhythms: [Rhythm]) -> Bool {
+  match @sight {
+    :rhythm(rhythm) => rhythms.has(rhythm) and @at == rhythm.start()
+    :eclipse => eclipse.is_at(evening, @at)
+    :pour => evening.has_pour(@at)
+    :last_drip(dish) => is_last_drip(evening, dish, @at)
+    :change => any change in evening.plan.changes { change.at == @at }
+  }
+}
+
+// No drip follows this one, though there's time before midnight for even the slowest.
+spec fn is_last_drip(evening: Evening, dish: Dish, at: Int) -> Bool {
+  evening.has_drip(dish, at)
+    and at + slowest + fall_time < midnight
+    and every later in at + 1..=midnight { not evening.has_drip(dish, later) }
+}
+
 pub fn compile(evening: Evening, rhythms: [Rhythm]) -> List<Entry> {
-  var entries = evening.plan.changes.map(change => Entry { at: change.at, sight: :change })
-  for rhythm in rhythms {
-    entries.push(Entry { at: rhythm.start(), sight: :rhythm(rhythm) })
+  claim never panics
+  claim terminates
+
+  // All that's listed really occurs, and all that occurs is listed, in order.
+  claim every entry in result { entry.occurs_in(evening, rhythms) }
+  claim every entry: Entry {
+    if entry.occurs_in(evening, rhythms) { result.has(entry) }
   }
 
-  for at in eclipse.find_all(evening) { entries.push(Entry { at, sight: :eclipse }) }
-  for at in evening.pours { entries.push(Entry { at, sight: :pour }) }
-  for dish in Dish.all {
-    if evening.landings[Int(dish)].last() is some(at) and at + slowest + fall_time < midnight {
-      entries.push(Entry { at, sight: :last_drip(dish) })
-    }
+  claim every at in 1..result.size { result[at - 1].at <= result[at].at }
+
+  var entries = evening.plan.changes.map(change => Entry { at: change.at, sight: :change })
+  entries += rhythms.map(rhythm => Entry { at: rhythm.start(), sight: :rhythm(rhythm) })
+  entries += eclipse.find_all(evening).map(at => Entry { at, sight: :eclipse })
+  entries += evening.pours.map(at => Entry { at, sight: :pour })
+  entries += last_drips(evening)
+  prove every at: Int {
+    if evening.has_pour(at) { evening.pours.has(at) }
+  }
+
+  prove every entry: Entry {
+    if entry.occurs_in(evening, rhythms) { entries.has(entry) }
+  } by {
+    cases entry.sight
   }
 
   entries.sort_by(entry => entry.at)
   entries
+}
+
+fn last_drips(evening: Evening) -> List<Entry> {
+  claim every entry in result {
+    entry.sight is :last_drip(dish) and is_last_drip(evening, dish, entry.at)
+  }
+
+  claim every entry: Entry {
+    if entry.sight is :last_drip(dish) and is_last_drip(evening, dish, entry.at) {
+      result.has(entry)
+    }
+  }
+
+  Dish.all.filter_map(dish => Entry { at: try last_drip(evening, dish), sight: :last_drip(dish) })
+}
+
+// This is none if the dish may still be dripping at midnight.
+fn last_drip(evening: Evening, dish: Dish) -> Int? {
+  claim never panics
+  claim every at: Int { (result == at) == is_last_drip(evening, dish, at) }
+
+  last = try evening.landings[Int(dish)].last()
+  if last + slowest + fall_time < midnight { last } else { none }
 }
 
 pub fn Entry.is_rare(self) -> Bool { @sight is :eclipse | :pour }

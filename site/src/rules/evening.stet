@@ -93,6 +93,10 @@ pub spec fn Evening.has_drip(self, dish: Dish, time: Int) -> Bool {
   0 <= time <= midnight and watched_until(@plan, time).lands(dish, time)
 }
 
+pub spec fn Evening.has_pour(self, time: Int) -> Bool {
+  0 <= time <= midnight and watched_until(@plan, time).pours(time)
+}
+
 // When a dish's drips land, after `from` and up to `to`.
 pub fn Evening.landings_between(self, dish: Dish, from: Int, to: Int) -> [Int] {
   require from <= to
