@@ -12,7 +12,11 @@ pub fn find_all(evening: Evening) -> List<Int> {
   claim every time: Int { result.has(time) == is_at(evening, time) }
 
   // Any dish's drips would do, and the ladle has the fewest.
-  evening.landings[Int(Dish.ladle)].filter(time => Dish.all.all(dish => lands(evening, dish, time)))
+  evening.landings[Int(Dish.ladle)].filter(time => all_land(evening, time))
+}
+
+pub fn all_land(evening: Evening, time: Int) -> Bool {
+  Dish.all.all(dish => lands(evening, dish, time))
 }
 
 fn lands(evening: Evening, dish: Dish, time: Int) -> Bool {
