@@ -8,6 +8,8 @@ pub data Braid { rhythm: Rhythm, y: F64 }
 // Braids go between the lanes, where they hide no ribbon. Each takes the gap nearest to its two
 // dishes that another braid isn't using.
 pub fn lay_out(rhythms: [Rhythm]) -> List<Braid> {
+  claim result.map(braid => braid.rhythm) == rhythms
+
   gaps = List.filled_by(dish_count - 1, gap => lane(:colander) + (F64(gap) + 0.5) * lane_height)
   var braids = List<Braid>()
   for rhythm in rhythms {

@@ -6,6 +6,7 @@ import ../rules/words
 import ../state/arranging
 import ../state/moment
 import ./paper { Paper }
+import ./sights
 
 // Each is about 36 across, with its middle at the origin.
 pub view Doodle(sight: Sight) {
@@ -35,26 +36,13 @@ pub view Doodle(sight: Sight) {
 }
 
 pub view Doodles(paper: Paper) {
-  live entries = arranging.entries.filter(
-    entry => entry.sight is not :rhythm(_) and paper.start <= entry.at <= paper.end()
-  )
+  live shown = sights.in_view(arranging.entries, paper)
+  live doodled = sights.doodled(arranging.entries, paper)
 
-  for at, entry in @entries key at {
+  for at, entry in @shown key at {
     if entry.is_rare() { <path class="plumb" d="M{paper.x(entry.at)} 38 V204"/> }
   }
-  for at, entry in thinned(@entries, paper) key at { <Marker entry={entry} x={paper.x(entry.at)}/> }
-}
-
-// Sights of one kind that would be drawn on top of each other share the first one's doodle.
-fn thinned(entries: [Entry], paper: Paper) -> List<Entry> {
-  var kept = List<Entry>()
-  for entry in entries {
-    is_covered =
-      kept.any(other => other.sight == entry.sight and paper.pixels(entry.at - other.at) < 20.0)
-    if not is_covered { kept.push(entry) }
-  }
-
-  kept
+  for at, entry in @doodled key at { <Marker entry={entry} x={paper.x(entry.at)}/> }
 }
 
 view Marker(entry: Entry, x: F64) {
