@@ -18,13 +18,23 @@ fn nearest(time: Int, span: Int, lead: Int) -> Lens {
   }
 }
 
-pub fn centred(time: Int, span: Int) -> Lens { nearest(time, span, span / 2) }
+pub fn centred(time: Int, span: Int) -> Lens {
+  claim result.time == time.clamp(0, midnight)
+
+  nearest(time, span, span / 2)
+}
 
 // Moves the moment. The timeline stays still unless the moment pushes one of its ends.
-pub fn Lens.scrubbed_to(self, time: Int) -> Lens { nearest(time, @span, time - @start) }
+pub fn Lens.scrubbed_to(self, time: Int) -> Lens {
+  claim result.time == time.clamp(0, midnight) and result.span == @span
+
+  nearest(time, @span, time - @start)
+}
 
 // Moves the moment on. Once it has passed the middle, the timeline scrolls along with it.
 pub fn Lens.played_for(self, elapsed: Int) -> Lens {
+  claim result.time == max(0, min(@time + elapsed, midnight)) and result.span == @span
+
   lead = @time - @start
   nearest(@time + elapsed, @span, max(lead, min(lead + elapsed, @span / 2)))
 }

@@ -22,6 +22,9 @@ pub fn write(link: Link) -> Text {
 }
 
 pub fn parse(text: Str) -> Link? {
+  claim never panics
+  claim terminates
+
   parts = text.split('-').list()
   if parts.size < 2 { return none }
   var plan = Plan()

@@ -5,6 +5,8 @@ import ./rack { Rack }
 pub data Change { at: Time, rack: Rack }
 
 pub type Plan { pub readonly changes: List<Change> }
+  // The changes are in order, which `rack_at` relies on.
+  claim every later in 1..@changes.size { @changes[later - 1].at < @changes[later].at }
 
 pub fn Plan.new() -> Plan { Plan { changes: [] } }
 
