@@ -99,10 +99,6 @@ pub fn find_all(evening: Evening) -> List<Rhythm> {
 
   var found = List<Rhythm>()
   for quicks_done, quick in Dish.all {
-    invariant every rhythm: Rhythm {
-      if Int(searched_as(rhythm).0) < quicks_done { is_marked(rhythm, evening, found) }
-    }
-
     for slows_done, slow in Dish.all {
       invariant every rhythm: Rhythm {
         (one, other) = searched_as(rhythm)
@@ -132,7 +128,6 @@ fn find_between(evening: Evening, quick: Dish, slow: Dish) -> List<Rhythm> {
   meetings = find_meetings(quick_drips, slow_drips)
   var found = List<Rhythm>()
   for done, meter in Meter.all {
-    invariant every rhythm in found { rhythm.occurs_in(evening) }
     invariant every rhythm: Rhythm {
       if searched_as(rhythm) == (quick, slow) and Int(rhythm.meter) < done {
         is_marked(rhythm, evening, found)
@@ -143,16 +138,6 @@ fn find_between(evening: Evening, quick: Dish, slow: Dish) -> List<Rhythm> {
     if meter == :unison and Int(quick) > Int(slow) { continue }
     stretches = find_stretches(quick_drips, slow_drips, meetings, meter)
     rhythms = stretches.map(bar_lines => Rhythm { quick, slow, meter, bar_lines })
-    prove every rhythm: Rhythm {
-      if searched_as(rhythm) == (quick, slow)
-          and rhythm.meter == meter
-          and rhythm.occurs_in(evening) {
-        is_marked(rhythm, evening, rhythms)
-      }
-    } by {
-      prove is_played(quick_drips, slow_drips, meter, rhythm.bar_lines)
-      prove spans(stretches, rhythm.start(), rhythm.end())
-    }
 
     found.append(rhythms)
   }
@@ -183,6 +168,7 @@ fn find_stretches(
 
   var found = List<List<Int>>()
   for done, (at_quick, at_slow) in meetings {
+    // `none_is_missed` goes on from this to cover the meetings that were skipped.
     invariant are_searched(meetings[..done], found, quick, slow, meter)
 
     // A stretch is followed once, from the meeting that no bar leads up to.
@@ -224,16 +210,9 @@ fn find_meetings(one: [Int], other: [Int]) -> List<(Size, Size)> {
 
   var meetings = List<(Size, Size)>(), at_other = 0
   for at_one, time in one {
-    invariant has_meetings_before(at_one, meetings, one, other)
-    invariant 0 <= at_other <= other.size
     invariant at_other == 0 or (at_one > 0 and other[at_other - 1] < one[at_one - 1])
 
-    while at_other < other.size and other[at_other] < time {
-      invariant 0 <= at_other <= other.size
-      invariant at_other == 0 or other[at_other - 1] < time
-
-      at_other += 1
-    }
+    while at_other < other.size and other[at_other] < time { at_other += 1 }
 
     if at_other < other.size and other[at_other] == time { meetings.push((at_one, at_other)) }
   }

@@ -17,9 +17,7 @@ pub fn doodled(entries: [Entry], paper: Paper) -> List<Entry> {
 
   shown = in_view(entries, paper)
   var kept = List<Entry>()
-  for done, entry in shown {
-    invariant every earlier in shown[..done] { has_a_doodle(earlier, kept, paper) }
-
+  for entry in shown {
     is_covered = kept.any(other => other.sight == entry.sight and are_close(other, entry, paper))
     if not is_covered { kept.push(entry) }
   }

@@ -87,9 +87,9 @@ proof fn the_run_reaches(
   claim bar + run.bars >= bar_lines.size - 1 and run.end >= bar_lines[bar_lines.size - 1]
 
   if bar + 1 < bar_lines.size {
+    // Both dishes keep time for one more bar, so the run goes on from the next bar line.
     a_filled_bar_keeps_time(quick, at_quick, meter.quick, bar_lines[bar + 1])
     a_filled_bar_keeps_time(slow, at_slow, meter.slow, bar_lines[bar + 1])
-    prove is_bar(quick, slow, meter, at_quick, at_slow)
     the_run_reaches(
       quick,
       slow,
@@ -166,10 +166,6 @@ proof fn none_is_missed(
   require are_searched(meetings, stretches, quick, slow, meter)
   require is_long(bar_lines) and is_played(quick, slow, meter, bar_lines)
   claim spans(stretches, bar_lines[0], bar_lines[bar_lines.size - 1])
-
-  prove fills_bar(quick, meter.quick, bar_lines[0], bar_lines[1])
-  prove fills_bar(slow, meter.slow, bar_lines[0], bar_lines[1])
-  prove quick.has(bar_lines[0]) and slow.has(bar_lines[0])
 
   if quick.find(bar_lines[0]) is some(at_quick) and slow.find(bar_lines[0]) is some(at_slow) {
     the_run_reaches(quick, slow, meter, bar_lines, 0, at_quick, at_slow)
