@@ -37,6 +37,9 @@ test "an eclipse's doodle leads to six splashes at once" {
   expect tab.is_visible("in 1…") and tab.count(css(".falling")) == 6
   wait(0.4s)
   expect tab.is_visible("There!") and tab.count(css(".splash")) == 6
+  expect tab.count(css("#eclipse")) == 1
+  wait(4s)
+  expect tab.count(css("#eclipse")) == 0
 }
 
 test "in a lull the page offers the next sight, if there is one" {

@@ -22,6 +22,21 @@ test "a rhythm is marked from its first bar, even if that begins inside a stray 
     == [List.filled_by(9, bar => 11_000 + 30_000 * bar)]
 }
 
+test "each meter is named for its beats" {
+  numbers = ["one", "two", "three", "four", "five"]
+  for meter in Meter.all {
+    against = "{numbers[meter.quick - 1]} against {numbers[meter.slow - 1]}"
+    expect meter.words == against.replace("one against one", "in step")
+  }
+}
+
+test "a rhythm plays from its first bar line to its last, and a bar line begins its bar" {
+  bar_lines = List.filled_by(9, bar => 100 + 100 * bar)
+  rhythm = Rhythm { quick: :mug, slow: :ladle, meter: :unison, bar_lines }
+  expect [99, 100, 900, 901].filter(time => rhythm.is_playing_at(time)) == [100, 900]
+  expect [199, 200, 900].map(time => rhythm.bar_at(time)) == [(100, 200), (200, 300), (800, 900)]
+}
+
 test "colander and saucer go three against two, just after nine" {
   rhythms = find_between(Evening(Plan()), :colander, :saucer).filter(it => it.meter == :three_two)
   expect rhythms.map(it => (it.start() / minute, it.end() / minute)) == [(122, 132)]

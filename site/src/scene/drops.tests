@@ -1,5 +1,8 @@
 import test_tabs { BrowserTab, css }
-import ../visits { open_at, scrub }
+import ../rules/clock { midnight }
+import ../rules/link { Link }
+import ../rules/plans { pouring_on_the_saucer }
+import ../visits { open_at, open_link, scrub }
 
 with test_tabs
 
@@ -24,4 +27,18 @@ test "the tray fills as the ledger says" {
 
 test "the ladle starts seven eighths full" {
   expect open_at(0).attribute(css(".pool"), "rx") == "40.25"
+}
+
+// The mug stands at (689, 362) and leans 7° to the right, and its near rim is 26 left and 90 up.
+test "a drop splashes on the dish that catches it, or else in the tray" {
+  tab = open_at(2)
+  expect tab.attribute(css("#drips-teapot .splash"), "transform") == "translate(673.8 269.3)"
+  expect (tab.attribute(css("#drips-plate .splash"), "transform") else "").ends_with(" 471.0)")
+}
+
+// The saucer stands at (993, 362) and leans 21° to the left, and its near rim is 40 left and 55 up.
+test "a pour from the top shelf streams onto the dish beneath" {
+  tab = open_link(link.write(Link { time: 316_500, span: midnight, plan: pouring_on_the_saucer() }))
+  expect tab.count(css(".stream")) == 1
+  expect tab.attribute(css("#drips-ladle .splash"), "transform") == "translate(936.3 324.8)"
 }

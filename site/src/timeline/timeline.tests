@@ -89,6 +89,7 @@ test "every pour has its doodle and its wake, and every listed rhythm has its br
   )
   expect doodles == ["135.5", "222.1", "338.7", "512.7", "905.4"].map(x => "translate({x} 19)")
   expect tab.count(css(".wake")) == 5
+  expect tab.count(css(".wake[d^='M135.'], .wake[d^='M905.']")) == 2
   rhythms = tab.texts(css("#tonight li")).count(row => row.contains(", for"))
   expect rhythms > 20 and tab.count(css(".braid")) == rhythms
 }
