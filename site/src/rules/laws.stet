@@ -78,11 +78,8 @@ spec fn swells_at_its_pace(
   now: Time,
 ) -> Bool {
   is_roused = before.swelling(dish) is none and any other: Dish { before.lands(other, now) }
-  if is_roused or after.swelling(dish) != before.swelling(dish) {
-    begins_a_drop(after, rack, dish, now)
-  } else {
-    true
-  }
+  carries_on = not is_roused and after.swelling(dish) == before.swelling(dish)
+  carries_on or begins_a_drop(after, rack, dish, now)
 }
 
 // The dish has a new drop, whose pace is set by its water, its tilt and the latest pour. Or it has

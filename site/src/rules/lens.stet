@@ -41,7 +41,7 @@ pub fn Lens.played_for(self, elapsed: Int) -> Lens {
 
 // Zooms about the moment, which keeps its place on the screen.
 pub fn Lens.zoomed_to(self, span: Int) -> Lens {
-  claim result.time == @time
+  claim result.time == @time and result.span == span.clamp(shortest_span, midnight)
 
   length = span.clamp(shortest_span, midnight)
   nearest(@time, length, (@time - @start) * length / @span)

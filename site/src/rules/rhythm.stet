@@ -137,9 +137,7 @@ fn find_between(evening: Evening, quick: Dish, slow: Dish) -> List<Rhythm> {
     // Two dishes in step would otherwise be found once each way round.
     if meter == :unison and Int(quick) > Int(slow) { continue }
     stretches = find_stretches(quick_drips, slow_drips, meetings, meter)
-    rhythms = stretches.map(bar_lines => Rhythm { quick, slow, meter, bar_lines })
-
-    found.append(rhythms)
+    found.append(stretches.map(bar_lines => Rhythm { quick, slow, meter, bar_lines }))
   }
 
   found
