@@ -27,27 +27,48 @@ ready. That's why rhythms last for minutes, and why tilting one dish changes eve
 ## The rules that it keeps
 
 The rules are in site/src/rules/, which has no vars or views. These are **proved** for every way of
-arranging the rack, supposing that the code returns. That it doesn't panic or hang is only tested.
+arranging the rack, from seven until midnight. `stet prove --list-claims` prints the claims.
 
 - **A moment is identical however you reach it.** The water and the drops that are looked up for a
   time are those that you'd get by sitting through every millisecond since seven. A change to the
   rack leaves them as they were at every earlier time.
 - **Every drop is accounted for.** Those on the dishes, in the tray and evaporated always add up to
   33,300. A falling drop counts as its dish's until it lands.
-- **Every rhythm that's found really occurs in the drips.** Its two dishes land on the same
-  millisecond at each bar line, for at least eight bars and three minutes. In each bar they drip just
-  as many times as it says, with every gap within an eighth of an even beat. The lists of drips that
-  it's found in have none missing and none made up.
-- At every eclipse that's found, all six drips land on the same millisecond.
-- No two dishes share a peg, and zooming never changes the moment.
+- **Each drop that lets go lands exactly once,** 400 ms later, unless midnight comes first. Nothing
+  else lands. Water moves only by drying in a draft, or by landing: on the dish that it was leaning
+  over from the top shelf, or else in the tray. If the dishes are moved as it falls, it lands on
+  whatever is there by then. That all goes for pours too.
+- **A full ladle tips in place of its next drip, and every pour wakes the rack.** Each new drop's
+  pace comes from its dish's water, its tilt and the time since the latest pour. It's never quicker
+  for the dish being emptier or flatter, or the pour longer ago.
+- **The rhythms that are found are just those that occur in the drips.** In a rhythm, two dishes
+  land on the same millisecond at each bar line, for at least eight bars and three minutes. In each
+  bar they drip just as many times as one of the seven meters says, with every gap within an eighth
+  of an even beat. Every such stretch is found, from its first bar to its last.
+- **Tonight's list has just the sights that occur,** in order: every rhythm that it's given, every
+  change, every pour, every eclipse, and the last drip of each dish that stops over 45.4 seconds
+  before midnight. At an eclipse, all six drips land on the same millisecond.
+- **The drips that are looked up for a stretch of time have none missing and none made up.** Each
+  has one plink, there are no others, and just the pours have a pour's noise.
+- Every rhythm is given a braid. Every other sight in view is given a doodle, or shares one with a
+  sight of its kind that's within 20 pixels.
+- **No arrangement or link can stop the rules.** Reading a link, working out an evening, looking up
+  a moment, and finding its rhythms, sights and plinks all end, and never panic.
+- No two dishes share a peg. Moving or tilting one changes no other, except the one that it swaps
+  with. Scrubbing reaches the moment that's asked for, and zooming never changes it.
 
-These are **only tested**:
+The proofs stop at those values, and take the numbers, such as 400 ms and three minutes, from the
+code's own constants. These are **only tested**:
 
-- That dishes slow as they empty, that water goes to the right place, and that a fed ladle tips and
-  wakes the rack.
-- That rhythms and eclipses are found at all.
-- That the page draws, lists and plays what the rules say, and that a link reads back.
+- Those numbers, how much a dish slows, and how much a pour hurries it.
+- Which drops a shiver shakes loose, and so that there are any rhythms or eclipses to find.
+- That no rhythm is marked twice, and no sight is listed twice.
+- That the page hands the rules the right plan, rhythms and times, and then draws, lists and plays
+  what they say. That includes where a braid or a splash is drawn, which plinks are hushed, and
+  whether one sounds like the tray or a dish.
+- That a link reads back.
 - The pointer, the fingers and the keys.
+- That the rest of the page doesn't panic. Its sums and indexes are **checked at run time**.
 
 Tests check which plinks are played and when, but nobody has listened to them. Briefer rhythms
 aren't marked, so a change that cuts one short can remove the start of its braid from the past,
@@ -56,7 +77,9 @@ though those drips stay as they were.
 ## The code
 
 Beside rules/, site/src/ has state/ for the vars, and scene/, timeline/, panel/ and sound/ for what
-you see and hear.
+you see and hear. Four files in rules/ are only for the proofs: watching.stet says what a moment
+means, laws.stet what has to happen in each millisecond, soundness.stet why a dish always holds the
+water that's landing, and proofs/rhythm.stet why the search misses nothing.
 
 It uses Stet's look, icons, tabs, dialog, toasts, tooltips, shortcuts, data_table, gestures and undo.
 It leaves out two parts that might seem to fit. extra/zoomable enlarges a picture both ways, whereas
