@@ -42,3 +42,17 @@ test "a pour from the top shelf streams onto the dish beneath" {
   expect tab.count(css(".stream")) == 1
   expect tab.attribute(css("#drips-ladle .splash"), "transform") == "translate(936.3 324.8)"
 }
+
+test "a ladle that's moved in mid-pour doesn't stream where none of its water goes" {
+  tab = open_link(link.write(Link { time: 316_500, span: midnight, plan: pouring_on_the_saucer() }))
+  tab.press_in(css("#grip-ladle"), "shift+left")
+  expect tab.count(css(".stream")) == 0
+  tab.click("Undo")
+  expect tab.count(css(".stream")) == 1
+}
+
+test "a drop that the mug has caught doesn't splash in the tray when the mug is moved" {
+  tab = open_at(2)
+  tab.press_in(css("#grip-mug"), "shift+right")
+  expect tab.count(css("#drips-teapot .splash")) == 0
+}
