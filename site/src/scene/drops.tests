@@ -2,6 +2,7 @@ import test_tabs { BrowserTab, css }
 import ../rules/clock { midnight }
 import ../rules/link { Link }
 import ../rules/plans { pouring_on_the_saucer }
+import ../rules/rack { Peg, Rack, Tilt }
 import ../visits { open_at, open_link, scrub }
 
 with test_tabs
@@ -55,4 +56,44 @@ test "a drop that the mug has caught doesn't splash in the tray when the mug is 
   tab = open_at(2)
   tab.press_in(css("#grip-mug"), "shift+right")
   expect tab.count(css("#drips-teapot .splash")) == 0
+}
+
+// The dish on the bottom shelf that a splash is drawn on, or none if it's in the tray.
+fn splashed(transform: Str, rack: Rack) -> Dish? {
+  [x, y] = transform
+      .replace("translate(", "")
+      .replace(")", "")
+      .split(' ')
+      .list()
+      .filter_map(number => number.to_float())
+    else panic("a splash should have a place")
+  if y > geometry.bottom_shelf { return none }
+  peg = 2 * ((x - 385.0) / 152.0).round().to_int_clamped()
+  rack.dish_on(peg) else panic("a splash is in the air")
+}
+
+// The ladle tips at 315,453 ms, and its pour lands at 315,853, with three other dishes' drips.
+type MidPour = Int where 315_453 < it <= 316_300
+
+test "however the rack is changed, water is only drawn landing where it's counted" (
+  moved: Dish,
+  peg: Peg,
+  tilt: Tilt,
+  at: MidPour,
+) {
+  set_time_limit(120s)
+  rack = pouring_on_the_saucer().rack_at(at).moved(moved, peg).tilted(moved, tilt)
+  plan = pouring_on_the_saucer().changed(at, rack)
+  tab = open_link(link.write(Link { time: 316_300, span: 60_000, plan }))
+  for dish in [Dish.ladle, :saucer, :teapot, :plate] {
+    from = plan.rack_at(315_453).spot(dish)
+    catcher = plan.rack_at(315_853).beneath(from)
+    splashes = ["nth-child(1 of .splash)", "nth-child(2 of .splash)"]
+      .map(nth => css("#drips-{dish.name} > :{nth}"))
+      .filter(splash => tab.count(splash) == 1)
+    expect not splashes.is_empty() or rack.beneath(from) != catcher
+    for splash in splashes {
+      expect splashed(tab.attribute(splash, "transform") else "", rack) == catcher
+    }
+  }
 }
