@@ -1,5 +1,6 @@
 // The water in the picture: swelling, falling, splashing and lying in the tray.
 import ../rules/dish { Dish }
+import ../state/arranging
 import ../state/moment
 import ./geometry { Point, Pose, tray_floor }
 import ./motion { Splash, ripe_drop, ripe_radius }
@@ -8,7 +9,6 @@ fn translate(point: Point) -> Text { "translate({point.x.to_fixed(1)} {point.y.t
 
 pub view Drips(dish: Dish, pose: Pose) {
   live lip = geometry.lip(dish, pose, moment.rack.spot(dish).tilt)
-  live swing = motion.swing(moment.kitchen, dish, moment.time)
 
   <g id="drips-{dish.name}" class="pen-{dish.name}">
     if motion.ripeness(moment.kitchen, dish, moment.time) is some(ripeness) {
@@ -20,11 +20,11 @@ pub view Drips(dish: Dish, pose: Pose) {
         <Glints/>
       </g>
     }
-    if motion.splash(moment.kitchen, moment.rack, dish, moment.time) is some(splash) {
+    if motion.splash(moment.kitchen, arranging.plan, dish, moment.time) is some(splash) {
       <SplashMarks splash={splash}/>
     }
-    if @swing > 0.5 {
-      <Stream dish={dish} pose={pose} strength={@swing * 2.0 - 1.0}/>
+    if motion.stream_strength(moment.kitchen, arranging.plan, dish, moment.time) is some(strength) {
+      <Stream dish={dish} pose={pose} strength={strength}/>
     }
   </g>
 }

@@ -45,7 +45,8 @@ test "a pour from the top shelf streams onto the dish beneath" {
 }
 
 test "a ladle that's moved in mid-pour doesn't stream where none of its water goes" {
-  tab = open_link(link.write(Link { time: 316_500, span: midnight, plan: pouring_on_the_saucer() }))
+  time = each(315_800, 316_500)
+  tab = open_link(link.write(Link { time, span: midnight, plan: pouring_on_the_saucer() }))
   tab.press_in(css("#grip-ladle"), "shift+left")
   expect tab.count(css(".stream")) == 0
   tab.click("Undo")

@@ -2,6 +2,7 @@
 import ../rules/dish { Dish }
 import ../rules/drip { fall_time }
 import ../rules/kitchen { Fall, Kitchen }
+import ../rules/plan { Plan }
 import ../rules/rack { Rack }
 import ./geometry { Point, Pose }
 
@@ -43,9 +44,18 @@ pub fn splash_age(kitchen: Kitchen, dish: Dish, time: Int) -> F64? {
 
 pub data Splash { at: Point, age: F64 }
 
-pub fn splash(kitchen: Kitchen, rack: Rack, dish: Dish, time: Int) -> Splash? {
+// A splash or a stream outlasts the millisecond in which its water is counted. It has to end if
+// something else comes beneath it, or that would seem to get the water.
+fn keeps_its_catcher(fall: Fall, plan: Plan, time: Int) -> Bool {
+  time <= fall.lands_at
+    or plan.rack_at(time).beneath(fall.from) == plan.rack_at(fall.lands_at).beneath(fall.from)
+}
+
+pub fn splash(kitchen: Kitchen, plan: Plan, dish: Dish, time: Int) -> Splash? {
   age = try splash_age(kitchen, dish, time)
-  Splash { at: ends_of(try kitchen.last_fall(dish), dish, kitchen, rack).1, age }
+  fall = try kitchen.last_fall(dish)
+  if not keeps_its_catcher(fall, plan, time) { return none }
+  Splash { at: ends_of(fall, dish, kitchen, plan.rack_at(time)).1, age }
 }
 
 // How far over a tipping dish has swung, from 0 to 1. It goes over as its water falls, stays there,
@@ -55,6 +65,16 @@ pub fn swing(kitchen: Kitchen, dish: Dish, time: Int) -> F64 {
   if not fall.is_pour() { return 0.0 }
   share = progress(time, fall.lands_at - fall_time, swing_time) else return 0.0
   min(share * F64(swing_time / fall_time), (1.0 - share) * 3.0).clamp(0.0, 1.0)
+}
+
+// How hard a tipped dish is pouring, up to 1. It pours only from the spot where it tipped.
+pub fn stream_strength(kitchen: Kitchen, plan: Plan, dish: Dish, time: Int) -> F64? {
+  fall = try kitchen.last_fall(dish)
+  strength = swing(kitchen, dish, time) * 2.0 - 1.0
+  is_pouring = strength > 0.0
+    and plan.rack_at(time).spot(dish) == fall.from
+    and keeps_its_catcher(fall, plan, time)
+  if is_pouring { strength } else { none }
 }
 
 pub fn pose(kitchen: Kitchen, rack: Rack, dish: Dish, time: Int) -> Pose {
