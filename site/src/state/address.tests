@@ -52,3 +52,20 @@ test "a link that can't be read says so, and opens the usual evening" {
   tab = open_tab("/#12-oops")
   expect tab.is_visible("That link is too smudged to read.") and clock_of(tab) == "9:03:10"
 }
+
+test "a change is kept even if the page is reloaded at once" {
+  tab = open_tab("/")
+  tab.press_in(css("#grip-mug"), "right")
+  tab.reload()
+  expect visits.pose_of(tab, "mug") == "translate(689 362) rotate(14.0)"
+}
+
+test "a smudged link doesn't take the place of the changes" {
+  tab = open_at(3_600)
+  tab.press_in(css("#grip-mug"), "right")
+  wait(1s)
+  tab.visit("/#12-oops")
+  wait(1s)
+  tab.reload()
+  expect visits.pose_of(tab, "mug") == "translate(689 362) rotate(14.0)"
+}
