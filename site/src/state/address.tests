@@ -1,4 +1,5 @@
 import test_tabs { BrowserTab, css, open_tab, wait }
+import ../rules/plans { five_pours_link }
 import ../visits { clock_of, open_at, scrub }
 
 with test_tabs
@@ -68,4 +69,36 @@ test "a smudged link doesn't take the place of the changes" {
   wait(1s)
   tab.reload()
   expect visits.pose_of(tab, "mug") == "translate(689 362) rotate(14.0)"
+}
+
+type Edit = tilt | swap | undo | redo | rub_out | paste | smudge | go_back
+
+fn make(tab: BrowserTab, step: Edit) {
+  match step {
+    :tilt => tab.click("Tilt the plate right")
+    :swap => tab.press_in(css("#grip-plate"), "shift+right")
+    :undo => tab.click("Undo")
+    :redo => tab.click("Redo")
+    :rub_out => tab.click("Rub out my changes")
+    :paste => tab.visit("/#{five_pours_link}")
+    :smudge => tab.visit("/#12-oops")
+    :go_back => tab.back()
+  }
+}
+
+fn evening_of(tab: BrowserTab) -> List<Text> {
+  tab.texts(css("#tonight li")) + [visits.pose_of(tab, "plate")]
+}
+
+test "straight after anything that touches the plan or the address, a reload keeps the evening" {
+  set_time_limit(120s)
+  tab = open_tab("/")
+  tab.visit("/#3600000-60000-0.123478145523")
+  for label in ["Tilt the plate right", "Tilt the plate right", "Undo"] { tab.click(label) }
+  if each(false, true) { tab.click("Play") }
+  wait(300ms)
+  make(tab, each(Edit.all))
+  before = evening_of(tab)
+  tab.reload()
+  expect evening_of(tab) == before
 }
