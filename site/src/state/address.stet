@@ -3,48 +3,56 @@ import browser
 import router
 import widgets/toasts
 import ../rules/link { Link }
+import ../rules/plan { Plan }
 import ./arranging
 import ./moment
 
-// The fragment that the page last wrote, which it needn't read back.
-var written = ""
+// The fragment that the page last read or wrote, which it needn't read again.
+var known = ""
+
+// The plan that the page last wrote.
+var saved_plan = Plan()
 
 live paused_time = if moment.is_playing { none } else { some(moment.time) }
 
-fn fragment() -> Text {
-  link.write(Link { time: moment.time, span: moment.span, plan: arranging.plan })
+fn save() {
+  @saved_plan = arranging.plan
+  @known = link.write(Link { time: moment.time, span: moment.span, plan: arranging.plan })
+  router.replace("#{@known}")
 }
 
 task read_address {
   restart on router.fragment()
 
-  if router.fragment().is_empty() or router.fragment() == @written { return }
-  @written = ""
-  if link.parse(router.fragment()) is some(found) {
+  if router.fragment() == @known { return }
+  @known = router.fragment()
+  if link.parse(@known) is some(found) {
     arranging.adopt(found.plan)
     moment.pause_at(found.time, found.span)
-  } else {
-    toasts.show("That link is too smudged to read.")
+    return
   }
+
+  if not @known.is_empty() { toasts.show("That link is too smudged to read.") }
+
+  // The address is the only place where the changes are kept.
+  if not arranging.plan.changes.is_empty() { save() }
 }
 
 task write_address {
   restart on arranging.plan, @paused_time
 
-  // This waits for a scrub to settle.
-  await sleep(250ms)
+  // A change to the rack is saved at once, but a scrub is left to settle.
+  if arranging.plan == @saved_plan { await sleep(250ms) }
   is_untouched = arranging.plan.changes.is_empty() and moment.is_playing
   if is_untouched and router.fragment().is_empty() { return }
-  @written = fragment()
-  router.replace("#{@written}")
+  save()
 }
 
 pub action copy_link() {
   skip if running
 
-  @written = fragment()
-  router.replace("#{@written}")
-  if await Clipboard.write("{window.origin}{router.url.cut('#').0}#{@written}") {
+  save()
+  if await Clipboard.write("{window.origin}{router.url.cut('#').0}#{@known}") {
     toasts.show("Copied a link to this very moment.")
   } else {
     toasts.show("This browser wouldn’t copy it, but the link is in the address bar.")
