@@ -102,3 +102,21 @@ test "straight after anything that touches the plan or the address, a reload kee
   tab.reload()
   expect evening_of(tab) == before
 }
+
+test "the address follows a zoom" {
+  tab = open_at(7_200)
+  wait(1s)
+  tab.click("One drop")
+  wait(1s)
+  expect tab.address() == "/#7200000-2000"
+}
+
+test "a reload keeps a moment that was chosen while the evening was playing" {
+  tab = open_at(3_600)
+  tab.click("Play")
+  wait(1s)
+  scrub(tab, 12_600)
+  wait(500ms)
+  tab.reload()
+  expect clock_of(tab) == "10:30:00"
+}
