@@ -120,3 +120,35 @@ test "a reload keeps a moment that was chosen while the evening was playing" {
   tab.reload()
   expect clock_of(tab) == "10:30:00"
 }
+
+test "however a moment is chosen, the address holds it, and then stays put as the evening plays" {
+  tab = open_tab("/")
+  tab.set_frame_rate(10)
+  if each(false, true) { tab.click("Pause") }
+  wait(300ms)
+  (target, key) = each(
+    ("Listen", "left"),
+    ("Listen", "n"),
+    ("Listen", "i"),
+    ("One drop", "enter"),
+    ("9:29, An eclipse", "enter"),
+  )
+  tab.press_in(target, key)
+  (seconds, zoom) = (tab.value("Time of evening").to_int() else panic("no time"), tab.value("Zoom"))
+  wait(300ms)
+  address = tab.address()
+  wait(1s)
+  expect tab.address() == address
+
+  // The evening may play on for the 250 ms before the address is written.
+  saved = link.parse(address.cut('#').1 else "")
+  expect saved is some(found) and 0 <= found.time - seconds * 1_000 < 1_250
+  tab.reload()
+  expect tab.value("Zoom") == zoom
+}
+
+test "the address stays bare while you only watch" {
+  tab = open_tab("/")
+  wait(1s)
+  expect tab.address() == "/"
+}
