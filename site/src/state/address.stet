@@ -13,7 +13,7 @@ var known = ""
 // The plan that the page last wrote.
 var saved_plan = Plan()
 
-live paused_time = if moment.is_playing { none } else { some(moment.time) }
+var opening_choice = moment.choice
 
 fn save() {
   @saved_plan = arranging.plan
@@ -39,11 +39,12 @@ task read_address {
 }
 
 task write_address {
-  restart on arranging.plan, @paused_time
+  restart on arranging.plan, moment.choice, moment.is_playing
 
   // A change to the rack is saved at once, but a scrub is left to settle.
   if arranging.plan == @saved_plan { await sleep(250ms) }
-  is_untouched = arranging.plan.changes.is_empty() and moment.is_playing
+  is_untouched =
+    arranging.plan.changes.is_empty() and moment.is_playing and moment.choice == @opening_choice
   if is_untouched and router.fragment().is_empty() { return }
   save()
 }

@@ -20,6 +20,9 @@ pub type Drag = timeline | dish
 
 var drags = Set<Drag>()
 
+// How far the moment has moved by itself, in all.
+var played = 0
+
 pub live time = @lens.time
 pub live span = @lens.span
 pub live kitchen = arranging.evening.at(@time)
@@ -27,6 +30,9 @@ pub live rack = arranging.plan.rack_at(@time)
 pub live rhythms = arranging.rhythms.filter(rhythm => rhythm.is_playing_at(@time))
 pub live closeness = lenses.closeness(@span)
 pub live speed = if @is_hurrying { hurried_speed } else { 1.0 - 0.75 * @closeness }
+
+// This changes whenever the person moves the moment or zooms, and not as the evening plays.
+pub live choice = (@time - @played, @span)
 
 // The most remarkable thing that's going on. Among rhythms, that's the newest.
 pub live headliner = arranging.entries.first_where(
@@ -76,6 +82,7 @@ pub fn pause_at(time: Int, span: Int) {
 fn play_for(elapsed: Int) {
   before = @time
   @lens = @lens.played_for(elapsed)
+  @played += @time - before
   if not @is_hurrying { listening.hear(before, @time, @speed) }
 }
 
