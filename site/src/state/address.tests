@@ -152,3 +152,13 @@ test "the address stays bare while you only watch" {
   wait(1s)
   expect tab.address() == "/"
 }
+
+test "after a reload, Undo doesn't wipe out every change at a stroke" {
+  tab = open_at(3_600)
+  tab.click("Tilt the plate right")
+  scrub(tab, 7_200)
+  tab.click("Tilt the plate right")
+  tab.reload()
+  tab.press("ctrl+z")
+  expect tab.count(css("#tonight .pencil")) == 2
+}
