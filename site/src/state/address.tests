@@ -162,3 +162,13 @@ test "after a reload, Undo doesn't wipe out every change at a stroke" {
   tab.press("ctrl+z")
   expect tab.count(css("#tonight .pencil")) == 2
 }
+
+test "Undo takes back what's done on this visit, and stops at the evening that it began with" {
+  set_time_limit(120s)
+  tab = visits.open_link("3600000-60000-0.123478145523")
+  before = evening_of(tab)
+  make(tab, each(Edit.tilt, Edit.swap, Edit.rub_out, Edit.paste))
+  expect evening_of(tab) != before
+  tab.click("Undo")
+  expect evening_of(tab) == before and tab.is_disabled("Undo")
+}
