@@ -46,7 +46,12 @@ fn rearrange(rack: Rack, time: Time) {
   @history.change(edit @plan, it => it = it.changed(time, rack))
 }
 
-pub fn adopt(other: Plan) { @history.change(edit @plan, it => it = other) }
+// The plan that a visit begins with isn't a step, or one Undo would rub out all of its changes.
+pub fn adopt(other: Plan) {
+  is_first = @plan.changes.is_empty() and not @history.can_undo() and not @history.can_redo()
+  if is_first { @plan = other } else { @history.change(edit @plan, it => it = other) }
+}
+
 pub fn start_over() { adopt(Plan()) }
 pub fn undo() { @history.undo(edit @plan) }
 pub fn redo() { @history.redo(edit @plan) }
