@@ -112,3 +112,17 @@ test "from close up, each ribbon is as wide as its own dish's drop is ripe" {
   expect (tab.attribute(css(".ribbon.pen-saucer"), "d") else "").contains(" 671.6 73.4 ")
   expect (tab.attribute(css(".ribbon.pen-teapot"), "d") else "").contains(" 671.6 100.5 ")
 }
+
+// Opens the page at nine on a phone, and slides a finger from the middle of the timeline.
+fn swipe(across: F64, down: F64) -> BrowserTab {
+  tab = open_link("7200000-18000000")
+  tab.resize(390, 600)
+  tab.finger_down(timeline, 186.0, 100.0)
+  tab.finger_move(timeline, 186.0 + across, 100.0 + down)
+  tab.finger_up()
+  tab
+}
+
+test "scrolling past the timeline on a phone doesn't lose the moment" {
+  expect clock_of(swipe(0.0, -80.0)) == "9:00:00"
+}
