@@ -126,3 +126,13 @@ fn swipe(across: F64, down: F64) -> BrowserTab {
 test "scrolling past the timeline on a phone doesn't lose the moment" {
   expect clock_of(swipe(0.0, -80.0)) == "9:00:00"
 }
+
+// The middle of a phone's timeline is 9:30, and an hour is 60 pixels.
+test "in any direction, a finger scrubs only if it goes more sideways than up or down" {
+  (side, vertical) = (each(-1.0, 1.0), each(-1.0, 1.0))
+  expect clock_of(swipe(60.0 * side, 80.0 * vertical)) == "9:00:00"
+  expect clock_of(swipe(60.0 * side, 40.0 * vertical))
+    == if side < 0.0 { "8:30:00" } else { "10:30:00" }
+}
+
+test "a tap chooses a moment too" { expect clock_of(swipe(0.0, 0.0)) == "9:30:00" }
