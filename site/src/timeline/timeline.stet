@@ -17,8 +17,10 @@ live sheet = Paper(moment.lens, @width)
 
 var pointers = gestures.Pointers.new()
 
-// This stays true until the last finger of a pinch has lifted.
-var is_pinching = false
+// A pinch stays a pinch until its last finger has lifted.
+type Gesture = undecided | scrub | pinch
+
+var gesture = Gesture.undecided
 
 fn scrub(event: PointerEvent) {
   moment.scrub_to(@sheet.time_at(event.x * @width / event.width))
@@ -36,11 +38,14 @@ fn press(event: PointerEvent) {
 fn drag(event: PointerEvent) {
   motion = @pointers.move(event) else return
   if motion.pointer_count > 1 {
-    @is_pinching = true
+    @gesture = :pinch
     moment.zoom_by(motion.scale)
-  } else if not @is_pinching {
-    scrub(event)
   }
+
+  // A finger that sets off up or down is scrolling the page, though its first moves come here.
+  is_scrolling = event.touch and motion.dy.abs() >= motion.dx.abs()
+  if @gesture == :undecided and not is_scrolling { @gesture = :scrub }
+  if @gesture == :scrub { scrub(event) }
 }
 
 fn lift(event: PointerEvent) {
@@ -50,7 +55,7 @@ fn lift(event: PointerEvent) {
 
 fn finish_gesture() {
   if @pointers.count() > 0 { return }
-  @is_pinching = false
+  @gesture = :undecided
   moment.release(:timeline)
 }
 
