@@ -105,3 +105,10 @@ test "the ledger says where every drop is" {
   expect tab.texts(css(".ledger tbody tr")).has("Teapot dry 0")
   expect tab.texts(css(".ledger tbody tr")).has("Ladle just damp 302")
 }
+
+// With the mug tilted hard left, a rhythm begins at the eclipse at 9,103,914 ms.
+test "the next sight is an eclipse's countdown, even if a rhythm begins at that eclipse" {
+  tab = open_link("9098000-60000-0.123478145023")
+  tab.press("n")
+  expect tab.texts(css(".now h2, .countdown")) == ["An eclipse", "in 4…"]
+}
