@@ -94,3 +94,15 @@ pub fn Entry.is_on_at(self, time: Int) -> Bool {
 pub fn Entry.arrival(self) -> Int {
   if @sight is :rhythm(_) | :change { @at } else { @at - fanfare }
 }
+
+// The sight to go to next.
+pub fn next_after(entries: [Entry], time: Int) -> Entry? {
+  claim if result is some(next) { entries.has(next) and next.arrival() > time }
+
+  // Going there misses the start of nothing that's still to come.
+  claim every entry in entries {
+    if entry.arrival() > time { result is some(next) and next.arrival() <= entry.arrival() }
+  }
+
+  entries.first_where(entry => entry.arrival() > time)
+}

@@ -39,7 +39,7 @@ pub live headliner = arranging.entries.first_where(
   entry => entry.is_rare() and entry.is_on_at(@time)
 ) else arranging.entries.last_where(entry => entry.sight is :rhythm(_) and entry.is_on_at(@time))
 
-pub live next_entry = arranging.entries.first_where(entry => entry.arrival() > @time)
+pub live next_entry = almanac.next_after(arranging.entries, @time)
 
 pub fn go_to(time: Int) { @lens = lenses.centred(time, @span) }
 pub fn scrub_to(time: Int) { @lens = @lens.scrubbed_to(time) }
