@@ -104,5 +104,5 @@ pub fn next_after(entries: [Entry], time: Int) -> Entry? {
     if entry.arrival() > time { result is some(next) and next.arrival() <= entry.arrival() }
   }
 
-  entries.first_where(entry => entry.arrival() > time)
+  entries.filter(entry => entry.arrival() > time).min_by(entry => entry.arrival())
 }
