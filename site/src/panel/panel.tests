@@ -1,4 +1,4 @@
-import test_tabs { css, wait }
+import test_tabs { BrowserTab, css, wait }
 import ../rules/plans { five_pours_link }
 import ../visits { clock_of, open_at, open_link, pose_of, scrub }
 
@@ -111,4 +111,16 @@ test "the next sight is an eclipse's countdown, even if a rhythm begins at that 
   tab = open_link("9098000-60000-0.123478145023")
   tab.press("n")
   expect tab.texts(css(".now h2, .countdown")) == ["An eclipse", "in 4…"]
+}
+
+fn shows_the_focused_row(tab: BrowserTab) -> Bool {
+  tab.bounding_box(css("#tonight :focus")).overlaps(tab.bounding_box(css("#tonight")))
+}
+
+// A rhythm that began ten rows earlier is still playing at 7:28.
+test "a sight that's picked by the keyboard stays in view" {
+  tab = open_link(five_pours_link)
+  tab.press_in(css("#tonight button", showing: "7:28"), "enter")
+  wait(1s)
+  expect shows_the_focused_row(tab)
 }
