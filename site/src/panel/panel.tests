@@ -124,3 +124,26 @@ test "a sight that's picked by the keyboard stays in view" {
   wait(1s)
   expect shows_the_focused_row(tab)
 }
+
+test "wherever the moment goes, the list follows it unless the keyboard is in the list" {
+  tab = open_link("9000000-18000000")
+  (row, key) = each(
+    (css("#tonight li:first-child button"), "right"),
+    (css("#tonight li:last-child button"), "left"),
+  )
+  for _ in 0..12 {
+    tab.press_in(row, key)
+    expect shows_the_focused_row(tab)
+  }
+
+  for _ in 0..12 { tab.press_in("Listen", key) }
+  expect not tab.bounding_box(row).overlaps(tab.bounding_box(css("#tonight")))
+}
+
+test "the list goes on following the evening after a row is picked by the mouse" {
+  tab = open_at(0)
+  tab.click(css("#tonight li:first-child button"))
+  tab.hover("Listen")
+  for _ in 0..10 { tab.press("n") }
+  expect not shows_the_focused_row(tab)
+}
