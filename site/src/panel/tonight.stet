@@ -1,4 +1,5 @@
 // The almanac itself: a list of the evening's sights, each of which can be visited.
+import page
 import ../rules/almanac { Entry }
 import ../rules/clock
 import ../rules/words
@@ -10,6 +11,7 @@ const row_height = 42
 
 pub view Tonight() {
   var is_pointed_at = false
+  var was_tabbed_to = false
   live current =
     arranging.entries.find_where(entry => entry.is_on_at(moment.time) or entry.at > moment.time)
 
@@ -18,10 +20,12 @@ pub view Tonight() {
     run while not @is_pointed_at
     restart on @current
 
+    // A row that was clicked keeps the focus too, but that shouldn't hold the list still.
+    if @was_tabbed_to and page.exists("#tonight :focus") { return }
     Window.scroll("tonight", 0, max((@current else arranging.entries.size) - 1, 0) * row_height)
   }
 
-  <ol id="tonight" on.pointerenter={@is_pointed_at = true} on.pointerleave={@is_pointed_at = false}>
+  <ol id="tonight" on.pointerenter={@is_pointed_at = true} on.pointerleave={@is_pointed_at = false} on.focusin={@was_tabbed_to = page.exists("#tonight :focus-visible")}>
     for at, entry in arranging.entries key at { <Row entry={entry}/> }
   </ol>
 }
