@@ -96,3 +96,9 @@ test "just choosing a dish doesn't rub out a later change" {
   scrub(tab, 9_000)
   expect tab.is_visible("Tilt the mug left") and stance(tab, "plate").contains("level")
 }
+
+test "the browser's key for Back doesn't tilt the dish that has the focus" {
+  tab = open_at(7_200)
+  tab.press_in(css("#grip-mug"), "alt+left")
+  expect stance(tab, "mug").contains("tilted 1 right")
+}
