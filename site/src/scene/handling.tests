@@ -102,3 +102,15 @@ test "the browser's key for Back doesn't tilt the dish that has the focus" {
   tab.press_in(css("#grip-mug"), "alt+left")
   expect stance(tab, "mug").contains("tilted 1 right")
 }
+
+test "an arrow with Alt, Ctrl or Meta is left to the browser, wherever the focus is" {
+  tab = open_at(7_200)
+  for target in ["Listen", "Choose the mug", "Tilt the plate left", css("#grip-plate")] {
+    for held in ["alt", "ctrl", "meta"] {
+      for arrow in ["left", "right", "shift+left", "shift+right"] {
+        tab.press_in(target, "{held}+{arrow}")
+        expect tab.is_disabled("Undo") and clock_of(tab) == "9:00:00"
+      }
+    }
+  }
+}
