@@ -25,7 +25,12 @@ pub view Tonight() {
     Window.scroll("tonight", 0, max((@current else arranging.entries.size) - 1, 0) * row_height)
   }
 
-  <ol id="tonight" on.pointerenter={@is_pointed_at = true} on.pointerleave={@is_pointed_at = false} on.focusin={@was_tabbed_to = page.exists("#tonight :focus-visible")}>
+  <ol
+    id="tonight"
+    on.pointerenter={@is_pointed_at = true}
+    on.pointerleave={@is_pointed_at = false}
+    on.focusin={@was_tabbed_to = page.exists("#tonight :focus-visible")}
+  >
     for at, entry in arranging.entries key at { <Row entry={entry}/> }
   </ol>
 }
