@@ -52,6 +52,7 @@ pub fn let_go() {
 }
 
 fn press_key(dish: Dish, event: KeyEvent) {
+  if event.alt or event.ctrl or event.meta { return }
   side = match event.key {
     "ArrowLeft" => -1
     "ArrowRight" => 1
