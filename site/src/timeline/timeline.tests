@@ -136,3 +136,14 @@ test "in any direction, a finger scrubs only if it goes more sideways than up or
 }
 
 test "a tap chooses a moment too" { expect clock_of(swipe(0.0, 0.0)) == "9:30:00" }
+
+test "a change at the timeline's right end has its doodle" {
+  tab = open_link("7200000-1000000")
+  for _ in 0..51 { tab.press("right") }
+  tab.click("Tilt the plate right")
+  expect tab.count(css(".doodle:has(.pencil)")) == 1
+}
+
+test "a timeline that's zoomed in still reaches midnight" {
+  expect ticks(open_link("17999000-19999")).last() == "12:00:00"
+}
