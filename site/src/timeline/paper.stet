@@ -1,5 +1,5 @@
 // Where times and dishes are on the timeline. Its units are the screen's pixels.
-import ../rules/clock { hour, minute, second }
+import ../rules/clock { hour, midnight, minute, second }
 import ../rules/dish { Dish }
 import ../rules/lens { Lens }
 
@@ -13,6 +13,11 @@ const right_margin = 22.0
 pub data Paper { start: Int, span: Int, left: F64, right: F64 }
 
 pub fn Paper.new(lens: Lens, width: F64) -> Paper {
+  // The paper has the moment on it, and either end of the evening that the lens reaches.
+  claim result.span == lens.span and 0 <= result.start <= lens.time <= result.start + result.span
+  claim if lens.start == 0 { result.start == 0 }
+  claim if lens.start + lens.span == midnight { result.start + result.span == midnight }
+
   // Scrolling by less than half a pixel isn't worth redrawing the ribbons for.
   start = lens.start - lens.start % max(lens.span / 3_000, 1)
   Paper {
