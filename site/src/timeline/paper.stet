@@ -19,9 +19,10 @@ pub fn Paper.new(lens: Lens, width: F64) -> Paper {
   claim if lens.start + lens.span == midnight { result.start + result.span == midnight }
 
   // Scrolling by less than half a pixel isn't worth redrawing the ribbons for.
-  start = lens.start - lens.start % max(lens.span / 3_000, 1)
+  rounded = lens.start - lens.start % max(lens.span / 3_000, 1)
+  must_reach = if lens.start + lens.span == midnight { midnight } else { lens.time }
   Paper {
-    start,
+    start: max(rounded, must_reach - lens.span),
     span: lens.span,
     left: if width < 700.0 { 36.0 } else { 116.0 },
     right: width - right_margin,
