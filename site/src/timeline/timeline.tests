@@ -147,3 +147,14 @@ test "a change at the timeline's right end has its doodle" {
 test "a timeline that's zoomed in still reaches midnight" {
   expect ticks(open_link("17999000-19999")).last() == "12:00:00"
 }
+
+// The mug is still dripping at midnight. The ladle has stopped, and is tilted steeply at 11:30.
+test "a ribbon isn't a thread under the evening's last drop, or a woken dish's first" {
+  (fragment, dish, thread_top) = each(
+    ("17995000-2000", "mug", " 135.5 "),
+    ("16215000-2000-16200000.123478145426", "ladle", " 191.5 "),
+  )
+  tab = open_link(fragment)
+  expect tab.count(css("#drips-{dish} .swelling")) == 1
+  expect not (tab.attribute(css(".ribbon.pen-{dish}"), "d") else "").contains(thread_top)
+}
