@@ -1,3 +1,6 @@
+import ../rules/clock { midnight }
+import ../rules/plans { Move, plan_of }
+
 test "a ribbon thins as its drips slow, and is a thread while they've stopped" {
   drips = [1_400, 5_400, 90_400, 91_400]
   expect width_at(drips, 500, 0.0) == 17.0
@@ -7,4 +10,31 @@ test "a ribbon thins as its drips slow, and is a thread while they've stopped" {
 
 test "from close up, a ribbon swells until its drop lets go" {
   expect [0, 500, 1_000].map(time => width_at([1_400, 2_400], time, 1.0)) == [2.0, 11.5, 2.0]
+}
+
+// How wide a ribbon is drawn at a whole second, from close up.
+fn drawn_width(evening: Evening, dish: Dish, time: Int) -> F64 {
+  path = outline(evening, [], dish, Paper { start: time, span: 2_000, left: 0.0, right: 8.0 })
+  2.0 * (lane(dish) - (path.split(' ').list()[1].to_float() else panic("no top edge")))
+}
+
+test "under any plan, a ribbon is wide while a drop hangs, and a thread once there are no more" (
+  moves: [Move; 4],
+) {
+  set_time_limit(120s)
+  evening = Evening(plan_of(moves))
+  upsets = evening.plan.changes.map(change => Int(change.at)) + evening.pours
+  for from in upsets + [0, midnight - slowest] {
+    for seconds in from / second..=min(from + slowest, midnight) / second by 5 {
+      time = seconds * second
+      kitchen = evening.at(time)
+      for dish in Dish.all {
+        if kitchen.swelling(dish) is not none {
+          expect drawn_width(evening, dish, time) > thread_width
+        } else if evening.landings_between(dish, time, time + slowest + fall_time).is_empty() {
+          expect drawn_width(evening, dish, time) == thread_width
+        }
+      }
+    }
+  }
 }
