@@ -1,7 +1,7 @@
 // The shape of a dish's ribbon. It's wide while the dish drips quickly, and thins as it slows.
-import ../rules/clock { second }
+import ../rules/clock { Time, midnight, second }
 import ../rules/dish { Dish }
-import ../rules/drip { fall_time, slowest }
+import ../rules/drip { Swelling, fall_time, slowest }
 import ../rules/evening { Evening }
 import ../rules/lens
 import ./braid { Braid }
@@ -17,9 +17,11 @@ pub fn outline(evening: Evening, braids: [Braid], dish: Dish, paper: Paper) -> T
   closeness = lens.closeness(paper.span)
   braided = braids.filter(it => it.rhythm.has(dish)).map(it => (it.left(paper), it.right(paper)))
   var top = List<Text>(), bottom = List<Text>()
+  var drop = next_drop(evening, dish, paper.start / step * step)
   for sample in paper.start / step..=paper.end().ceil_div(step) {
-    time = sample * step
-    full_width = width_at(evening.landings[Int(dish)], time, closeness)
+    time = min(sample * step, midnight)
+    if drop is some(earlier) and earlier.due <= time { drop = next_drop(evening, dish, time) }
+    full_width = width_at(drop, time, closeness)
     width = max(full_width * share_in_lane(paper.x(time), braided, paper.approach()), thread_width)
     top.push(point(paper.x(time), lane(dish) - width / 2.0))
     bottom.push(point(paper.x(time), lane(dish) + width / 2.0))
@@ -38,15 +40,33 @@ fn share_in_lane(x: F64, braided: [(F64, F64)], approach: F64) -> F64 {
   share
 }
 
-// From close up, the ribbon swells with each drop and snaps thin as that lets go.
-fn width_at(drips: [Int], time: Int, closeness: F64) -> F64 {
+// The first of a dish's drops that lets go after `time`. Looking up a moment for each would be
+// slow, so it's taken from the landings on either side wherever there are two.
+fn next_drop(evening: Evening, dish: Dish, time: Time) -> Swelling? {
+  drips = evening.landings[Int(dish)]
   next = drips.partition_point(drip => drip - fall_time <= time)
-  lets_go = (drips.get(next) else return thread_width) - fall_time
-  began = if next == 0 { 0 } else { drips[next - 1] - fall_time }
-  if lets_go - began > slowest { return thread_width }
+  if next == drips.size {
+    // Any drop that's still to come lets go too late to land tonight.
+    return evening.at(max(time, midnight - fall_time)).swelling(dish)
+      else evening.at(midnight).swelling(dish)
+  }
 
-  by_pace = min(17.0 * (F64(second) / F64(lets_go - began)).pow(0.55), 21.0)
-  by_swelling = 2.0 + 19.0 * F64(time - began) / F64(lets_go - began)
+  due = drips[next] - fall_time
+  since = if next == 0 { 0 } else { drips[next - 1] - fall_time }
+  if due - since <= slowest { return Swelling { since, due } }
+
+  // The dish had stopped, and something woke it.
+  woken = evening.at(due - 1).swelling(dish) else panic("a drop let go without swelling")
+  Swelling { since: woken.since, due }
+}
+
+// From close up, the ribbon swells with each drop and snaps thin as that lets go.
+fn width_at(next: Swelling?, time: Int, closeness: F64) -> F64 {
+  drop = next else return thread_width
+  if time < drop.since { return thread_width }
+
+  by_pace = min(17.0 * (F64(second) / F64(drop.due - drop.since)).pow(0.55), 21.0)
+  by_swelling = 2.0 + 19.0 * F64(time - drop.since) / F64(drop.due - drop.since)
   by_pace + (by_swelling - by_pace) * closeness
 }
 

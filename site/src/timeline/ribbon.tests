@@ -1,15 +1,18 @@
-import ../rules/clock { midnight }
+import ../rules/plan { Plan }
 import ../rules/plans { Move, plan_of }
 
 test "a ribbon thins as its drips slow, and is a thread while they've stopped" {
-  drips = [1_400, 5_400, 90_400, 91_400]
-  expect width_at(drips, 500, 0.0) == 17.0
-  expect width_at(drips, 2_000, 0.0).is_near(7.93, 0.01)
-  expect width_at(drips, 50_000, 0.0) == 1.0 and width_at(drips, 99_000, 0.0) == 1.0
+  expect width_at(Swelling { since: 0, due: 1_000 }, 500, 0.0) == 17.0
+  expect width_at(Swelling { since: 1_000, due: 5_000 }, 2_000, 0.0).is_near(7.93, 0.01)
+  expect width_at(Swelling { since: 60_000, due: 90_000 }, 50_000, 0.0) == 1.0
+  expect width_at(none, 99_000, 0.0) == 1.0
 }
 
+// The colander's first drop lets go at 848 ms.
 test "from close up, a ribbon swells until its drop lets go" {
-  expect [0, 500, 1_000].map(time => width_at([1_400, 2_400], time, 1.0)) == [2.0, 11.5, 2.0]
+  evening = Evening(Plan())
+  expect [0, 424, 848].map(time => width_at(next_drop(evening, :colander, time), time, 1.0))
+    == [2.0, 11.5, 2.0]
 }
 
 // How wide a ribbon is drawn at a whole second, from close up.
