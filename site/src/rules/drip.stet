@@ -41,6 +41,9 @@ pub fn swelling_time(dish: Dish, drops: Size, tilt: Tilt, calm_for: Size) -> Int
   // A dish stops dripping well before the drafts could dry a hanging drop off it.
   claim if drops < 10 { result is none }
 
+  // A wet dish drips, however it stands.
+  claim if drops >= 350 { result is not none }
+
   if drops == 0 { return none }
   calm_thousandths = 400 + 600 * min(calm_for, settling_time) / settling_time
   time = dish.cling * tilt_percent(tilt.abs()) * calm_thousandths / 100_000 / drops

@@ -60,6 +60,7 @@ pub fn Kitchen.step(edit self, rack: Rack) {
   claim terminates
   claim is_sound(self)
   claim laws.are_kept(old self, self, rack, old @next_event)
+  claim laws.wet_dishes_drip(self)
   claim @next_event > old @next_event and @nothing_lands_between(old @next_event, @next_event)
   claim @next_event <= (old @next_event / draft_interval + 1) * draft_interval
 

@@ -91,3 +91,10 @@ pub spec fn begins_a_drop(kitchen: Kitchen, rack: Rack, dish: Dish, now: Time) -
     else return kitchen.swelling(dish) is none
   kitchen.swelling(dish) is some(drop) and drop.since == now and drop.due == now + time
 }
+
+// The laws above would allow an evening in which nothing ever began to drip.
+pub spec fn wet_dishes_drip(kitchen: Kitchen) -> Bool {
+  every dish: Dish {
+    kitchen.water.on(dish) < 350 or kitchen.swelling(dish) is not none
+  }
+}

@@ -61,6 +61,12 @@ proof fn nothing_is_skipped(plan: Plan, time: Int) {
   if time >= 0 { nothing_is_skipped(plan, time - 1) }
 }
 
+pub proof fn a_wet_dish_never_stops(plan: Plan, now: Time) {
+  claim laws.wet_dishes_drip(watched_until(plan, now))
+
+  if now > 0 { a_wet_dish_never_stops(plan, now - 1) }
+}
+
 // Each drop that lets go lands exactly once, `fall_time` later, and nothing else ever lands.
 pub proof fn each_drop_lands_once(plan: Plan, dish: Dish, now: Time) {
   spec left_at = now - fall_time
