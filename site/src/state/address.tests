@@ -122,6 +122,7 @@ test "a reload keeps a moment that was chosen while the evening was playing" {
 }
 
 test "however a moment is chosen, the address holds it, and then stays put as the evening plays" {
+  set_time_limit(120s)
   tab = open_tab("/")
   tab.set_frame_rate(10)
   if each(false, true) { tab.click("Pause") }

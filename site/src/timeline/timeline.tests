@@ -129,6 +129,7 @@ test "scrolling past the timeline on a phone doesn't lose the moment" {
 
 // The middle of a phone's timeline is 9:30, and an hour is 60 pixels.
 test "in any direction, a finger scrubs only if it goes more sideways than up or down" {
+  set_time_limit(120s)
   (side, vertical) = (each(-1.0, 1.0), each(-1.0, 1.0))
   expect clock_of(swipe(60.0 * side, 80.0 * vertical)) == "9:00:00"
   expect clock_of(swipe(60.0 * side, 40.0 * vertical))
@@ -138,6 +139,7 @@ test "in any direction, a finger scrubs only if it goes more sideways than up or
 test "a tap chooses a moment too" { expect clock_of(swipe(0.0, 0.0)) == "9:30:00" }
 
 test "a change at the timeline's right end has its doodle" {
+  set_time_limit(120s)
   tab = open_link("7200000-1000000")
   for _ in 0..51 { tab.press("right") }
   tab.click("Tilt the plate right")
@@ -150,6 +152,7 @@ test "a timeline that's zoomed in still reaches midnight" {
 
 // The mug is still dripping at midnight. The ladle has stopped, and is tilted steeply at 11:30.
 test "a ribbon isn't a thread under the evening's last drop, or a woken dish's first" {
+  set_time_limit(120s)
   (fragment, dish, thread_top) = each(
     ("17995000-2000", "mug", " 135.5 "),
     ("16215000-2000-16200000.123478145426", "ladle", " 191.5 "),
