@@ -1,4 +1,4 @@
-#timeline { width: 100%; cursor: ew-resize; touch-action: pan-y; will-change: transform }
+#timeline { width: 100%; overflow: visible; cursor: ew-resize; touch-action: pan-y; will-change: transform }
 #playhead { fill: var(--ink) }
 .tick path { stroke: #e6dabd; stroke-width: 2 }
 .tick text { fill: var(--pencil); font-size: 12px; text-anchor: middle }
