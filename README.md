@@ -10,6 +10,20 @@ only been tried in Chromium.
     stet test
     stet prove
 
+## Questions for the owner
+
+1. **May a change redraw the marks in the past?** Earlier drips never change, but a rhythm is marked
+   only if it lasts three minutes. So a change can take a whole braid out of the past, or put one in,
+   with its caption and its hush. Levelling the plate as the page opens does that to the colander and
+   the saucer. Waking a dish takes away its "last drip" too. The alternative is to keep the bars that
+   were already played, and so mark some rhythms of only a few bars.
+2. **Where should a sixth braid go?** There are five gaps between the ribbons. When more rhythms play
+   at once, some braids are drawn over others, as at `#7900000-1800000-4195000.137428125423`. They're
+   all in tonight's list. The alternative is finer braids, or a taller timeline.
+3. **Should the page remember what you picked?** The caption names the newest rhythm that's playing,
+   even if you picked another from the list. And a link doesn't hold the chosen dish, so a close-up
+   always opens on the plate. The alternative is to make both part of the moment, and of its link.
+
 ## Using it
 
 - **Drag along the ribbons** to choose a moment, or pick one from tonight's list. **Listen** turns
@@ -19,7 +33,8 @@ only been tried in Chromium.
 - **Drag a dish** to another peg, or **tilt** it with the curved arrows. A steeper dish drips faster,
   and one on the top shelf feeds whatever it leans toward. Try the plate over the ladle.
 - A change holds from the moment on show, and rubs out any later ones. Undo takes it back.
-- The address holds your changes and the moment, to reload or share. **?** lists the keys.
+- The address holds your changes, and the moment and zoom that you last chose or paused at, to reload
+  or share. Undo reaches back only to when the page was opened. **?** lists the keys.
 
 A drop that lets go sends a shiver along the wire, which can shake loose another that's nearly
 ready. That's why rhythms last for minutes, and why tilting one dish changes every dish's future.
@@ -41,6 +56,8 @@ arranging the rack, from seven until midnight. `stet prove --list-claims` prints
 - **A full ladle tips in place of its next drip, and every pour wakes the rack.** Each new drop's
   pace comes from its dish's water, its tilt and the time since the latest pour. It's never quicker
   for the dish being emptier or flatter, or the pour longer ago.
+- **A wet dish drips.** One that holds 350 drops or more is always growing a drop, which lets go
+  within 45 seconds.
 - **The rhythms that are found are just those that occur in the drips.** In a rhythm, two dishes
   land on the same millisecond at each bar line, for at least eight bars and three minutes. In each
   bar they drip just as many times as one of the seven meters says, with every gap within an eighth
@@ -50,8 +67,9 @@ arranging the rack, from seven until midnight. `stet prove --list-claims` prints
   before midnight. At an eclipse, all six drips land on the same millisecond.
 - **The drips that are looked up for a stretch of time have none missing and none made up.** Each
   has one plink, there are no others, and just the pours have a pour's noise.
-- Every rhythm is given a braid. Every other sight in view is given a doodle, or shares one with a
-  sight of its kind that's within 20 pixels.
+- Every rhythm is given a braid, though another may cover it. Every other sight in view is given a
+  doodle, or shares one with a sight of its kind that's within 20 pixels. The moment is always in view.
+- Of the sights that are still to be reached, the next is the one that has to be reached soonest.
 - **No arrangement or link can stop the rules.** Reading a link, working out an evening, looking up
   a moment, and finding its rhythms, sights and plinks all end, and never panic.
 - No two dishes share a peg. Moving or tilting one changes no other, except the one that it swaps
@@ -60,19 +78,18 @@ arranging the rack, from seven until midnight. `stet prove --list-claims` prints
 The proofs stop at those values, and take the numbers, such as 400 ms and three minutes, from the
 code's own constants. These are **only tested**:
 
-- Those numbers, how much a dish slows, and how much a pour hurries it.
-- Which drops a shiver shakes loose, and so that there are any rhythms or eclipses to find.
+- Those numbers, how much a dish slows, how much a pour hurries it, and how early a sight is reached.
+- That a drop lets go early only when a shiver shakes it loose, and that there are any rhythms or
+  eclipses to find.
 - That no rhythm is marked twice, and no sight is listed twice.
 - That the page hands the rules the right plan, rhythms and times, and then draws, lists and plays
-  what they say. That includes where a braid or a splash is drawn, which plinks are hushed, and
-  whether one sounds like the tray or a dish.
-- That a link reads back.
+  what they say. That includes how wide a ribbon is, where a braid, a splash or a stream is drawn,
+  which plinks are hushed, and whether one sounds like the tray or a dish.
+- That a link reads back, that the address keeps up, and Undo.
 - The pointer, the fingers and the keys.
 - That the rest of the page doesn't panic. Its sums and indexes are **checked at run time**.
 
-Tests check which plinks are played and when, but nobody has listened to them. Briefer rhythms
-aren't marked, so a change that cuts one short can remove the start of its braid from the past,
-though those drips stay as they were.
+Tests check which plinks are played and when, but nobody has listened to them.
 
 ## The code
 
