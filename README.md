@@ -57,7 +57,7 @@ arranging the rack, from seven until midnight. `stet prove --list-claims` prints
   pace comes from its dish's water, its tilt and the time since the latest pour. It's never quicker
   for the dish being emptier or flatter, or the pour longer ago.
 - **A wet dish drips.** One that holds 350 drops or more is always growing a drop, which lets go
-  within 45 seconds.
+  within 45 seconds, unless midnight comes first.
 - **The rhythms that are found are just those that occur in the drips.** In a rhythm, two dishes
   land on the same millisecond at each bar line, for at least eight bars and three minutes. In each
   bar they drip just as many times as one of the seven meters says, with every gap within an eighth
