@@ -21,6 +21,14 @@ pub fn scrub(tab: BrowserTab, seconds: Int) { tab.type("Time of evening", "{seco
 
 pub fn clock_of(tab: BrowserTab) -> Text { tab.texts(role(:timer)).join("") }
 
+// Picks the row of tonight's list that begins with these words.
+pub fn pick_row(tab: BrowserTab, words: Str) {
+  row = tab.texts(css("#tonight li")).find_where(it => it.starts_with(words)) else panic("no row")
+  tab.click(css("#tonight li:nth-child({row + 1}) button"))
+}
+
+pub fn card_of(tab: BrowserTab) -> List<Text> { tab.texts(css(".now h2, .now p")) }
+
 // Where a dish is drawn, and how it's turned.
 pub fn pose_of(tab: BrowserTab, dish: Str) -> Text {
   (tab.attribute(css("#crock-{dish}"), "transform") else "").cut_text(" scale").0
