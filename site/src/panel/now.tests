@@ -1,4 +1,8 @@
-import test_tabs { wait }
+import test_tabs { css, wait }
+import ../rules/almanac { Entry }
+import ../rules/evening { Evening }
+import ../rules/plans { eight_braids_link, plan_in }
+import ../rules/rhythm
 import ../visits { card_of, clock_of, open_at, open_link, pick_row, scrub }
 
 with test_tabs
@@ -21,4 +25,93 @@ test "a pick lasts through a scrub inside its rhythm, and scrubbing back doesn't
   scrub(tab, 8_100)
   expect card_of(tab) == ["Plate and teapot", "five against two, until 9:17"]
   expect card_of(open_link("8100000-60000")) == card_of(tab)
+}
+
+// Under `eight_braids_link`, these rows and seconds are the crowd round the eclipse at 9:11:08.
+type CrowdedRow = Int where 6 <= it <= 17
+type CrowdedSecond = Int where 7_800 <= it <= 8_200
+type Nudge = Int where -3 <= it <= 9
+type Step = pick(CrowdedRow) | next | scrub(CrowdedSecond) | nudge(Nudge) | zoom | choose
+
+fn card_for(entries: [Entry], visited: Entry?, time: Int) -> Text {
+  on = entries.filter(entry => entry.is_on_at(time))
+  rhythms = on.filter(entry => entry.sight is :rhythm(_))
+  shown = on.first_where(entry => entry.sight is :eclipse | :pour)
+    else rhythms.first_where(entry => entry == visited)
+    else rhythms.last()
+    else return "Each in its own time"
+  words.headline(shown.sight)
+}
+
+test "after any steps, the card shows an eclipse, or else the pick, or else the newest rhythm" (
+  first: CrowdedRow,
+  steps: [Step; 8],
+) {
+  set_time_limit(120s)
+  evening = Evening(plan_in(eight_braids_link))
+  entries = almanac.compile(evening, rhythm.find_all(evening))
+  tab = open_link(eight_braids_link)
+  var time = 7_980_000, visited: Entry? = none
+  for step in [Step.pick(first), Step.nudge(6)] + steps[..] {
+    match step {
+      :pick(row) => {
+        tab.click(css("#tonight li:nth-child({row + 1}) button"))
+        (time, visited) = (entries[row].arrival(), some(entries[row]))
+      }
+      :next => {
+        tab.press("n")
+        next = almanac.next_after(entries, time) else panic("there are more sights than steps")
+        (time, visited) = (next.arrival(), some(next))
+      }
+      :scrub(seconds) => time = seconds * 1_000
+      :nudge(seconds) => time = (time / 1_000 + seconds) * 1_000
+      :zoom => tab.press("o")
+      :choose => tab.click("Choose the mug")
+    }
+
+    if step is :pick(_) | :next { tab.click("Pause") }
+    if step is :scrub(_) | :nudge(_) { scrub(tab, time / 1_000) }
+    if visited is some(entry) and not entry.is_on_at(time) { visited = none }
+    expect card_of(tab)[0] == card_for(entries, visited, time)
+  }
+}
+
+// Changes at eleven leave the rhythms at 9:15 as they are.
+test "however the plan changes, the pick ends, and changing it back doesn't restore it" {
+  set_time_limit(120s)
+  (change, back) = each(
+    ("Tilt the plate left", "Undo"),
+    ("Rub out my changes", "Undo"),
+    ("Redo", "Undo"),
+    ("Undo", "Redo"),
+  )
+  tab = open_at(14_400)
+  for label in ["Tilt the plate right", "Tilt the plate right", "Undo"] { tab.click(label) }
+  pick_row(tab, "9:12 Saucer and teapot")
+  scrub(tab, 8_100)
+  expect card_of(tab)[0] == "Saucer and teapot"
+  tab.click(change)
+  expect card_of(tab)[0] != "Saucer and teapot"
+  tab.click(back)
+  expect card_of(tab)[0] == "Plate and teapot"
+}
+
+test "Take me there picks a rhythm, which outlasts whatever leaves the plan as it was" {
+  tab = open_at(0)
+  tab.click("Take me there")
+  scrub(tab, 10)
+  tab.press("ctrl+z")
+  tab.press("ctrl+shift+z")
+  tab.click(css("#grip-mug"))
+  expect card_of(tab)[0] == "Teapot and plate"
+}
+
+// The teapot and the plate fall out of step at 541,512 ms.
+test "a pick ends when the evening plays past it" {
+  tab = open_at(0)
+  tab.press("n")
+  scrub(tab, 541)
+  wait(1s)
+  scrub(tab, 10)
+  expect card_of(tab)[0] == "Colander and saucer"
 }

@@ -11,8 +11,10 @@ pub fn feeding_the_ladle() -> Plan { Plan().changed(123 * minute, Rack().tilted(
 // The plate feeds the ladle from seven, so it tips five times.
 pub const five_pours_link = "0-18000000-0.580612006255"
 
-pub fn five_pours() -> Plan {
-  link.parse(five_pours_link)?.plan else panic("the link should read")
+pub fn five_pours() -> Plan { plan_in(five_pours_link) }
+
+pub fn plan_in(fragment: Str) -> Plan {
+  link.parse(fragment)?.plan else panic("the link should read")
 }
 
 // Just as the ladle first tips, it's lifted to the top shelf, where it leans over the saucer.
