@@ -1,4 +1,4 @@
-import test_tabs { css, wait }
+import test_tabs { BrowserTab, css, wait }
 import ../rules/almanac { Entry }
 import ../rules/evening { Evening }
 import ../rules/plans { eight_braids_link, plan_in }
@@ -43,6 +43,12 @@ fn card_for(entries: [Entry], visited: Entry?, time: Int) -> Text {
   words.headline(shown.sight)
 }
 
+// The slider moves nothing if it's at that second already.
+fn slide(tab: BrowserTab, edit time: Int, seconds: Int) {
+  scrub(tab, seconds)
+  if seconds != time / 1_000 { time = seconds * 1_000 }
+}
+
 test "after any steps, the card shows an eclipse, or else the pick, or else the newest rhythm" (
   first: CrowdedRow,
   steps: [Step; 8],
@@ -63,14 +69,13 @@ test "after any steps, the card shows an eclipse, or else the pick, or else the 
         next = almanac.next_after(entries, time) else panic("there are more sights than steps")
         (time, visited) = (next.arrival(), some(next))
       }
-      :scrub(seconds) => time = seconds * 1_000
-      :nudge(seconds) => time = (time / 1_000 + seconds) * 1_000
+      :scrub(seconds) => slide(tab, edit time, seconds)
+      :nudge(seconds) => slide(tab, edit time, time / 1_000 + seconds)
       :zoom => tab.press("o")
       :choose => tab.click("Choose the mug")
     }
 
     if step is :pick(_) | :next { tab.click("Pause") }
-    if step is :scrub(_) | :nudge(_) { scrub(tab, time / 1_000) }
     if visited is some(entry) and not entry.is_on_at(time) { visited = none }
     expect card_of(tab)[0] == card_for(entries, visited, time)
   }

@@ -90,6 +90,24 @@ pub fn Entry.is_on_at(self, time: Int) -> Bool {
   if @sight is :rhythm(rhythm) { rhythm.is_playing_at(time) } else { (time - @at).abs() <= fanfare }
 }
 
+pub fn Entry.is_of(self, rhythm: Rhythm?) -> Bool { @sight is :rhythm(own) and own == rhythm }
+
+// The sight that the card shows.
+pub fn headliner(entries: [Entry], pick: Rhythm?, time: Int) -> Entry? {
+  claim if result is some(shown) { entries.has(shown) and shown.is_on_at(time) }
+
+  // An eclipse or a pour takes the card, and nothing else takes it from the pick.
+  claim if entries.any(entry => entry.is_on_at(time) and entry.sight is :eclipse | :pour) {
+    result is some(shown) and shown.sight is :eclipse | :pour
+  } else if entries.any(entry => entry.is_on_at(time) and entry.is_of(pick)) {
+    result is some(shown) and shown.is_of(pick)
+  }
+
+  entries.first_where(entry => entry.is_on_at(time) and entry.is_rare())
+    else entries.first_where(entry => entry.is_on_at(time) and entry.is_of(pick))
+    else entries.last_where(entry => entry.is_on_at(time) and entry.sight is :rhythm(_))
+}
+
 // When to get there, to see it from its start.
 pub fn Entry.arrival(self) -> Int {
   if @sight is :rhythm(_) | :change { @at } else { @at - fanfare }

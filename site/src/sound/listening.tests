@@ -71,3 +71,25 @@ test "a plink is timed more finely than the frames" with test_tabs, Speaker = Fa
   wait(1.5s)
   expect Speaker.play.calls[0].args.delay_seconds.is_near(lead_seconds + 0.048, 0.0015)
 }
+
+// Three rhythms are playing at 9:15, and the mug and the ladle are in none of them.
+test "a pick changes no plink and no count" with test_tabs, Speaker = FakeSpeaker {} {
+  var ledgers = List<List<Text>>()
+  tab = open_at(0)
+  tab.click("Listen")
+  for row in ["7:20 Saucer and teapot", "9:12 Saucer and teapot"] {
+    tab.click("tonight")
+    visits.pick_row(tab, row)
+    tab.click("Pause")
+    scrub(tab, 8_100)
+    tab.click("Play")
+    wait(8s)
+    tab.click("Pause")
+    tab.click("every drop")
+    ledgers.push(tab.texts(test_tabs.css(".ledger tr")))
+  }
+
+  plinks = Speaker.play.calls.map(call => call.args.plink)
+  expect plinks.any(plink => plink.is_hushed) and visits.card_of(tab)[0] == "Saucer and teapot"
+  expect plinks[..plinks.size / 2] == plinks[plinks.size / 2..] and ledgers[0] == ledgers[1]
+}

@@ -7,7 +7,7 @@ import ../rules/dish { Dish }
 import ../rules/evening { Evening }
 import ../rules/plan { Plan }
 import ../rules/rack { Peg, Rack, Tilt }
-import ../rules/rhythm
+import ../rules/rhythm { Rhythm }
 
 pub var plan = Plan()
 pub var history = History<Plan>.new()
@@ -15,11 +15,15 @@ pub var history = History<Plan>.new()
 // The dish that has the buttons for tilting.
 pub var chosen = Dish.plate
 
+// The rhythm that the person went to watch. Any change to the plan ends it.
+pub var pick: Rhythm? = none
+
 pub live evening = Evening(@plan)
 pub live rhythms = rhythm.find_all(@evening)
 pub live entries = almanac.compile(@evening, @rhythms)
 
 pub fn choose(dish: Dish) { @chosen = dish }
+pub fn set_pick(picked: Rhythm?) { @pick = picked }
 
 // Moves the chosen dish, if there's such a peg.
 pub fn move_to(peg: Int, time: Time) {
@@ -44,14 +48,22 @@ fn rearrange(rack: Rack, time: Time) {
   }
 
   @history.change(edit @plan, it => it = it.changed(time, rack))
+  @pick = none
 }
 
 // The plan that a visit begins with isn't a step, or one Undo would rub out all of its changes.
 pub fn adopt(other: Plan) {
   is_first = @plan.changes.is_empty() and not @history.can_undo() and not @history.can_redo()
   if is_first { @plan = other } else { @history.change(edit @plan, it => it = other) }
+  @pick = none
 }
 
 pub fn start_over() { adopt(Plan()) }
-pub fn undo() { @history.undo(edit @plan) }
-pub fn redo() { @history.redo(edit @plan) }
+
+pub fn undo() {
+  if @history.undo(edit @plan) { @pick = none }
+}
+
+pub fn redo() {
+  if @history.redo(edit @plan) { @pick = none }
+}

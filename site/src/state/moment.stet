@@ -1,7 +1,7 @@
 // The moment that's on show. All that's drawn follows from its time and the plan.
 import ../rules/almanac { Entry }
 import ../rules/clock { hour, midnight, minute, second }
-import ../rules/lens as lenses
+import ../rules/lens as lenses { Lens }
 import ../sound/listening
 import ./arranging
 import ./screen
@@ -34,23 +34,26 @@ pub live speed = if @is_hurrying { hurried_speed } else { 1.0 - 0.75 * @closenes
 // This changes whenever the person moves the moment or zooms, and not as the evening plays.
 pub live choice = (@time - @played, @span)
 
-// The most remarkable thing that's going on. Among rhythms, that's the newest.
-pub live headliner = arranging.entries.first_where(
-  entry => entry.is_rare() and entry.is_on_at(@time)
-) else arranging.entries.last_where(entry => entry.sight is :rhythm(_) and entry.is_on_at(@time))
-
+pub live headliner = almanac.headliner(arranging.entries, arranging.pick, @time)
 pub live next_entry = almanac.next_after(arranging.entries, @time)
 
-pub fn go_to(time: Int) { @lens = lenses.centred(time, @span) }
-pub fn scrub_to(time: Int) { @lens = @lens.scrubbed_to(time) }
-pub fn zoom_to(span: Int) { @lens = @lens.zoomed_to(span) }
+// Every move of the moment comes through here, so that leaving a picked rhythm ends the pick.
+fn look_through(moved: Lens) {
+  @lens = moved
+  if arranging.pick is some(pick) and not pick.is_playing_at(@time) { arranging.set_pick(none) }
+}
+
+pub fn go_to(time: Int) { look_through(lenses.centred(time, @span)) }
+pub fn scrub_to(time: Int) { look_through(@lens.scrubbed_to(time)) }
+pub fn zoom_to(span: Int) { look_through(@lens.zoomed_to(span)) }
 pub fn zoom_by(factor: F64) { zoom_to((F64(@span) / factor).round().to_int_clamped()) }
 pub fn hold(drag: Drag) { @drags.add(drag) }
 pub fn release(drag: Drag) { @drags.swap_remove(drag) }
 
 // Goes to watch something, from close enough to see its drips.
 pub fn visit(entry: Entry) {
-  @lens = lenses.centred(entry.arrival(), if entry.is_rare() { 20 * second } else { minute })
+  look_through(lenses.centred(entry.arrival(), if entry.is_rare() { 20 * second } else { minute }))
+  arranging.set_pick(if entry.sight is :rhythm(rhythm) { rhythm } else { none })
   @is_hurrying = false
   @is_playing = entry.sight is not :change
 }
@@ -75,13 +78,13 @@ pub fn pause() {
 }
 
 pub fn pause_at(time: Int, span: Int) {
-  @lens = lenses.centred(time, span)
+  look_through(lenses.centred(time, span))
   pause()
 }
 
 fn play_for(elapsed: Int) {
   before = @time
-  @lens = @lens.played_for(elapsed)
+  look_through(@lens.played_for(elapsed))
   @played += @time - before
   if not @is_hurrying { listening.hear(before, @time, @speed) }
 }
