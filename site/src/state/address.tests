@@ -1,6 +1,6 @@
 import test_tabs { BrowserTab, css, open_tab, wait }
 import ../rules/plans { five_pours_link }
-import ../visits { clock_of, open_at, scrub }
+import ../visits { card_of, clock_of, open_at, open_link, pick_row, scrub }
 
 with test_tabs
 
@@ -16,6 +16,13 @@ fn snapshot(tab: BrowserTab) -> List<Text> {
   seen
 }
 
+// Copies a link, and opens it in another browser.
+fn share(tab: BrowserTab) -> BrowserTab {
+  tab.click("Copy a link to this moment")
+  address = tab.copied() else panic("nothing was copied")
+  open_tab("/#{address.cut('#').1 else ""}", browser: "friend")
+}
+
 test "a moment that was played up to looks the same from its link, in another browser" {
   tab = open_at(7_200)
   tab.press_in(css("#grip-plate"), "right")
@@ -26,10 +33,7 @@ test "a moment that was played up to looks the same from its link, in another br
   tab.click("Hurry")
   wait(1s)
   tab.click("Pause")
-  tab.click("Copy a link to this moment")
-  address = tab.copied() else panic("nothing was copied")
-
-  other = open_tab("/#{address.cut('#').1 else ""}", browser: "friend")
+  other = share(tab)
   expect snapshot(other) == snapshot(tab) and clock_of(other).starts_with("9:04")
 }
 
@@ -166,10 +170,28 @@ test "after a reload, Undo doesn't wipe out every change at a stroke" {
 
 test "Undo takes back what's done on this visit, and stops at the evening that it began with" {
   set_time_limit(120s)
-  tab = visits.open_link("3600000-60000-0.123478145523")
+  tab = open_link("3600000-60000-0.123478145523")
   before = evening_of(tab)
   make(tab, each(Edit.tilt, Edit.swap, Edit.rub_out, Edit.paste))
   expect evening_of(tab) != before
   tab.click("Undo")
   expect evening_of(tab) == before and tab.is_disabled("Undo")
+}
+
+test "a reload keeps the ladle's close-up" {
+  tab = open_link("3600000-18000000")
+  tab.click("Choose the ladle")
+  tab.click("One drop")
+  expect tab.is_visible("A drop on the ladle, in slow motion")
+  wait(1s)
+  tab.reload()
+  expect tab.is_visible("A drop on the ladle, in slow motion")
+}
+
+test "a copied link keeps the pick" {
+  tab = open_at(0)
+  pick_row(tab, "9:12 Saucer and teapot")
+  tab.click("Pause")
+  scrub(tab, 8_100)
+  expect card_of(share(tab)) == ["Saucer and teapot", "two against one, until 9:16"]
 }
