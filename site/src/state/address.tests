@@ -195,3 +195,26 @@ test "a copied link keeps the pick" {
   scrub(tab, 8_100)
   expect card_of(share(tab)) == ["Saucer and teapot", "two against one, until 9:16"]
 }
+
+// The moment, the card, the chosen dish and the close-up.
+fn view_of(tab: BrowserTab) -> List<Text> {
+  tab.texts(css(".clock, .now, .caption"))
+    + [tab.name_of(css(".name:has(.chosen)")), tab.attribute(css("#rack"), "viewBox") else ""]
+}
+
+// Going to the change at 9:15 ends the pick without moving the moment.
+test "whatever is chosen last, the address and a copied link show just what the page does" {
+  set_time_limit(120s)
+  tab = open_link("0-60000-8100000.123478145422")
+  pick_row(tab, "9:12 Saucer and teapot")
+  tab.click("Pause")
+  scrub(tab, 8_100)
+  wait(1s)
+  before = view_of(tab)
+  target = each("Choose the ladle", css("#grip-mug"), "One drop", "9:15, You shift the dishes")
+  tab.press_in(target, "enter")
+  wait(1s)
+  expect view_of(tab) != before
+  expect view_of(open_tab(tab.address(), browser: "later")) == view_of(tab)
+  expect view_of(share(tab)) == view_of(tab)
+}
