@@ -36,8 +36,10 @@ only been tried in Chromium.
 - **Drag a dish** to another peg, or **tilt** it with the curved arrows. A steeper dish drips faster,
   and one on the top shelf feeds whatever it leans toward. Try the plate over the ladle.
 - A change holds from the moment on show, and rubs out any later ones. Undo takes it back.
-- The address holds your changes, and the moment and zoom that you last chose or paused at, to reload
-  or share. Undo reaches back only to when the page was opened. **?** lists the keys.
+- The address holds your changes, and the moment, zoom, dish and pick that you last chose or paused
+  at, to reload or share. A link that names no dish opens on the plate, and one whose pick isn't
+  playing at its moment opens with no pick.
+- Undo reaches back only to when the page was opened. **?** lists the keys.
 
 A drop that lets go sends a shiver along the wire, which can shake loose another that's nearly
 ready. That's why rhythms last for minutes, and why tilting one dish changes every dish's future.

@@ -2,13 +2,23 @@
 //
 // In "7400000-60000-7380000.123478145443", the first two numbers are the time and the timeline's
 // span. Each change follows, as its time and then a digit for each dish's peg and for each one's
-// tilt.
+// tilt. Then may come the chosen dish and the pick, as in "-dish.ladle-pick.teapot.plate.1863".
 import ./clock { Time }
 import ./dish { Dish, dish_count }
 import ./plan { Change, Plan }
 import ./rack { Peg, Rack, Spot, Tilt, steepest }
+import ./rhythm { RhythmId }
 
-pub data Link { time: Time, span: Time, plan: Plan }
+// A link that names no dish opens on this one.
+const unnamed_dish = Dish.plate
+
+pub data Link {
+  time: Time,
+  span: Time,
+  plan: Plan,
+  chosen: Dish = unnamed_dish,
+  pick: RhythmId? = none,
+}
 
 pub fn write(link: Link) -> Text {
   var text = "{link.time}-{link.span}"
@@ -18,6 +28,11 @@ pub fn write(link: Link) -> Text {
     for dish in Dish.all { text += "{change.rack.spot(dish).tilt + steepest}" }
   }
 
+  if link.chosen != unnamed_dish { text += "-dish.{link.chosen.name}" }
+  if link.pick is some(pick) {
+    text += "-pick.{pick.quick.name}.{pick.slow.name}.{pick.start}"
+  }
+
   text
 }
 
@@ -25,7 +40,9 @@ pub fn parse(text: Str) -> Link? {
   claim never panics
   claim terminates
 
-  parts = text.split('-').list()
+  (unpicked, pick) = text.cut_text("-pick.")
+  (numbers, dish) = unpicked.cut_text("-dish.")
+  parts = numbers.split('-').list()
   if parts.size < 2 { return none }
   var plan = Plan()
   for part in parts[2..] {
@@ -33,7 +50,19 @@ pub fn parse(text: Str) -> Link? {
     plan = plan.changed(change.at, change.rack)
   }
 
-  Link { time: try parse_time(parts[0]), span: try parse_time(parts[1]), plan }
+  var link = Link { time: try parse_time(parts[0]), span: try parse_time(parts[1]), plan }
+  if dish is some(name) { link.chosen = try Dish.from_name(name) }
+  if pick is some(id) { link.pick = try parse_pick(id) }
+  link
+}
+
+fn parse_pick(text: Str) -> RhythmId? {
+  [quick, slow, start] = text.split('.').list() else return none
+  RhythmId {
+    quick: try Dish.from_name(quick),
+    slow: try Dish.from_name(slow),
+    start: try parse_time(start),
+  }
 }
 
 fn parse_time(text: Str) -> Time? { Time.of(try text.to_int()) }

@@ -32,6 +32,11 @@ pub fn Rhythm.end(self) -> Int { @bar_lines[@bar_lines.size - 1] }
 pub fn Rhythm.is_playing_at(self, time: Int) -> Bool { @start() <= time <= @end() }
 pub fn Rhythm.has(self, dish: Dish) -> Bool { dish == @quick or dish == @slow }
 
+// This much tells a rhythm from the others of its evening.
+pub data RhythmId { quick: Dish, slow: Dish, start: Int }
+
+pub fn Rhythm.id(self) -> RhythmId { RhythmId { quick: @quick, slow: @slow, start: @start() } }
+
 // The start and end of the bar that a time is in, or else of the nearest bar.
 pub fn Rhythm.bar_at(self, time: Int) -> (Int, Int) {
   next = @bar_lines.partition_point(line => line <= time).clamp(1, @bar_lines.size - 1)

@@ -1,4 +1,4 @@
-// Keeps the moment and the plan in the page's address, so that they can be reloaded or shared.
+// Keeps all that the person has chosen in the page's address, so that it can be reloaded or shared.
 import browser
 import router
 import widgets/toasts
@@ -17,7 +17,14 @@ var opening_choice = moment.choice
 
 fn save() {
   @saved_plan = arranging.plan
-  @known = link.write(Link { time: moment.time, span: moment.span, plan: arranging.plan })
+  @known = link.write(Link {
+    time: moment.time,
+    span: moment.span,
+    plan: arranging.plan,
+    chosen: arranging.chosen,
+    pick: arranging.pick?.id(),
+  })
+
   router.replace("#{@known}")
 }
 
@@ -28,7 +35,9 @@ task read_address {
   @known = router.fragment()
   if link.parse(@known) is some(found) {
     arranging.adopt(found.plan)
+    arranging.choose(found.chosen)
     moment.pause_at(found.time, found.span)
+    arranging.set_pick(moment.rhythms.first_where(rhythm => rhythm.id() == found.pick))
     return
   }
 

@@ -50,7 +50,7 @@ test "saving a change doesn't pause the evening" {
   tab = open_tab("/")
   tab.press_in(css("#grip-mug"), "right")
   wait(2.5s)
-  expect clock_of(tab) == "9:03:12" and tab.address().ends_with(".123478145523")
+  expect clock_of(tab) == "9:03:12" and tab.address().ends_with(".123478145523-dish.mug")
 }
 
 test "a link that can't be read says so, and opens the usual evening" {
@@ -217,4 +217,20 @@ test "whatever is chosen last, the address and a copied link show just what the 
   expect view_of(tab) != before
   expect view_of(open_tab(tab.address(), browser: "later")) == view_of(tab)
   expect view_of(share(tab)) == view_of(tab)
+}
+
+test "an old link opens on the plate and with no pick, even in a page that has both" {
+  tab = open_link("10000-2000-dish.ladle-pick.teapot.plate.1863")
+  expect tab.texts(css(".caption, .now h2"))
+    == ["A drop on the ladle, in slow motion", "Teapot and plate"]
+  tab.visit("/#{each("10000-2000", "7391000-2000")}")
+  expect tab.texts(css(".caption, .now h2"))
+    == ["A drop on the plate, in slow motion", "Colander and saucer"]
+}
+
+// This pick is the saucer and the teapot's rhythm at 7:20. At 9:15 they're in another.
+test "a link whose pick isn't playing at its moment opens with no pick" {
+  tab = open_link("8100000-60000-pick.saucer.teapot.1258853")
+  wait(1s)
+  expect card_of(tab)[0] == "Plate and teapot" and tab.address() == "/#8100000-60000"
 }

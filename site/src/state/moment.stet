@@ -23,6 +23,9 @@ var drags = Set<Drag>()
 // How far the moment has moved by itself, in all.
 var played = 0
 
+// Going to a sight can change the pick without moving the moment.
+var sights_visited = 0
+
 pub live time = @lens.time
 pub live span = @lens.span
 pub live kitchen = arranging.evening.at(@time)
@@ -31,8 +34,8 @@ pub live rhythms = arranging.rhythms.filter(rhythm => rhythm.is_playing_at(@time
 pub live closeness = lenses.closeness(@span)
 pub live speed = if @is_hurrying { hurried_speed } else { 1.0 - 0.75 * @closeness }
 
-// This changes whenever the person moves the moment or zooms, and not as the evening plays.
-pub live choice = (@time - @played, @span)
+// This changes whenever the person chooses what to look at, and not as the evening plays.
+pub live choice = (@time - @played, @span, @sights_visited, arranging.chosen)
 
 pub live headliner = almanac.headliner(arranging.entries, arranging.pick, @time)
 pub live next_entry = almanac.next_after(arranging.entries, @time)
@@ -54,6 +57,7 @@ pub fn release(drag: Drag) { @drags.swap_remove(drag) }
 pub fn visit(entry: Entry) {
   look_through(lenses.centred(entry.arrival(), if entry.is_rare() { 20 * second } else { minute }))
   arranging.set_pick(if entry.sight is :rhythm(rhythm) { rhythm } else { none })
+  @sights_visited += 1
   @is_hurrying = false
   @is_playing = entry.sight is not :change
 }
