@@ -234,3 +234,12 @@ test "a link whose pick isn't playing at its moment opens with no pick" {
   wait(1s)
   expect card_of(tab)[0] == "Plate and teapot" and tab.address() == "/#8100000-60000"
 }
+
+test "a link whose changes are out of order is too smudged to read" {
+  tab = open_link("9000000-18000000-7390000.123478145443-3600000.123478145523")
+  expect tab.is_visible("That link is too smudged to read.")
+
+  tab.visit("/#9000000-18000000-3600000.123478145523-7390000.123478145443")
+  expect clock_of(tab) == "9:30:00"
+  expect tab.texts(css("#tonight li:has(.pencil) time")) == ["8:00", "9:03"]
+}
