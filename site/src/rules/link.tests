@@ -31,3 +31,15 @@ test "a link that's cut short or impossible is refused" {
   expect parse("0-2000-5.123478145447") is none  // There's no such tilt.
   expect parse("0-2000-dish.lad") is none and parse("0-2000-pick.teapot.plate") is none
 }
+
+// The first of these racks is the usual one, so some of the changes change nothing.
+test "a link is read just if each change is later than the one before, and then loses none" {
+  racks = [Rack(), Rack().tilted(:plate, 1), Rack().tilted(:mug, 2)]
+  digits = ["123478145423", "123478145443", "123478145523"]
+  changes = List.filled_by(3, _ => (each(0..4), each(0..3)))
+  text = "0-2000" + changes.map(((at, rack)) => "-{at}.{digits[rack]}").join("")
+  expect (parse(text) is not none) == (changes[0].0 < changes[1].0 < changes[2].0)
+  if parse(text) is some(link) {
+    for (at, rack) in changes { expect link.plan.rack_at(at) == racks[rack] }
+  }
+}
