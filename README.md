@@ -38,7 +38,8 @@ only been tried in Chromium.
 - A change holds from the moment on show, and rubs out any later ones. Undo takes it back.
 - The address holds your changes, and the moment, zoom, dish and pick that you last chose or paused
   at, to reload or share. A link that names no dish opens on the plate, and one whose pick isn't
-  playing at its moment opens with no pick.
+  playing at its moment opens with no pick. Unless each change is later than the one before, a link is
+  too smudged to read.
 - Undo reaches back only to when the page was opened. **?** lists the keys.
 
 A drop that lets go sends a shiver along the wire, which can shake loose another that's nearly

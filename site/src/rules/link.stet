@@ -44,9 +44,11 @@ pub fn parse(text: Str) -> Link? {
   (numbers, dish) = unpicked.cut_text("-dish.")
   parts = numbers.split('-').list()
   if parts.size < 2 { return none }
-  var plan = Plan()
+  var plan = Plan(), previous = -1
   for part in parts[2..] {
     change = try parse_change(part)
+    if change.at <= previous { return none }
+    previous = change.at
     plan = plan.changed(change.at, change.rack)
   }
 
