@@ -1,5 +1,5 @@
-import test_tabs { role, wait }
-import ./visits { clock_of, open_at }
+import test_tabs { css, role, wait }
+import ./visits { clock_of, open_at, open_link }
 
 with test_tabs
 
@@ -30,4 +30,18 @@ test "the help opens and closes" {
   expect tab.count(role(:dialog)) == 1
   tab.click("Back to the dishes")
   expect tab.count(role(:dialog)) == 0
+}
+
+test "Space on a dish's name chooses it, and the page stays paused" {
+  tab = open_link("3600000-18000000")
+  tab.press_in("Choose the ladle", "space")
+  expect tab.is_visible("Play")
+  tab.click("One drop")
+  expect tab.is_visible("A drop on the ladle, in slow motion")
+}
+
+test "Space on an eclipse's doodle goes to watch it" {
+  tab = open_link("3600000-18000000")
+  tab.press_in("9:29, An eclipse", "space")
+  expect tab.texts(css(".countdown")) == ["in 4…"] and tab.is_visible("Pause")
 }
