@@ -45,3 +45,21 @@ test "Space on an eclipse's doodle goes to watch it" {
   tab.press_in("9:29, An eclipse", "space")
   expect tab.texts(css(".countdown")) == ["in 4…"] and tab.is_visible("Pause")
 }
+
+// A dish's grip is worked by the arrows, and Enter does nothing there.
+test "Space does just what Enter does on every button that's drawn" {
+  set_time_limit(120s)
+  start = "3600000-18000000-7380000.123478145443"
+  (by_enter, by_space) = (open_link(start), open_link(start))
+  (drawing, button) = (each("#rack", "#timeline"), "[role=button]:not(.grip)")
+  buttons = by_enter.count(css("{drawing} {button}"))
+  expect buttons >= 2
+  for nth in 1..=buttons {
+    target = css("{drawing} :nth-child({nth} of {button})")
+    by_enter.press_in(target, "enter")
+    by_space.press_in(target, "space")
+    wait(300ms)
+    expect by_space.screen() == by_enter.screen()
+    for tab in [by_enter, by_space] { tab.visit("/#{start}") }
+  }
+}
