@@ -58,6 +58,11 @@ view Marker(entry: Entry, x: F64) {
     on.pointerdown={event.stop_propagation()}
     on.click={moment.visit(entry)}
     on.keydown.enter={moment.visit(entry)}
+    on.keydown.space.prevent={
+      // The visit may redraw this doodle away before the shortcuts can see that it had the focus.
+      event.stop_propagation()
+      moment.visit(entry)
+    }
   >
     <circle r={if entry.is_rare() { 18 } else { 11 }} fill="transparent"/>
     <Doodle sight={entry.sight}/>

@@ -118,6 +118,7 @@ view Name(dish: Dish) {
     aria-label="Choose the {dish.name}"
     on.click={arranging.choose(dish)}
     on.keydown.enter={arranging.choose(dish)}
+    on.keydown.space.prevent={arranging.choose(dish)}
     on.pointerdown={event.stop_propagation()}
   >
     <rect
