@@ -22,8 +22,11 @@ pub fn pouring_on_the_saucer() -> Plan {
   five_pours().changed(315_453, five_pours().rack_at(0).moved(:ladle, 7))
 }
 
-// Eight rhythms are playing at this moment, 9:13, and six of them began at about an eclipse at 9:11.
+// Eight rhythms are playing at this moment, 9:13, and six of them began at an eclipse at 9:11.
 pub const eight_braids_link = "7980000-1800000-4195000.137428125423"
+
+// Eleven are playing at this one, 9:41:40, among many eclipses.
+pub const eleven_braids_link = "9700000-60000-5573222.857014460121"
 
 pub data Move { at: Time, dish: Dish, peg: Peg, tilt: Tilt }
 

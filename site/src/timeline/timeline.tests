@@ -1,5 +1,5 @@
 import test_tabs { BrowserTab, css, open_tab, wait }
-import ../rules/plans { five_pours_link }
+import ../rules/plans { eight_braids_link, eleven_braids_link, five_pours_link }
 import ../visits { clock_of, open_at, open_link }
 
 with test_tabs
@@ -160,4 +160,16 @@ test "a ribbon isn't a thread under the evening's last drop, or a woken dish's f
   tab = open_link(fragment)
   expect tab.count(css("#drips-{dish} .swelling")) == 1
   expect not (tab.attribute(css(".ribbon.pen-{dish}"), "d") else "").contains(thread_top)
+}
+
+test "none of eight or eleven braids lies over another, on a laptop or a phone" {
+  set_time_limit(120s)
+  (fragment, playing) = each((eight_braids_link, 8), (eleven_braids_link, 11))
+  tab = open_link(fragment)
+  tab.resize(each(1_280, 390), 800)
+  playhead = tab.bounding_box(css("#playhead"))
+  braids = tab.bounding_boxes(css(".braid .over:last-child"))
+    .filter(box => box.x <= playhead.x + playhead.width / 2.0 <= box.x + box.width)
+  expect braids.size == playing
+  for at, braid in braids { expect not braids[..at].any(other => other.overlaps(braid)) }
 }
