@@ -10,6 +10,9 @@ pub data Braid { rhythm: Rhythm, y: F64 }
 pub fn lay_out(rhythms: [Rhythm]) -> List<Braid> {
   claim result.map(braid => braid.rhythm) == rhythms
 
+  // No braid lies over another while both rhythms play.
+  claim have_room(result)
+
   gaps = List.filled_by(dish_count - 1, gap => lane(:colander) + (F64(gap) + 0.5) * lane_height)
   var braids = List<Braid>()
   for rhythm in rhythms {
@@ -20,6 +23,16 @@ pub fn lay_out(rhythms: [Rhythm]) -> List<Braid> {
   }
 
   braids
+}
+
+spec fn have_room(braids: [Braid]) -> Bool {
+  every later in 0..braids.size {
+    every earlier in 0..later {
+      (one, other) = (braids[earlier], braids[later])
+      max(one.rhythm.start(), other.rhythm.start()) > min(one.rhythm.end(), other.rhythm.end())
+        or (one.y - other.y).abs() >= lane_height
+    }
+  }
 }
 
 pub fn Braid.left(self, paper: Paper) -> F64 { paper.x(@rhythm.start()) }
