@@ -42,6 +42,9 @@ only been tried in Chromium.
   too smudged to read.
 - Undo reaches back only to when the page was opened. **?** lists the keys.
 
+When more than five rhythms play at once, some braids share a gap, and those are drawn finer for
+their whole length. The timeline's height never changes.
+
 A drop that lets go sends a shiver along the wire, which can shake loose another that's nearly
 ready. That's why rhythms last for minutes, and why tilting one dish changes every dish's future.
 
@@ -73,8 +76,10 @@ arranging the rack, from seven until midnight. `stet prove --list-claims` prints
   before midnight. At an eclipse, all six drips land on the same millisecond.
 - **The drips that are looked up for a stretch of time have none missing and none made up.** Each
   has one plink, there are no others, and just the pours have a pour's noise.
-- Every rhythm is given a braid, though another may cover it. Every other sight in view is given a
-  doodle, or shares one with a sight of its kind that's within 20 pixels. The moment is always in view.
+- **No braid lies over another while both rhythms play.** Every rhythm is given a braid, in one of
+  the five gaps between the ribbons. Two that play at once in the same gap get different rows of it.
+- Every other sight in view is given a doodle, or shares one with a sight of its kind that's within
+  20 pixels. The moment is always in view.
 - Of the sights that are still to be reached, the next is the one that has to be reached soonest.
 - **No arrangement or link can stop the rules.** Reading a link, working out an evening, looking up
   a moment, and finding its rhythms, sights and plinks all end, and never panic.

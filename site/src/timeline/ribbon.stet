@@ -70,14 +70,16 @@ fn width_at(next: Swelling?, time: Int, closeness: F64) -> F64 {
   by_pace + (by_swelling - by_pace) * closeness
 }
 
-// A dot for each drip, once there's room to tell them apart.
-pub fn beads(evening: Evening, braids: [Braid], dish: Dish, paper: Paper) -> Text {
+// A dot for each drip, once there's room to tell them apart. This gives those of one size, which
+// are on the braids with this many `rows`. A lane counts as one row.
+pub fn beads(evening: Evening, braids: [Braid], dish: Dish, paper: Paper, rows: Int) -> Text {
   if paper.pixels(second) < 6.0 { return "" }
   var dots = ""
   for time in evening.landings_between(dish, paper.start, paper.end()) {
     playing = braids.filter(braid => braid.rhythm.has(dish) and braid.rhythm.is_playing_at(time))
-    if playing.is_empty() { dots += "M{point(paper.x(time), lane(dish))}h0" }
+    if playing.is_empty() and rows == 1 { dots += "M{point(paper.x(time), lane(dish))}h0" }
     for braid in playing {
+      if braid.rows != rows { continue }
       dots += "M{point(paper.x(time), strand.y_at(braid, dish, paper, time))}h0"
     }
   }

@@ -23,7 +23,8 @@ pub view Ribbons(paper: Paper) {
     if braid.rhythm.is_playing_at(moment.time) {
       <path
         class="highlight"
-        d="M{point(braid.left(paper), braid.y)} {point(braid.right(paper), braid.y)}"
+        style.--rows={braid.rows}
+        d="M{point(braid.left(paper), braid.y())} {point(braid.right(paper), braid.y())}"
       />
     }
   }
@@ -33,23 +34,33 @@ pub view Ribbons(paper: Paper) {
       d={ribbon.outline(arranging.evening, @braids, dish, paper)}
     />
   }
-  for at, braid in @braids key at { <Twists braid={braid} braids={@braids} paper={paper}/> }
-  for dish in Dish.all {
-    beads = ribbon.beads(arranging.evening, @braids, dish, paper)
-    <path class="bead-edges" d={beads}/>
-    <path class="beads pen-{dish.name}" d={beads}/>
+  // Every lead goes beneath every braid, so that it hides none on its way past.
+  for at, braid in @braids key at { <Leads braid={braid} braids={@braids} paper={paper}/> }
+  for at, braid in @braids key at { <Twists braid={braid} paper={paper}/> }
+  for rows in 1..=(@braids.map(braid => braid.rows).max() else 1) {
+    for dish in Dish.all {
+      beads = ribbon.beads(arranging.evening, @braids, dish, paper, rows)
+      <path class="bead-edges" style.--rows={rows} d={beads}/>
+      <path class="beads pen-{dish.name}" style.--rows={rows} d={beads}/>
+    }
   }
 }
 
-view Twists(braid: Braid, braids: [Braid], paper: Paper) {
-  live strands =
-    [braid.rhythm.quick, braid.rhythm.slow].map(dish => Strand(braid, dish, braids, paper))
+view Leads(braid: Braid, braids: [Braid], paper: Paper) {
+  live leads = [braid.rhythm.quick, braid.rhythm.slow].map(dish => (dish, strand.leads(braid, dish, braids, paper)))
 
-  <g class="braid" class.crowded={paper.is_crowded()}>
-    for strand in @strands { <path class="gap" d="{strand.leads}{strand.under}"/> }
-    for strand in @strands {
-      <path class="strand pen-{strand.dish.name}" d="{strand.leads}{strand.under}"/>
-    }
+  <g class.crowded={paper.is_crowded()} style.--rows={braid.rows}>
+    for (dish, path) in @leads key dish { <path class="gap" d={path}/> }
+    for (dish, path) in @leads key dish { <path class="strand pen-{dish.name}" d={path}/> }
+  </g>
+}
+
+view Twists(braid: Braid, paper: Paper) {
+  live strands = [braid.rhythm.quick, braid.rhythm.slow].map(dish => Strand(braid, dish, paper))
+
+  <g class="braid" class.crowded={paper.is_crowded()} style.--rows={braid.rows}>
+    for strand in @strands { <path class="gap" d={strand.under}/> }
+    for strand in @strands { <path class="strand pen-{strand.dish.name}" d={strand.under}/> }
     for strand in @strands { <path class="gap" d={strand.over}/> }
     for strand in @strands {
       <path class="strand over pen-{strand.dish.name}" d={strand.over}/>

@@ -8,22 +8,22 @@ import ./paper { Paper, lane, point }
 const tightest_twist = 9.5
 const swing = 6.5
 
-// Its paths: to and from the braid, and under and over the other strand.
-pub data Strand { key dish: Dish, leads: Text, under: Text = "", over: Text = "" }
+// Its paths, under and over the other strand.
+pub data Strand { key dish: Dish, under: Text = "", over: Text = "" }
 
-// `braids` has the others on the timeline too, since a strand may run straight on to the next.
-pub fn Strand.new(braid: Braid, dish: Dish, braids: [Braid], paper: Paper) -> Strand {
+pub fn Strand.new(braid: Braid, dish: Dish, paper: Paper) -> Strand {
   xs = crossings(braid, paper).map(time => paper.x(time))
-  var strand = Strand { dish, leads: leads(braid, dish, braids, paper) }
+  var strand = Strand { dish }
   for twist in 0..xs.size - 1 {
     (from, to) = (xs[twist], xs[twist + 1])
     if to < paper.left or from > paper.right { continue }
 
     // A strand passes over the other on its way up, and under it on its way down.
     y = peak(braid, dish, twist)
-    (out, back) = (arc(from, braid.y, (from + to) / 2.0, y), arc(to, braid.y, (from + to) / 2.0, y))
-    strand.over += if y < braid.y { out } else { back }
-    strand.under += if y < braid.y { back } else { out }
+    (out, back) =
+      (arc(from, braid.y(), (from + to) / 2.0, y), arc(to, braid.y(), (from + to) / 2.0, y))
+    strand.over += if y < braid.y() { out } else { back }
+    strand.under += if y < braid.y() { back } else { out }
   }
 
   strand
@@ -41,7 +41,7 @@ fn crossings(braid: Braid, paper: Paper) -> List<Int> {
 // The furthest that a strand swings in a twist. The one from the higher lane dips first.
 fn peak(braid: Braid, dish: Dish, twist: Int) -> F64 {
   is_higher = lane(dish) < max(lane(braid.rhythm.quick), lane(braid.rhythm.slow))
-  if is_higher == (twist % 2 == 0) { braid.y + swing } else { braid.y - swing }
+  braid.y() + braid.scale() * if is_higher == (twist % 2 == 0) { swing } else { -swing }
 }
 
 // Very nearly a quarter of a sine wave, from a crossing to a peak.
@@ -49,15 +49,17 @@ fn arc(x: F64, y: F64, peak_x: F64, peak_y: F64) -> Text {
   "M{point(x, y)}Q{point(x + (peak_x - x) * 0.6, peak_y)} {point(peak_x, peak_y)}"
 }
 
-fn leads(braid: Braid, dish: Dish, braids: [Braid], paper: Paper) -> Text {
+// A strand's path to and from its braid. `braids` has the others on the timeline too, since it may
+// run straight on to the next.
+pub fn leads(braid: Braid, dish: Dish, braids: [Braid], paper: Paper) -> Text {
   (left, right) = (braid.left(paper), braid.right(paper))
   is_joined = braids.any(other => runs_on(dish, other, braid, paper))
-  arrival = if is_joined { "" } else { lead(left - paper.approach(), lane(dish), left, braid.y) }
+  arrival = if is_joined { "" } else { lead(left - paper.approach(), lane(dish), left, braid.y()) }
   if braids.first_where(other => runs_on(dish, braid, other, paper)) is some(next) {
-    return "{arrival}M{point(right, braid.y)} {point(next.left(paper), next.y)}"
+    return "{arrival}M{point(right, braid.y())} {point(next.left(paper), next.y())}"
   }
 
-  arrival + lead(right + paper.approach(), lane(dish), right, braid.y)
+  arrival + lead(right + paper.approach(), lane(dish), right, braid.y())
 }
 
 // Whether a dish is in two braids that are too close for it to get back to its lane in between.
@@ -77,7 +79,7 @@ fn lead(lane_x: F64, lane_y: F64, x: F64, y: F64) -> Text {
 pub fn y_at(braid: Braid, dish: Dish, paper: Paper, time: Int) -> F64 {
   times = crossings(braid, paper)
   next = times.partition_point(crossing => crossing <= time)
-  if next == 0 or next == times.size { return braid.y }
+  if next == 0 or next == times.size { return braid.y() }
   share = F64(time - times[next - 1]) / F64(times[next] - times[next - 1])
-  braid.y + (peak(braid, dish, next - 1) - braid.y) * (share * pi).sin()
+  braid.y() + (peak(braid, dish, next - 1) - braid.y()) * (share * pi).sin()
 }
