@@ -31,6 +31,7 @@ only been tried in Chromium.
 - **Pick a rhythm** from the list, by N or by "Take me there", and the card keeps it, but for the few
   seconds of an eclipse or a pour. The pick ends for good when the moment leaves that rhythm, you go
   to another sight, or the plan changes in any way. With no pick, the card shows the newest rhythm.
+  The braid that the card names is ringed.
 - **Zoom** with the slider, the wheel or a pinch. The last of the zoom closes in on one drop of the
   chosen dish, in slow motion.
 - **Drag a dish** to another peg, or **tilt** it with the curved arrows. A steeper dish drips faster,

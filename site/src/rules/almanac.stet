@@ -90,7 +90,7 @@ pub fn Entry.is_on_at(self, time: Int) -> Bool {
   if @sight is :rhythm(rhythm) { rhythm.is_playing_at(time) } else { (time - @at).abs() <= fanfare }
 }
 
-pub fn Entry.is_of(self, rhythm: Rhythm?) -> Bool { @sight is :rhythm(own) and own == rhythm }
+pub fn Entry.is_of(self, rhythm: read Rhythm?) -> Bool { @sight is :rhythm(own) and own == rhythm }
 
 // The sight that the card shows.
 pub fn headliner(entries: [Entry], pick: Rhythm?, time: Int) -> Entry? {

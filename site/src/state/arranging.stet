@@ -23,7 +23,7 @@ pub live rhythms = rhythm.find_all(@evening)
 pub live entries = almanac.compile(@evening, @rhythms)
 
 pub fn choose(dish: Dish) { @chosen = dish }
-pub fn set_pick(picked: Rhythm?) { @pick = picked }
+pub fn set_pick(take picked: Rhythm?) { @pick = picked }
 
 // Moves the chosen dish, if there's such a peg.
 pub fn move_to(peg: Int, time: Time) {

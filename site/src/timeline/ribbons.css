@@ -1,5 +1,7 @@
 /* --rows is how many braids share a gap between the lanes. */
 .highlight { stroke: var(--highlighter); stroke-width: calc(32px / var(--rows)) }
+.highlight.faint { opacity: 0.4 }
+.named { stroke: var(--ink); stroke-width: 2.2 }
 .ribbon { fill: var(--pen) }
 .strand { stroke: var(--pen); stroke-width: calc(5px / var(--rows)) }
 .gap { stroke: var(--paper); stroke-width: calc(7px / var(--rows)); stroke-linecap: butt }

@@ -173,3 +173,33 @@ test "none of eight or eleven braids lies over another, on a laptop or a phone" 
   expect braids.size == playing
   for at, braid in braids { expect not braids[..at].any(other => other.overlaps(braid)) }
 }
+
+// The height of the braid that's ringed.
+fn ringed(tab: BrowserTab) -> F64 {
+  [y, tall] = ["y", "height"].filter_map(name => tab.attribute(css(".named"), name)?.to_float())
+    else panic("a ring should have a place")
+  y + tall / 2.0
+}
+
+// Whether the only braid of this dish's that's in view crosses at this height.
+fn crosses_at(tab: BrowserTab, dish: Str, y: F64) -> Bool {
+  (tab.attribute(css(".over.pen-{dish}"), "d") else "").contains(" {y}Q")
+}
+
+// At 9:15 the teapot is in three rhythms, with the saucer, the colander and the plate.
+test "the braid that the card names stands out from the others that are playing" {
+  tab = open_link("8100000-60000")
+  expect crosses_at(tab, "plate", ringed(tab)) and not crosses_at(tab, "saucer", ringed(tab))
+  visits.pick_row(tab, "9:12 Saucer and teapot")
+  visits.scrub(tab, 8_100)
+  expect crosses_at(tab, "saucer", ringed(tab))
+  expect tab.count(css(".highlight")) == 3 and tab.count(css(".highlight.faint")) == 2
+}
+
+test "no braid stands out while an eclipse has the card, which then goes back to the pick" {
+  tab = open_link(eight_braids_link)
+  visits.pick_row(tab, "9:11 Saucer and teapot")
+  expect visits.card_of(tab)[0] == "An eclipse" and tab.count(css(".named, .faint")) == 0
+  wait(4.5s)
+  expect visits.card_of(tab)[0] == "Saucer and teapot" and tab.count(css(".named")) == 1
+}
