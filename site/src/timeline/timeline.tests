@@ -203,3 +203,13 @@ test "no braid stands out while an eclipse has the card, which then goes back to
   wait(4.5s)
   expect visits.card_of(tab)[0] == "Saucer and teapot" and tab.count(css(".named")) == 1
 }
+
+test "a change, an eclipse and a pour that are close can each be seen and clicked" {
+  set_time_limit(120s)
+  labels = ["7:00, You shift the dishes", "7:02, An eclipse", "7:05, The ladle tips"]
+  label = labels[each(0..3)]
+  tab = open_link("12800659-18000000-0.580612006255")
+  expect labels.count(other => tab.bounding_box(other).overlaps(tab.bounding_box(label))) == 1
+  tab.click(label)
+  expect clock_of(tab).starts_with(label.cut(',').0)
+}
