@@ -213,3 +213,23 @@ test "a change, an eclipse and a pour that are close can each be seen and clicke
   tab.click(label)
   expect clock_of(tab).starts_with(label.cut(',').0)
 }
+
+test "at any zoom and width, no doodle touches one of another kind" {
+  set_time_limit(120s)
+  tab = open_link(each(five_pours_link, eleven_braids_link))
+  tab.resize(each(1_280, 390), 800)
+  for zoom in [0, 5, 15, 30] {
+    tab.type("Zoom", "{zoom}")
+    boxes = tab.bounding_boxes(css(".doodle"))
+    kinds = List.filled_by(boxes.size, at => kind_of(tab, at + 1))
+    for one in 0..boxes.size {
+      for other in 0..one {
+        expect kinds[one] == kinds[other] or not boxes[one].overlaps(boxes[other])
+      }
+    }
+  }
+}
+
+fn kind_of(tab: BrowserTab, nth_doodle: Int) -> Text {
+  tab.name_of(css(":nth-child({nth_doodle} of .doodle)")).cut(',').1 else panic("no label")
+}
