@@ -46,6 +46,10 @@ only been tried in Chromium.
 When more than five rhythms play at once, some braids share a gap, and those are drawn finer for
 their whole length. The timeline's height never changes.
 
+Doodles of different kinds step aside for each other, with a tether to their own time, and shrink to
+as little as half size when there are many. There's room for one in each 19 pixels of the timeline,
+which is 18 in a window 390 wide and 65 at 1,280. Past that they overlap, with the eclipses on top.
+
 A drop that lets go sends a shiver along the wire, which can shake loose another that's nearly
 ready. That's why rhythms last for minutes, and why tilting one dish changes every dish's future.
 

@@ -1,6 +1,7 @@
 .doodle { cursor: pointer }
 .doodle:hover > circle:first-child { fill: var(--highlighter) }
 .plumb { stroke: var(--ink); stroke-width: 2; stroke-dasharray: 0.5 6 }
+.tether { stroke: var(--pencil); stroke-width: 1.2 }
 .ray { stroke: var(--pen); stroke-width: 3 }
 .corona { fill: #ffcf33 }
 .shadow { fill: var(--ink) }

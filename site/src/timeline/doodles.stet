@@ -7,6 +7,7 @@ import ../state/arranging
 import ../state/moment
 import ./paper { Paper }
 import ./sights
+import ./spacing { full_size }
 
 // Each is about 36 across, with its middle at the origin.
 pub view Doodle(sight: Sight) {
@@ -37,15 +38,25 @@ pub view Doodle(sight: Sight) {
 
 pub view Doodles(paper: Paper) {
   live shown = sights.in_view(arranging.entries, paper)
-  live doodled = sights.doodled(arranging.entries, paper)
+  live doodles = spacing.place(sights.doodled(arranging.entries, paper), paper)
 
   for at, entry in @shown key at {
     if entry.is_rare() { <path class="plumb" d="M{paper.x(entry.at)} 38 V204"/> }
   }
-  for at, entry in @doodled key at { <Marker entry={entry} x={paper.x(entry.at)}/> }
+
+  // A doodle that has moved aside is tethered to its time.
+  for at, doodle in @doodles key at {
+    home = paper.x(doodle.entry.at)
+    if (doodle.x - home).abs() > 2.0 {
+      <path class="tether" d="M{doodle.x} {19.0 + doodle.size / 3.0} Q{doodle.x} 38 {home.to_fixed(1)} 40"/>
+    }
+  }
+  for at, doodle in @doodles key at {
+    <Marker entry={doodle.entry} x={doodle.x} scale={doodle.size / full_size}/>
+  }
 }
 
-view Marker(entry: Entry, x: F64) {
+view Marker(entry: Entry, x: F64, scale: F64) {
   live label = "{clock.to_the_minute(entry.at)}, {words.headline(entry.sight)}"
 
   <g
@@ -64,7 +75,7 @@ view Marker(entry: Entry, x: F64) {
       moment.visit(entry)
     }
   >
-    <circle r={if entry.is_rare() { 18 } else { 11 }} fill="transparent"/>
-    <Doodle sight={entry.sight}/>
+    <circle r={min(18.0 * scale, if entry.is_rare() { 18.0 } else { 11.0 })} fill="transparent"/>
+    <g transform="scale({scale})"><Doodle sight={entry.sight}/></g>
   </g>
 }

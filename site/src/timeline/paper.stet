@@ -30,6 +30,7 @@ pub fn Paper.new(lens: Lens, width: F64) -> Paper {
 }
 
 pub fn Paper.has_room_for_names(self) -> Bool { @left > 100.0 }
+pub fn Paper.width(self) -> F64 { @right + right_margin }
 pub fn Paper.end(self) -> Int { @start + @span }
 pub fn Paper.pixels(self, length: Int) -> F64 { F64(length) * (@right - @left) / F64(@span) }
 pub fn Paper.x(self, time: Int) -> F64 { @left + @pixels(time - @start) }

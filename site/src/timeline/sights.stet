@@ -2,6 +2,8 @@
 import ../rules/almanac { Entry }
 import ./paper { Paper }
 
+pub const sharing_distance = 20.0
+
 // Rhythms are left out, since they have their braids.
 pub fn in_view(entries: [Entry], paper: Paper) -> List<Entry> {
   entries.filter(entry => entry.sight is not :rhythm(_) and paper.start <= entry.at <= paper.end())
@@ -32,5 +34,5 @@ spec fn has_a_doodle(entry: Entry, doodles: [Entry], paper: Paper) -> Bool {
 }
 
 fn are_close(one: Entry, other: Entry, paper: Paper) -> Bool {
-  (F64(one.at) - F64(other.at)).abs() * paper.pixels(1) < 20.0
+  (F64(one.at) - F64(other.at)).abs() * paper.pixels(1) < sharing_distance
 }

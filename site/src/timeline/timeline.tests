@@ -87,7 +87,10 @@ test "every pour has its doodle and its wake, and every listed rhythm has its br
   doodles = ["7:05", "7:28", "8:00", "8:47", "10:33"].filter_map(
     time => tab.attribute("{time}, The ladle tips", "transform")
   )
-  expect doodles == ["135.5", "222.1", "338.7", "512.7", "905.4"].map(x => "translate({x} 19)")
+
+  // The first three have made way for eclipses, and are tethered to their own times.
+  expect doodles == ["163.7", "245.1", "350.2", "512.7", "905.4"].map(x => "translate({x} 19)")
+  for x in ["135.5", "222.1", "338.7"] { expect tab.count(css(".tether[d$=' {x} 40']")) == 1 }
   expect tab.count(css(".wake")) == 5
   expect tab.count(css(".wake[d^='M135.'], .wake[d^='M905.']")) == 2
   rhythms = tab.texts(css("#tonight li")).count(row => row.contains(", for"))
