@@ -98,3 +98,8 @@ test "however the rack is changed, water is only drawn landing where it's counte
     }
   }
 }
+
+test "a pour has only one splash" {
+  tab = open_link("12800659-18000000-0.580612006255")
+  expect tab.count(css(".stream")) == 1 and tab.count(css("#drips-ladle .splash")) == 1
+}
