@@ -1,7 +1,7 @@
-import test_tabs { BrowserTab, css }
+import test_tabs { BrowserTab, css, wait }
 import ../rules/clock { midnight }
 import ../rules/link { Link }
-import ../rules/plans { pouring_on_the_saucer }
+import ../rules/plans { five_pours, pouring_on_the_saucer }
 import ../rules/rack { Peg, Rack, Tilt }
 import ../visits { open_at, open_link, scrub }
 
@@ -102,4 +102,19 @@ test "however the rack is changed, water is only drawn landing where it's counte
 test "a pour has only one splash" {
   tab = open_link("12800659-18000000-0.580612006255")
   expect tab.count(css(".stream")) == 1 and tab.count(css("#drips-ladle .splash")) == 1
+}
+
+test "all through a pour, into the tray or a dish, the ladle splashes just where its stream lands" {
+  set_time_limit(120s)
+  plan = each(five_pours(), pouring_on_the_saucer())
+  tab = open_link(link.write(Link { time: 315_453, span: 60_000, plan }))
+  tab.click("Play")
+  for _ in 0..32 {
+    wait(100ms)
+    expect tab.count(css("#drips-ladle .splash")) == tab.count(css(".stream"))
+    if tab.count(css(".stream")) == 0 { continue }
+    path = (tab.attribute(css(".stream"), "d") else "").split(' ').list()
+    foot = path[path.size - 2..].filter_map(number => number.to_float()?.to_fixed(1)).join(" ")
+    expect tab.attribute(css("#drips-ladle .splash"), "transform") == "translate({foot})"
+  }
 }
