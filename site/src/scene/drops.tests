@@ -89,11 +89,10 @@ test "however the rack is changed, water is only drawn landing where it's counte
   for dish in [Dish.ladle, :saucer, :teapot, :plate] {
     from = plan.rack_at(315_453).spot(dish)
     catcher = plan.rack_at(315_853).beneath(from)
-    splashes = ["nth-child(1 of .splash)", "nth-child(2 of .splash)"]
-      .map(nth => css("#drips-{dish.name} > :{nth}"))
-      .filter(splash => tab.count(splash) == 1)
-    expect not splashes.is_empty() or rack.beneath(from) != catcher
-    for splash in splashes {
+    splash = css("#drips-{dish.name} .splash")
+    if tab.count(splash) == 0 {
+      expect rack.beneath(from) != catcher or (dish == :ladle and rack.spot(dish) != from)
+    } else {
       expect splashed(tab.attribute(splash, "transform") else "", rack) == catcher
     }
   }

@@ -51,10 +51,11 @@ fn keeps_its_catcher(fall: Fall, plan: Plan, time: Int) -> Bool {
     or plan.rack_at(time).beneath(fall.from) == plan.rack_at(fall.lands_at).beneath(fall.from)
 }
 
+// A drip's splash. A pour's is drawn with its stream, which doesn't fall from the lip.
 pub fn splash(kitchen: Kitchen, plan: Plan, dish: Dish, time: Int) -> Splash? {
   age = try splash_age(kitchen, dish, time)
   fall = try kitchen.last_fall(dish)
-  if not keeps_its_catcher(fall, plan, time) { return none }
+  if fall.is_pour() or not keeps_its_catcher(fall, plan, time) { return none }
   Splash { at: ends_of(fall, dish, kitchen, plan.rack_at(time)).1, age }
 }
 
