@@ -81,6 +81,22 @@ test "the page fits a phone, and a laptop shows the rack and the timeline togeth
   expect slider.y + slider.height <= 730.0
 }
 
+test "at any width and zoom, the evening's slider is clear of the ruler, and its ends are labelled" {
+  set_time_limit(120s)
+  tab = open_at(7_200)
+  for width in [1_280, 800, 360] {
+    tab.resize(width, 800)
+    for zoom in ["0", "70"] {
+      tab.type("Zoom", zoom)
+      slider = tab.bounding_box("Time of evening")
+      expect tab.bounding_boxes(css(".tick text")).all(it => it.y + it.height + 14.0 <= slider.y)
+      expect tab.texts(css(".whole-evening time")) == ["7:00", "12:00"]
+      ends = tab.bounding_boxes(css(".whole-evening time"))
+      expect ends[0].x + ends[0].width < slider.x and slider.x + slider.width < ends[1].x
+    }
+  }
+}
+
 test "pressing things at random breaks nothing" {
   set_time_limit(240s)
   open_at(7_200).run_random_steps(40)
