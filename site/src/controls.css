@@ -13,10 +13,11 @@ input.evening { background: linear-gradient(to right, #a8dcf5, #ffe6a6 22%, #ffa
 .zoom button { flex: none; color: var(--ink) }
 .zoom input { flex: 1; width: 0; background: linear-gradient(to right, #fffdf6, var(--water)) }
 
-/* The strip lines up with the ribbons above it. */
-input.evening { width: auto; margin: 2px 9px 4px 103px }
+/* It's ruled off from the timeline, whose scale is another once that's zoomed in. */
+.whole-evening { display: flex; align-items: center; gap: 6px; margin-top: 8px; padding-top: 6px; border-top: 2px dashed #d9cba6; font-weight: 700 }
+.whole-evening input { flex: 1; width: 0 }
+
 @media (max-width: 731px) {
-  input.evening { margin-left: 23px }
   .zoom { flex-basis: 100% }
   .controls { column-gap: 5px }
   .clock { flex: 1; width: 0; font-size: 26px }

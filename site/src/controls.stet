@@ -62,14 +62,20 @@ view ZoomSlider() {
 pub view EveningSlider() {
   live seconds: Int = moment.time / second
 
-  <input
-    class="evening"
-    type="range"
-    aria-label="Time of evening"
-    aria-valuetext={clock.to_the_second(@seconds * second)}
-    min="0"
-    max={midnight / second}
-    value={@seconds}
-    on.input={moment.go_to(value * second)}
-  />
+  <div class="whole-evening">
+    <Icon name={icons.sun}/>
+    <time>{clock.to_the_minute(0)}</time>
+    <input
+      class="evening"
+      type="range"
+      aria-label="Time of evening"
+      aria-valuetext={clock.to_the_second(@seconds * second)}
+      min="0"
+      max={midnight / second}
+      value={@seconds}
+      on.input={moment.go_to(value * second)}
+    />
+    <time>{clock.to_the_minute(midnight)}</time>
+    <Icon name={icons.moon}/>
+  </div>
 }

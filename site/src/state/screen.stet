@@ -6,7 +6,7 @@ pub live is_phone = @size.0 < 732
 
 // The picture gets taller as the page gets wider, so a short window gets a narrower page. That
 // keeps the rack and its timeline in view together.
-pub live page_width = min(@size.0, ((@size.1 - 200) * 11 / 5).clamp(1_060, 1_700))
+pub live page_width = min(@size.0, ((@size.1 - 218) * 11 / 5).clamp(1_060, 1_700))
 
 task follow_window {
   loop {
