@@ -147,3 +147,12 @@ test "the list goes on following the evening after a row is picked by the mouse"
   for _ in 0..10 { tab.press("n") }
   expect not shows_the_focused_row(tab)
 }
+
+test "a change unmarks a rhythm that it cuts short, but not one that had earned its mark" {
+  late = open_link("7560000-18000000-7560000.123478145433").texts(css("#tonight li"))
+  expect late.has("9:02 Colander and saucer three against two, for 8 min")
+
+  early = open_link("7390000-18000000-7390000.123478145433").texts(css("#tonight li"))
+  expect not early.any(row => row.starts_with("9:02"))
+  expect early.has("9:04 Colander and saucer three against two, for 7 min")
+}

@@ -1,6 +1,11 @@
 import ./plan { Plan }
 import ./plans { Move, five_pours, plan_of }
 
+fn sights_of(plan: Plan) -> List<Entry> {
+  evening = Evening(plan)
+  compile(evening, rhythm.find_all(evening))
+}
+
 fn check_the_list(plan: Plan) {
   evening = Evening(plan)
   entries = compile(evening, rhythm.find_all(evening))
@@ -23,4 +28,32 @@ test "a pour is announced from four seconds before it until four seconds after" 
   pour = Entry { at: 10_000, sight: :pour }
   expect [5_999, 6_000, 14_000, 14_001].filter(time => pour.is_on_at(time)) == [6_000, 14_000]
   expect pour.arrival() == 6_000
+}
+
+// The bar line at which a rhythm has played eight bars and three minutes.
+fn earned_at(rhythm: Rhythm) -> Int {
+  rhythm.bar_lines[8..].first_where(line => line - rhythm.start() >= 180_000)
+    else panic("a rhythm was marked too soon")
+}
+
+test "a change just after a rhythm earns its mark keeps all such marks, and eclipses and pours" (
+  move: Move,
+  nth: u8,
+  does_pour: Bool,
+) {
+  set_time_limit(120s)
+  plan = if does_pour { five_pours() } else { Plan() }
+  before = sights_of(plan)
+  rhythms = before.filter_map(entry => if entry.sight is :rhythm(it) { some(it) } else { none })
+  at = earned_at(rhythms[nth % rhythms.size]) + 1
+  rack = plan.rack_at(at).moved(move.dish, move.peg).tilted(move.dish, move.tilt)
+  after = sights_of(plan.changed(at, rack))
+  for earned in rhythms.filter(it => earned_at(it) < at) {
+    expect after.any(
+      it => it.sight is :rhythm(kept) and kept.id() == earned.id() and kept.meter == earned.meter
+    )
+  }
+
+  expect after.filter(it => it.is_rare() and it.at < at)
+    == before.filter(it => it.is_rare() and it.at < at)
 }
