@@ -10,20 +10,6 @@ only been tried in Chromium.
     stet test
     stet prove
 
-## Questions for the owner
-
-1. **May a change redraw the marks in the past?** Earlier drips never change, but a rhythm is marked
-   only if it lasts three minutes. So a change can take a whole braid out of the past, or put one in,
-   with its caption and its hush. Levelling the plate as the page opens does that to the colander and
-   the saucer. Waking a dish takes away its "last drip" too. The alternative is to keep the bars that
-   were already played, and so mark some rhythms of only a few bars.
-2. **Where should a sixth braid go?** There are five gaps between the ribbons. When more rhythms play
-   at once, some braids are drawn over others, as at `#7900000-1800000-4195000.137428125423`. They're
-   all in tonight's list. The alternative is finer braids, or a taller timeline.
-3. **Should the page remember what you picked?** The caption names the newest rhythm that's playing,
-   even if you picked another from the list. And a link doesn't hold the chosen dish, so a close-up
-   always opens on the plate. The alternative is to make both part of the moment, and of its link.
-
 ## Using it
 
 - **Drag along the ribbons** to choose a moment, or pick one from tonight's list. **Listen** turns
@@ -76,6 +62,10 @@ arranging the rack, from seven until midnight. `stet prove --list-claims` prints
   land on the same millisecond at each bar line, for at least eight bars and three minutes. In each
   bar they drip just as many times as one of the seven meters says, with every gap within an eighth
   of an even beat. Every such stretch is found, from its first bar to its last.
+- **A change never unmarks a rhythm that had already earned its mark.** One that had played eight
+  bars and three minutes before the change stays marked from the same first bar, and earlier eclipses
+  and pours stay too. Other marks in the past may be redrawn, since they describe the evening as it
+  now stands: a rhythm that's cut short goes unmarked, and a woken dish's "last drip" goes.
 - **Tonight's list has just the sights that occur,** in order: every rhythm that it's given, every
   change, every pour, every eclipse, and the last drip of each dish that stops over 45.4 seconds
   before midnight. At an eclipse, all six drips land on the same millisecond.
@@ -110,9 +100,10 @@ Tests check which plinks are played and when, but nobody has listened to them.
 ## The code
 
 Beside rules/, site/src/ has state/ for the vars, and scene/, timeline/, panel/ and sound/ for what
-you see and hear. Four files in rules/ are only for the proofs: watching.stet says what a moment
+you see and hear. Five files in rules/ are only for the proofs: watching.stet says what a moment
 means, laws.stet what has to happen in each millisecond, soundness.stet why a dish always holds the
-water that's landing, and proofs/rhythm.stet why the search misses nothing.
+water that's landing, proofs/rhythm.stet why the search misses nothing, and proofs/earned.stet why a
+change keeps the marks that were earned.
 
 It uses Stet's look, icons, tabs, dialog, toasts, tooltips, shortcuts, data_table, gestures and undo.
 It leaves out two parts that might seem to fit. extra/zoomable enlarges a picture both ways, whereas

@@ -1,10 +1,12 @@
 // All that's worth going to see in an evening, in order.
-import ./clock { midnight, second }
+import ./clock { Time, midnight, second }
 import ./dish { Dish }
 import ./drip { fall_time, slowest }
 import ./eclipse
 import ./evening { Evening }
+import ./rack { Rack }
 import ./rhythm { Rhythm }
+import ./watching
 
 pub type Sight = rhythm(Rhythm) | eclipse | pour | last_drip(Dish) | change
 
@@ -59,6 +61,21 @@ pub fn compile(evening: Evening, rhythms: [Rhythm]) -> List<Entry> {
 
   entries.sort_by(entry => entry.at)
   entries
+}
+
+// A change leaves the eclipses and pours before it as they were, so `compile` lists the same ones.
+pub proof fn earlier_eclipses_and_pours_stay(
+  before: Evening,
+  after: Evening,
+  at: Time,
+  rack: Rack,
+  earlier: Int,
+) {
+  require after.plan == before.plan.changed(at, rack) and earlier < at
+  claim eclipse.is_at(after, earlier) == eclipse.is_at(before, earlier)
+  claim after.has_pour(earlier) == before.has_pour(earlier)
+
+  watching.the_past_stays_put(before.plan, at, rack, earlier)
 }
 
 fn last_drips(evening: Evening) -> List<Entry> {

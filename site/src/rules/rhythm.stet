@@ -1,10 +1,12 @@
 // Finds where two dishes drip in rhythm. It looks only at when their drips land.
-import ./clock { midnight, minute }
+import ./clock { Time, midnight, minute }
 import ./dish { Dish }
 import ./evening { Evening }
+import ./rack { Rack }
 import ./watching { is_in_order }
 
 part proofs/rhythm
+part proofs/earned
 
 // Two dishes often agree for a few bars by chance. Marking all of those would bury the timeline.
 const fewest_bars = 8
@@ -82,6 +84,13 @@ pub spec fn Rhythm.covers(self, other: Rhythm) -> Bool {
     and other.end() <= @end()
 }
 
+pub spec fn Rhythm.begins_as(self, other: Rhythm) -> Bool {
+  @quick == other.quick
+    and @slow == other.slow
+    and @meter == other.meter
+    and @start() == other.start()
+}
+
 spec fn spans(stretches: [List<Int>], from: Int, to: Int) -> Bool {
   any lines in stretches {
     lines.size > 0 and lines[0] <= from and to <= lines[lines.size - 1]
@@ -102,13 +111,17 @@ pub fn find_all(evening: Evening) -> List<Rhythm> {
     }
   }
 
+  // The marks begin just where no bar leads up to a rhythm.
+  claim every rhythm in result { has_its_first_bar(rhythm, evening) }
+  claim every rhythm: Rhythm { is_marked_from_its_start(rhythm, evening, result) }
+
   var found = List<Rhythm>()
   for quicks_done, quick in Dish.all {
     for slows_done, slow in Dish.all {
       invariant every rhythm: Rhythm {
         (one, other) = searched_as(rhythm)
         if Int(one) < quicks_done or (one == quick and Int(other) < slows_done) {
-          is_marked(rhythm, evening, found)
+          is_marked(rhythm, evening, found) and is_marked_from_its_start(rhythm, evening, found)
         }
       }
 
@@ -123,9 +136,14 @@ pub fn find_all(evening: Evening) -> List<Rhythm> {
 fn find_between(evening: Evening, quick: Dish, slow: Dish) -> List<Rhythm> {
   require quick != slow
   claim never panics
-  claim every rhythm in result { rhythm.occurs_in(evening) }
+  claim every rhythm in result {
+    rhythm.occurs_in(evening) and has_its_first_bar(rhythm, evening)
+  }
+
   claim every rhythm: Rhythm {
-    if searched_as(rhythm) == (quick, slow) { is_marked(rhythm, evening, result) }
+    if searched_as(rhythm) == (quick, slow) {
+      is_marked(rhythm, evening, result) and is_marked_from_its_start(rhythm, evening, result)
+    }
   }
 
   quick_drips = evening.landings[Int(quick)]
@@ -135,7 +153,7 @@ fn find_between(evening: Evening, quick: Dish, slow: Dish) -> List<Rhythm> {
   for done, meter in Meter.all {
     invariant every rhythm: Rhythm {
       if searched_as(rhythm) == (quick, slow) and Int(rhythm.meter) < done {
-        is_marked(rhythm, evening, found)
+        is_marked(rhythm, evening, found) and is_marked_from_its_start(rhythm, evening, found)
       }
     }
 
@@ -164,6 +182,18 @@ fn find_stretches(
   claim every lines: List<Int> {
     if is_long(lines) and is_played(quick, slow, meter, lines) {
       spans(result, lines[0], lines[lines.size - 1])
+    }
+  } by {
+    none_is_missed(meetings, result, quick, slow, meter, lines)
+  }
+
+  claim every bar_lines in result {
+    bar_lines.size > 0 and no_bar_leads_to(bar_lines[0], quick, slow, meter)
+  }
+
+  claim every lines: List<Int> {
+    if is_long(lines) and is_played(quick, slow, meter, lines) {
+      if no_bar_leads_to(lines[0], quick, slow, meter) { one_starts_at(lines[0], result) }
     }
   } by {
     none_is_missed(meetings, result, quick, slow, meter, lines)

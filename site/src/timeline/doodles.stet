@@ -48,7 +48,10 @@ pub view Doodles(paper: Paper) {
   for at, doodle in @doodles key at {
     home = paper.x(doodle.entry.at)
     if (doodle.x - home).abs() > 2.0 {
-      <path class="tether" d="M{doodle.x} {19.0 + doodle.size / 3.0} Q{doodle.x} 38 {home.to_fixed(1)} 40"/>
+      <path
+        class="tether"
+        d="M{doodle.x} {19.0 + doodle.size / 3.0} Q{doodle.x} 38 {home.to_fixed(1)} 40"
+      />
     }
   }
   for at, doodle in @doodles key at {

@@ -118,6 +118,36 @@ spec fn spans_the_run(
     or spans(stretches, quick[at_quick], run.end)
 }
 
+// If the run from this meeting is long enough to mark, one of the stretches starts with it.
+spec fn starts_the_run(
+  stretches: [List<Int>],
+  quick: [Int],
+  slow: [Int],
+  meter: Meter,
+  at_quick: Int,
+  at_slow: Int,
+) -> Bool {
+  if not meet(quick, slow, at_quick, at_slow) { return true }
+  run = run_from(quick, slow, meter, at_quick, at_slow)
+  run.bars < fewest_bars
+    or run.end - quick[at_quick] < briefest
+    or one_starts_at(quick[at_quick], stretches)
+}
+
+spec fn one_starts_at(time: Int, stretches: [List<Int>]) -> Bool {
+  any lines in stretches { lines.size > 0 and lines[0] == time }
+}
+
+spec fn no_bar_leads_to(time: Int, quick: [Int], slow: [Int], meter: Meter) -> Bool {
+  every at_quick in 0..quick.size {
+    every at_slow in 0..slow.size {
+      if quick[at_quick] == time and slow[at_slow] == time {
+        not is_bar(quick, slow, meter, at_quick - meter.quick, at_slow - meter.slow)
+      }
+    }
+  }
+}
+
 // Each of these meetings has been followed, unless a bar leads up to it.
 spec fn are_searched(
   meetings: [(Size, Size)],
@@ -128,7 +158,8 @@ spec fn are_searched(
 ) -> Bool {
   every meeting in meetings {
     is_bar(quick, slow, meter, meeting.0 - meter.quick, meeting.1 - meter.slow)
-      or spans_the_run(stretches, quick, slow, meter, meeting.0, meeting.1)
+      or (spans_the_run(stretches, quick, slow, meter, meeting.0, meeting.1)
+        and starts_the_run(stretches, quick, slow, meter, meeting.0, meeting.1))
   }
 }
 
@@ -166,6 +197,9 @@ proof fn none_is_missed(
   require are_searched(meetings, stretches, quick, slow, meter)
   require is_long(bar_lines) and is_played(quick, slow, meter, bar_lines)
   claim spans(stretches, bar_lines[0], bar_lines[bar_lines.size - 1])
+  claim if no_bar_leads_to(bar_lines[0], quick, slow, meter) {
+    one_starts_at(bar_lines[0], stretches)
+  }
 
   if quick.find(bar_lines[0]) is some(at_quick) and slow.find(bar_lines[0]) is some(at_slow) {
     the_run_reaches(quick, slow, meter, bar_lines, 0, at_quick, at_slow)
@@ -182,4 +216,17 @@ spec fn searched_as(rhythm: Rhythm) -> (Dish, Dish) {
 // One of `found` covers this rhythm, if it occurs at all.
 spec fn is_marked(rhythm: Rhythm, evening: Evening, found: [Rhythm]) -> Bool {
   not rhythm.occurs_in(evening) or any marked in found { marked.covers(rhythm) }
+}
+
+// No bar leads up to this rhythm, and its dishes are the way round that the search takes them.
+spec fn has_its_first_bar(rhythm: Rhythm, evening: Evening) -> Bool {
+  (quick, slow) = (evening.landings[Int(rhythm.quick)], evening.landings[Int(rhythm.slow)])
+  searched_as(rhythm) == (rhythm.quick, rhythm.slow)
+    and no_bar_leads_to(rhythm.start(), quick, slow, rhythm.meter)
+}
+
+spec fn is_marked_from_its_start(rhythm: Rhythm, evening: Evening, found: [Rhythm]) -> Bool {
+  if rhythm.occurs_in(evening) and has_its_first_bar(rhythm, evening) {
+    any marked in found { marked.begins_as(rhythm) }
+  }
 }
