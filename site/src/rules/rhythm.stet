@@ -195,8 +195,6 @@ fn find_stretches(
     if is_long(lines) and is_played(quick, slow, meter, lines) {
       if no_bar_leads_to(lines[0], quick, slow, meter) { one_starts_at(lines[0], result) }
     }
-  } by {
-    none_is_missed(meetings, result, quick, slow, meter, lines)
   }
 
   var found = List<List<Int>>()

@@ -30,8 +30,6 @@ pub proof fn an_earned_mark_stays(
     played.meter,
     played.bar_lines,
   )
-  prove played.occurs_in(after) and has_its_first_bar(played, after)
-  prove is_marked_from_its_start(played, after, find_all(after))
 }
 
 // Each of these drips that's before `end` has the same place among the others.
@@ -95,9 +93,6 @@ proof fn earlier_bars_stay(
     a_filled_bar_stays(quick, new_quick, end, meter.quick, from, to)
     a_filled_bar_stays(slow, new_slow, end, meter.slow, from, to)
     earlier_bars_stay(quick, slow, new_quick, new_slow, end, meter, lines[..lines.size - 1])
-  } else {
-    time_was_kept(quick, new_quick, end, meter.quick)
-    time_was_kept(slow, new_slow, end, meter.slow)
   }
 }
 
@@ -111,13 +106,4 @@ proof fn a_filled_bar_stays(
 ) {
   require agree_before(end, drips, new_drips) and to < end and fills_bar(drips, beats, from, to)
   claim from < to and fills_bar(new_drips, beats, from, to)
-}
-
-proof fn time_was_kept(drips: [Int], new_drips: [Int], end: Int, beats: Beats) {
-  require agree_before(end, drips, new_drips)
-  claim every first in 0..new_drips.size - beats {
-    if new_drips[first + beats] < end and keeps_time(new_drips, first, beats) {
-      keeps_time(drips, first, beats)
-    }
-  }
 }
