@@ -12,7 +12,7 @@ only been tried in Chromium.
 
 ## Using it
 
-- **Drag along the ribbons** to choose a moment, or pick one from tonight's list. **Listen** turns
+- **Drag along the ribbons** to choose a moment, or go to one from tonight's list. **Listen** turns
   on the plinks, and **Hurry** runs the evening at 240 times the speed, in silence.
 - **Pick a rhythm** from the list, by N or by "Take me there", and the card keeps it, but for the few
   seconds of an eclipse or a pour. The pick ends for good when the moment leaves that rhythm, you go
@@ -75,6 +75,8 @@ arranging the rack, from seven until midnight. `stet prove --list-claims` prints
   the five gaps between the ribbons. Two that play at once in the same gap get different rows of it.
 - Every other sight in view is given a doodle, or shares one with a sight of its kind that's within
   20 pixels. The moment is always in view.
+- The card only shows a sight that's on, and nothing but an eclipse or a pour takes it from a pick
+  that's playing.
 - Of the sights that are still to be reached, the next is the one that has to be reached soonest.
 - **No arrangement or link can stop the rules.** Reading a link, working out an evening, looking up
   a moment, and finding its rhythms, sights and plinks all end, and never panic.
@@ -91,7 +93,11 @@ code's own constants. These are **only tested**:
 - That the page hands the rules the right plan, rhythms and times, and then draws, lists and plays
   what they say. That includes how wide a ribbon is, where a braid, a splash or a stream is drawn,
   which plinks are hushed, and whether one sounds like the tray or a dish.
-- That a link reads back, that the address keeps up, and Undo.
+- That a braid is drawn within its row, that braids keep their full size on an evening that never
+  has more than five at once, and that doodles keep clear of each other.
+- When a pick begins and ends, that it changes no count or plink, and which braid is ringed.
+- That a link shows the same moment, card and close-up as the page that it was copied from, which
+  links are refused, that the address keeps up, and Undo.
 - The pointer, the fingers and the keys.
 - That the rest of the page doesn't panic. Its sums and indexes are **checked at run time**.
 
