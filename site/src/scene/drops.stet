@@ -77,10 +77,11 @@ view Stream(dish: Dish, pose: Pose, strength: F64) {
   live crest = @from + Point { x: 30.0.copysign(pose.degrees) }
   live to = geometry.landing(@crest, moment.rack.spot(dish), moment.rack, moment.kitchen.water)
   live arc = "M{@from.x} {@from.y} Q{@crest.x} {@crest.y} {@to.x} {@to.y}"
+  live age = motion.stream_splash_age(moment.kitchen, dish, moment.time)
 
   <path class="stream-edge" d={@arc} stroke-width={18.0 * strength}/>
   <path class="stream" d={@arc} stroke-width={13.0 * strength}/>
-  <SplashMarks splash={Splash { at: @to, age: F64(moment.time % 300) / 300.0 }}/>
+  <SplashMarks splash={Splash { at: @to, age: @age }}/>
 }
 
 pub view TrayWater() {

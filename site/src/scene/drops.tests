@@ -117,3 +117,8 @@ test "all through a pour, into the tray or a dish, the ladle splashes just where
     expect tab.attribute(css("#drips-ladle .splash"), "transform") == "translate({foot})"
   }
 }
+
+test "a pour's splash is at its brightest as the pour lands" {
+  tab = open_link(link.write(Link { time: 315_853, span: 60_000, plan: five_pours() }))
+  expect tab.attribute(css("#drips-ladle .splash"), "opacity") == "1"
+}

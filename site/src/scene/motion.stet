@@ -12,6 +12,7 @@ pub const ripe_radius = 8.5
 pub const ripe_drop = 19.0
 
 const splash_time = 520
+const stream_splash_time = 300
 const swing_time = 3_200
 
 // How far through a stretch of time we are, from 0 to 1, or none if we're outside it.
@@ -76,6 +77,12 @@ pub fn stream_strength(kitchen: Kitchen, plan: Plan, dish: Dish, time: Int) -> F
     and plan.rack_at(time).spot(dish) == fall.from
     and keeps_its_catcher(fall, plan, time)
   if is_pouring { strength } else { none }
+}
+
+// A stream splashes over and over, and is at its brightest as the pour lands.
+pub fn stream_splash_age(kitchen: Kitchen, dish: Dish, time: Int) -> F64 {
+  fall = kitchen.last_fall(dish) else panic("a stream has no pour")
+  F64((time - fall.lands_at).floor_mod(stream_splash_time)) / F64(stream_splash_time)
 }
 
 pub fn pose(kitchen: Kitchen, rack: Rack, dish: Dish, time: Int) -> Pose {
