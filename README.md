@@ -17,7 +17,7 @@ only been tried in Chromium.
 - **Pick a rhythm** from the list, by N or by "Take me there", and the card keeps it, but for the few
   seconds of an eclipse or a pour. The pick ends for good when the moment leaves that rhythm, you go
   to another sight, or the plan changes in any way. With no pick, the card shows the newest rhythm.
-  The braid that the card names is ringed.
+  The braid that the card names is ringed. So is its row of the list, which scrolls to keep it in view.
 - **Zoom** with the slider, the wheel or a pinch. The last of the zoom closes in on one drop of the
   chosen dish, in slow motion.
 - **Drag a dish** to another peg, or **tilt** it with the curved arrows. A steeper dish drips faster,
@@ -38,6 +38,26 @@ which is 18 in a window 390 wide and 65 at 1,280. Past that they overlap, with t
 
 A drop that lets go sends a shiver along the wire, which can shake loose another that's nearly
 ready. That's why rhythms last for minutes, and why tilting one dish changes every dish's future.
+
+## Wishing
+
+- Under **a wish**, ask for an eclipse, a pour, or two different dishes in one meter or in any. Either
+  may be the quicker. Asking pauses the evening, and only sights that begin after that moment count.
+- The almanac tries all 69 single changes at that moment, each as if made by hand. It **offers** those
+  that bring the sight at least a minute sooner than it's coming, or at all if it isn't. The soonest
+  goes first, then the fewest lost, and then by dish, tilts before moves, and left to right.
+- Gains and losses count the whole evening's rhythms, eclipses and pours. A sight is the same one if it
+  begins on the same millisecond, with the same two dishes and meter.
+- Offers appear as they're found, and can be chosen at once. A search that you stop keeps those, and
+  says that there may be others. A new wish, or any change to the plan, clears the search.
+- Choosing an offer **previews** its evening. Tonight's list marks the gained sights as new, and
+  strikes the lost ones through. Moving, tilting, Undo, Redo, rubbing out and wishing are off, and so
+  is the wish's own "Take me there", which leads into your own evening.
+- **Keep it**, or K, makes the change at the wish's moment, as one step of Undo. The moment and the
+  pick stay. **Never mind**, or Escape, goes back to the offers, paused at the wish's moment and zoom,
+  with no pick. Opening another link ends the preview too, even one that's too smudged to read.
+- The address goes on holding your own plan, but a copied link holds the previewed one. Neither holds
+  the wish.
 
 ## The rules that it keeps
 
