@@ -36,13 +36,17 @@ pub view Doodle(sight: Sight) {
   }
 }
 
-pub view Doodles(paper: Paper) {
+// The dotted lines that hang from the eclipses and pours.
+pub view PlumbLines(paper: Paper) {
   live shown = sights.in_view(arranging.entries, paper)
-  live doodles = spacing.place(sights.doodled(arranging.entries, paper), paper)
 
   for at, entry in @shown key at {
     if entry.is_rare() { <path class="plumb" d="M{paper.x(entry.at)} 38 V204"/> }
   }
+}
+
+pub view Doodles(paper: Paper) {
+  live doodles = spacing.place(sights.doodled(arranging.entries, paper), paper)
 
   // A doodle that has moved aside is tethered to its time.
   for at, doodle in @doodles key at {

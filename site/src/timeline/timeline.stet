@@ -7,7 +7,7 @@ import ../scene/crockery { Crock }
 import ../state/arranging
 import ../state/moment
 import ../state/screen
-import ./doodles { Doodles }
+import ./doodles { Doodles, PlumbLines }
 import ./paper { Paper, height, lane }
 import ./ribbons { Ribbons }
 
@@ -91,6 +91,9 @@ pub view Timeline() {
     </clipPath>
     <Ticks/>
     for dish in Dish.all { <Name dish={dish}/> }
+
+    // These go beneath the braids, which a run of them would blot out.
+    <PlumbLines paper={@sheet}/>
     <g clip-path="url(#sheet)"><Ribbons paper={@sheet}/></g>
     <Doodles paper={@sheet}/>
     <g id="playhead" transform="translate({@sheet.x(moment.time).round()})">

@@ -236,3 +236,11 @@ test "at any zoom and width, no doodle touches one of another kind" {
 fn kind_of(tab: BrowserTab, nth_doodle: Int) -> Text {
   tab.name_of(css(":nth-child({nth_doodle} of .doodle)")).cut(',').1 else panic("no label")
 }
+
+// What comes later in a drawing lies on top.
+test "every eclipse and pour has its dotted line, beneath the braids" {
+  tab = open_link("9700000-18000000-5573222.857014460121")
+  rare = tab.count(css("#tonight li:has(.corona, .bowl)"))
+  expect rare > 10 and tab.count(css(".plumb")) == rare
+  expect tab.count(css(".plumb:has(~ g .braid)")) == rare
+}
