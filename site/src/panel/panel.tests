@@ -1,6 +1,6 @@
 import test_tabs { BrowserTab, css, wait }
-import ../rules/plans { five_pours_link }
-import ../visits { clock_of, open_at, open_link, pose_of, scrub }
+import ../rules/plans { eight_braids_link, five_pours_link }
+import ../visits { clock_of, open_at, open_link, pick_row, pose_of, scrub }
 
 with test_tabs
 
@@ -155,4 +155,24 @@ test "a change unmarks a rhythm that it cuts short, but not one that had earned 
   early = open_link("7390000-18000000-7390000.123478145433").texts(css("#tonight li"))
   expect not early.any(row => row.starts_with("9:02"))
   expect early.has("9:04 Colander and saucer three against two, for 7 min")
+}
+
+test "of the rows that are lit, just the one that the card shows is ringed" {
+  tab = open_link(eight_braids_link)
+  expect tab.count(css("#tonight [aria-current=true]")) == 8
+  expect tab.texts(css(".carded")) == ["9:12 Saucer and ladle three against one, for 3 min"]
+  pick_row(tab, "9:11 Saucer and teapot")
+  expect tab.texts(css(".carded")) == ["9:11 An eclipse all six land together"]
+  scrub(tab, 7_980)
+  expect tab.texts(css(".carded")) == ["9:11 Saucer and teapot two against one, for 7 min"]
+  scrub(tab, 3_000)
+  expect tab.count(css(".carded")) == 0
+}
+
+test "the card's row is in view, though it's nine below the first that's lit" {
+  set_time_limit(120s)
+  tab = open_link(eight_braids_link)
+  tab.resize(each(1_280, 1_060), 600)
+  (row, list) = (tab.bounding_box(css(".carded")), tab.bounding_box(css("#tonight")))
+  expect list.y <= row.y and row.y + row.height <= list.y + list.height
 }

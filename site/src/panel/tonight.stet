@@ -14,15 +14,20 @@ pub view Tonight() {
   var was_tabbed_to = false
   live current =
     arranging.entries.find_where(entry => entry.is_on_at(moment.time) or entry.at > moment.time)
+  live carded = arranging.entries.find_where(entry => entry == moment.headliner)
 
   // This scrolls just the list. Scrolling a row into view would move the whole page on a phone.
   task follow_the_evening {
     run while not @is_pointed_at
-    restart on @current
+    restart on @current, @carded
 
     // A row that was clicked keeps the focus too, but that shouldn't hold the list still.
     if @was_tabbed_to and page.exists("#tonight :focus") { return }
-    Window.scroll("tonight", 0, max((@current else arranging.entries.size) - 1, 0) * row_height)
+    var top = max((@current else arranging.entries.size) - 1, 0)
+
+    // The shortest list has room for three rows, and the card's has to be one of them.
+    if @carded is some(carded) { top = max(top, carded - 2) }
+    Window.scroll("tonight", 0, top * row_height)
   }
 
   <ol
@@ -36,11 +41,15 @@ pub view Tonight() {
 }
 
 view Row(entry: Entry) {
+  live is_carded = entry == moment.headliner
+
   <li>
     <button
       class="plain"
       style.height="{row_height}px"
+      class.carded={@is_carded}
       aria-current={entry.is_on_at(moment.time)}
+      aria-description={if @is_carded { "On the card" } else { none }}
       on.click={moment.visit(entry)}
     >
       <time>"{clock.to_the_minute(entry.at)} "</time>
