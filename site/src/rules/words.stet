@@ -2,16 +2,30 @@
 import ./almanac { Sight }
 import ./clock { minute, second }
 import ./dish { Dish }
-import ./rack { Rack, is_on_top }
+import ./rack { Peg, Rack, Tilt, is_on_top }
+import ./tweak { Tweak }
+
+fn place(peg: Peg) -> Text {
+  "{if is_on_top(peg) { "top" } else { "bottom" }} shelf, peg {peg / 2 + 1}"
+}
+
+fn lean(tilt: Tilt) -> Text { "{tilt.abs()} {if tilt < 0 { "left" } else { "right" }}" }
 
 // Such as "Plate, top shelf, peg 4, tilted 1 left, dripping into the tray".
 pub fn stance(rack: Rack, dish: Dish) -> Text {
   spot = rack.spot(dish)
-  shelf = if is_on_top(spot.peg) { "top" } else { "bottom" }
-  side = if spot.tilt < 0 { "left" } else { "right" }
-  tilt = if spot.tilt == 0 { "level" } else { "tilted {spot.tilt.abs()} {side}" }
+  tilt = if spot.tilt == 0 { "level" } else { "tilted {lean(spot.tilt)}" }
   catcher = rack.beneath(spot)?.name else "tray"
-  "{dish.title}, {shelf} shelf, peg {spot.peg / 2 + 1}, {tilt}, dripping into the {catcher}"
+  "{dish.title}, {place(spot.peg)}, {tilt}, dripping into the {catcher}"
+}
+
+pub fn instruction(tweak: Tweak, rack: Rack) -> Text {
+  match tweak {
+    :tilt(dish, 0) => "Stand the {dish.name} level"
+    :tilt(dish, tilt) => "Tilt the {dish.name} {lean(tilt)}"
+    :move(dish, peg) if rack.dish_on(peg) is some(other) => "Swap the {dish.name} and the {other.name}"
+    :move(dish, peg) => "Move the {dish.name} to the {place(peg)}"
+  }
 }
 
 pub fn headline(sight: Sight) -> Text {
