@@ -4,6 +4,7 @@ import ./dish { Dish }
 import ./drip { fall_time, slowest }
 import ./eclipse
 import ./evening { Evening }
+import ./plan { Plan }
 import ./rack { Rack }
 import ./rhythm { Rhythm }
 import ./watching
@@ -61,6 +62,15 @@ pub fn compile(evening: Evening, rhythms: [Rhythm]) -> List<Entry> {
 
   entries.sort_by(entry => entry.at)
   entries
+}
+
+// Tonight's list, under a plan.
+pub fn foretell(plan: Plan) -> List<Entry> {
+  claim never panics
+  claim terminates
+
+  evening = Evening(plan)
+  compile(evening, rhythm.find_all(evening))
 }
 
 // A change leaves the eclipses and pours before it as they were, so `compile` lists the same ones.

@@ -1,10 +1,4 @@
-import ./plan { Plan }
 import ./plans { Move, five_pours, plan_of }
-
-fn sights_of(plan: Plan) -> List<Entry> {
-  evening = Evening(plan)
-  compile(evening, rhythm.find_all(evening))
-}
 
 fn check_the_list(plan: Plan) {
   evening = Evening(plan)
@@ -43,11 +37,11 @@ test "a change just after a rhythm earns its mark keeps all such marks, and ecli
 ) {
   set_time_limit(120s)
   plan = if does_pour { five_pours() } else { Plan() }
-  before = sights_of(plan)
+  before = foretell(plan)
   rhythms = before.filter_map(entry => if entry.sight is :rhythm(it) { some(it) } else { none })
   at = earned_at(rhythms[nth % rhythms.size]) + 1
   rack = plan.rack_at(at).moved(move.dish, move.peg).tilted(move.dish, move.tilt)
-  after = sights_of(plan.changed(at, rack))
+  after = foretell(plan.changed(at, rack))
   for earned in rhythms.filter(it => earned_at(it) < at) {
     expect after.any(
       it => it.sight is :rhythm(kept) and kept.id() == earned.id() and kept.meter == earned.meter
