@@ -12,10 +12,10 @@ pub view Masthead() {
       "Drag along the ribbons to find a rhythm. Then try tilting the plate until it drips into the ladle."
     </p>
     <div class="tools">
-      <Tool label="Undo" disabled={not arranging.history.can_undo()} on.click={arranging.undo()}>
+      <Tool label="Undo" disabled={not arranging.can_undo} on.click={arranging.undo()}>
         <Icon name={icons.undo_2}/>
       </Tool>
-      <Tool label="Redo" disabled={not arranging.history.can_redo()} on.click={arranging.redo()}>
+      <Tool label="Redo" disabled={not arranging.can_redo} on.click={arranging.redo()}>
         <Icon name={icons.redo_2}/>
       </Tool>
       <Tool

@@ -1,16 +1,19 @@
 // The person's plan for the rack, and the evening that follows from it.
-import extra/undo { History }
 import widgets/toasts
 import ../rules/almanac
 import ../rules/clock { Time }
 import ../rules/dish { Dish }
 import ../rules/evening { Evening }
 import ../rules/plan { Plan }
+import ../rules/planner { Planner }
 import ../rules/rack { Peg, Rack, Tilt }
 import ../rules/rhythm { Rhythm }
 
-pub var plan = Plan()
-pub var history = History<Plan>.new()
+var planner = Planner()
+
+pub live plan = @planner.plan
+pub live can_undo = @planner.history.can_undo()
+pub live can_redo = @planner.history.can_redo()
 
 // The dish that has the buttons for tilting.
 pub var chosen = Dish.plate
@@ -38,32 +41,28 @@ pub fn tilt_by(notches: Int, time: Time) {
 }
 
 fn rearrange(rack: Rack, time: Time) {
-  // Putting a dish back where it was mustn't rub out the later changes.
-  if rack == @plan.rack_at(time) { return }
   later = @plan.changes.count(change => change.at > time)
+  if not @planner.rearrange(rack, time) { return }
   if later > 0 {
     toasts.show(
       "That rubbed out {later.with_noun("later change", "later changes")}. Undo takes it back."
     )
   }
 
-  @history.change(edit @plan, it => it = it.changed(time, rack))
   @pick = none
 }
 
-// The plan that a visit begins with isn't a step, or one Undo would rub out all of its changes.
 pub fn adopt(other: Plan) {
-  is_first = @plan.changes.is_empty() and not @history.can_undo() and not @history.can_redo()
-  if is_first { @plan = other } else { @history.change(edit @plan, it => it = other) }
+  @planner.adopt(other)
   @pick = none
 }
 
 pub fn start_over() { adopt(Plan()) }
 
 pub fn undo() {
-  if @history.undo(edit @plan) { @pick = none }
+  if @planner.undo() { @pick = none }
 }
 
 pub fn redo() {
-  if @history.redo(edit @plan) { @pick = none }
+  if @planner.redo() { @pick = none }
 }
