@@ -21,6 +21,7 @@ table glyph(letter: Char) -> (F64, Str) {
   't'  => (7.0, "M3-15 Q1.5 2 7-.5 M0-9.5 L7-10")
   'u'  => (8.5, "M.3-10 C-1 3 7 2 8-10 Q7.5-3 8.5 0")
   'v'  => (8.0, "M0-10 L4 0 L8-10.3")
+  'w'  => (12.5, "M0-10 L3 0 L6.3-8 L9.5 0 L12.5-10.3")
   'y'  => (8.5, "M0-10 L4.3-.5 M8.5-10.3 Q4 8 0 6")
   'A'  => (12.0, "M0 0 L6-17 L12 .3 M1.5-5.5 L11-6.5")
   'D'  => (11.5, "M1-17 L1.3 0 M-.5-17 C15-17 15 0 0 .2")

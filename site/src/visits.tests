@@ -1,5 +1,5 @@
 // Steps that the page tests share.
-import test_tabs { BrowserTab, css, open_tab, role }
+import test_tabs { BrowserTab, becomes_true, css, open_tab, role }
 
 // Opens the page, paused at this many seconds after seven.
 pub fn open_at(seconds: Int) -> BrowserTab {
@@ -26,6 +26,27 @@ pub fn pick_row(tab: BrowserTab, words: Str) {
   row = tab.texts(css("#tonight li")).find_where(it => it.starts_with(words)) else panic("no row")
   tab.click(css("#tonight li:nth-child({row + 1}) button"))
 }
+
+// Asks for "an eclipse", "a pour" or "a rhythm", and leaves the search running.
+pub fn ask_for(tab: BrowserTab, sight: Str) {
+  tab.click("a wish")
+  tab.type("I wish for", sight)
+  tab.click("Wish")
+}
+
+pub fn finish_search(tab: BrowserTab) {
+  expect becomes_true(5s, () => tab.count(css(".verdict")) == 1)
+}
+
+// Opens a link, and waits for all the offers of a wish.
+pub fn wish_at(fragment: Str, sight: Str) -> BrowserTab {
+  tab = open_link(fragment)
+  ask_for(tab, sight)
+  finish_search(tab)
+  tab
+}
+
+pub fn offers_of(tab: BrowserTab) -> List<Text> { tab.texts(css("#offers li")) }
 
 pub fn card_of(tab: BrowserTab) -> List<Text> { tab.texts(css(".now h2, .now p")) }
 

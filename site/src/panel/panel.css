@@ -6,4 +6,5 @@ aside :global([role="tab"]) { padding-block: 2px; font-size: 20px }
 
 @media (max-width: 1049px) {
   aside { height: 440px }
+  aside:has(:global(#offers)) { height: 600px }
 }

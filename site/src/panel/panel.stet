@@ -4,10 +4,12 @@ import ../lettering { Lettering }
 import ./ledger { Ledger }
 import ./now { Now }
 import ./tonight { Tonight }
+import ./wishes { Wishes }
 
 table Leaf | title: Str {
   tonight  | "tonight"
   ledger   | "every drop"
+  wish | "a wish"
 }
 
 pub view Panel() {
@@ -28,6 +30,7 @@ pub view Panel() {
       match @leaf {
         :tonight => <Tonight/>
         :ledger => <Ledger/>
+        :wish => <Wishes/>
       }
     </tabs.Panel>
   </aside>

@@ -16,6 +16,8 @@ pub fn Trial.new(question: Question, tweak: Tweak) -> Trial {
 
 pub type Search {
   pub readonly question: Question,
+  // How many changes there are to try, in all.
+  pub readonly size: Size,
   pub readonly untried: List<Tweak>,
   pub readonly offers: List<Offer>,
 }
@@ -42,9 +44,11 @@ pub type Search {
 pub fn Search.new(question: Question) -> Search {
   claim result.question == question and result.offers.is_empty()
 
-  Search { question, untried: tweak.all_for(question.rack()), offers: [] }
+  untried = tweak.all_for(question.rack())
+  Search { question, size: untried.size, untried, offers: [] }
 }
 
+pub fn Search.tried(self) -> Int { @size - @untried.size }
 pub fn Search.is_finished(self) -> Bool { @untried.is_empty() }
 
 // A trial that was made for another question, or has been noted already, is ignored.

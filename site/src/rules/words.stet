@@ -1,9 +1,12 @@
 // How the page puts things into words.
-import ./almanac { Sight }
+import ./almanac { Entry, Sight }
 import ./clock { minute, second }
 import ./dish { Dish }
+import ./offer { Offer }
 import ./rack { Peg, Rack, Tilt, is_on_top }
+import ./search { Search }
 import ./tweak { Tweak }
+import ./wish { Wish }
 
 fn place(peg: Peg) -> Text {
   "{if is_on_top(peg) { "top" } else { "bottom" }} shelf, peg {peg / 2 + 1}"
@@ -52,3 +55,40 @@ pub fn detail(sight: Sight) -> Text {
 pub fn countdown(wait: Int) -> Text {
   if wait > 0 { "in {wait.ceil_div(second)}…" } else { "There!" }
 }
+
+pub fn wished(wish: Wish) -> Text {
+  match wish {
+    :eclipse => "an eclipse"
+    :pour => "a pour"
+    :rhythm(pair) =>
+      "the {pair.one.name} and the {pair.other.name}, {pair.meter?.words else "in any meter"}"
+  }
+}
+
+// What a search has come to, once it has finished or been stopped.
+pub fn verdict(search: Search) -> Text {
+  offers = search.offers.size.with_noun("offer", "offers")
+  if not search.is_finished() {
+    return "Stopped at {search.tried()} of {search.size} changes, with {offers}. There may be more."
+  }
+
+  sooner = if search.question.coming() is none { "" } else { " a minute or more sooner" }
+  if search.offers.is_empty() {
+    "No offer: no single change brings it{sooner}."
+  } else {
+    "{offers} to bring it{sooner}:"
+  }
+}
+
+// Such as "Teapot and colander at 11:36, three against two".
+pub fn promise(entry: Entry) -> Text {
+  meter = if entry.sight is :rhythm(rhythm) { ", {rhythm.meter.words}" } else { "" }
+  "{headline(entry.sight)} at {clock.to_the_minute(entry.at)}{meter}"
+}
+
+pub fn cost(offer: Offer) -> Text {
+  trade = "gains {offer.gained.size.with_noun("sight", "sights")}, loses {offer.lost.size}"
+  if offer.rubs_out == 0 { trade } else { "{trade}, rubs out {later_changes(offer.rubs_out)}" }
+}
+
+pub fn later_changes(count: Int) -> Text { count.with_noun("later change", "later changes") }

@@ -8,12 +8,16 @@ import ../rules/plan { Plan }
 import ../rules/planner { Planner }
 import ../rules/rack { Peg, Rack, Tilt }
 import ../rules/rhythm { Rhythm }
+import ../rules/search { Trial }
+import ../rules/wish { Wish }
+import ../rules/words
 
 var planner = Planner()
 
 pub live plan = @planner.plan
 pub live can_undo = @planner.history.can_undo()
 pub live can_redo = @planner.history.can_redo()
+pub live search = @planner.search
 
 // The dish that has the buttons for tilting.
 pub var chosen = Dish.plate
@@ -44,9 +48,7 @@ fn rearrange(rack: Rack, time: Time) {
   later = @plan.changes.count(change => change.at > time)
   if not @planner.rearrange(rack, time) { return }
   if later > 0 {
-    toasts.show(
-      "That rubbed out {later.with_noun("later change", "later changes")}. Undo takes it back."
-    )
+    toasts.show("That rubbed out {words.later_changes(later)}. Undo takes it back.")
   }
 
   @pick = none
@@ -66,3 +68,6 @@ pub fn undo() {
 pub fn redo() {
   if @planner.redo() { @pick = none }
 }
+
+pub fn wish_for(wish: Wish, time: Time) { @planner.wish_for(wish, time) }
+pub fn note(trial: Trial) { @planner.note(trial) }
