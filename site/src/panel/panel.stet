@@ -9,7 +9,7 @@ import ./wishes { Wishes }
 table Leaf | title: Str {
   tonight  | "tonight"
   ledger   | "every drop"
-  wish | "a wish"
+  wish     | "a wish"
 }
 
 pub view Panel() {

@@ -9,7 +9,7 @@ fn wishing() -> Planner {
   _ = planner.rearrange(tilted, 0)
   _ = planner.rearrange(Rack(), nine)
   _ = planner.undo()
-  planner.wish_for(:pour, nine)
+  expect planner.wish_for(:pour, nine)
   planner.note(Trial(Question(:pour, planner.plan, nine), :tilt(:plate, 3)))
   planner
 }
@@ -18,10 +18,11 @@ test "any change to the plan clears the search, and a trial that's still out doe
   var planner = wishing()
   late = Trial(Question(:pour, planner.plan, nine), :tilt(:plate, 2))
   expect planner.search?.offers.size == 1
-  match each(0..4) {
+  match each(0..5) {
     0 => expect planner.rearrange(Rack(), 5)
     1 => expect planner.undo()
     2 => expect planner.redo()
+    3 => expect planner.start_over()
     else => planner.adopt(feeding_the_ladle())
   }
 
@@ -36,6 +37,41 @@ test "what leaves the plan as it was leaves the search too" {
   expect planner == wishing()
 
   var fresh = Planner()
-  fresh.wish_for(:pour, nine)
+  expect fresh.wish_for(:pour, nine)
   expect not fresh.undo() and not fresh.redo() and fresh.search is not none
+}
+
+fn previewing() -> Planner {
+  var planner = wishing()
+  expect planner.try_on(planner.search?.offers.first() else panic("no offer"))
+  planner
+}
+
+test "a preview turns off every change, and leaves no trace" {
+  var planner = previewing()
+  expect planner.shown() == planner.plan.changed(nine, tilted.tilted(:plate, 3))
+  expect not planner.rearrange(Rack(), 5) and not planner.start_over()
+  expect not planner.undo() and not planner.redo() and not planner.wish_for(:eclipse, 5)
+  expect planner == previewing()
+  planner.never_mind()
+  expect planner == wishing() and planner.shown() == planner.plan
+}
+
+test "keeping an offer is just making its change by hand, as one step" {
+  var kept = previewing(), by_hand = wishing()
+  kept.keep()
+  expect by_hand.rearrange(tilted.tilted(:plate, 3), nine) and kept == by_hand
+  expect not kept.can_redo() and kept.undo() and kept.plan == wishing().plan
+}
+
+test "an offer can't be previewed once the plan has changed" {
+  offer = previewing().preview else panic("no preview")
+  var planner = wishing()
+  expect planner.redo() and planner.undo() and not planner.try_on(offer)
+}
+
+test "opening a link ends a preview, even if it has the same plan" {
+  var planner = previewing()
+  planner.adopt(wishing().plan)
+  expect planner == wishing()
 }

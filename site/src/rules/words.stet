@@ -26,7 +26,8 @@ pub fn instruction(tweak: Tweak, rack: Rack) -> Text {
   match tweak {
     :tilt(dish, 0) => "Stand the {dish.name} level"
     :tilt(dish, tilt) => "Tilt the {dish.name} {lean(tilt)}"
-    :move(dish, peg) if rack.dish_on(peg) is some(other) => "Swap the {dish.name} and the {other.name}"
+    :move(dish, peg) if rack.dish_on(peg) is some(other) =>
+      "Swap the {dish.name} and the {other.name}"
     :move(dish, peg) => "Move the {dish.name} to the {place(peg)}"
   }
 }

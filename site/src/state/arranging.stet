@@ -15,8 +15,8 @@ import ../rules/words
 var planner = Planner()
 
 pub live plan = @planner.plan
-pub live can_undo = @planner.history.can_undo()
-pub live can_redo = @planner.history.can_redo()
+pub live can_undo = @planner.can_undo()
+pub live can_redo = @planner.can_redo()
 pub live search = @planner.search
 
 // The dish that has the buttons for tilting.
@@ -59,7 +59,9 @@ pub fn adopt(other: Plan) {
   @pick = none
 }
 
-pub fn start_over() { adopt(Plan()) }
+pub fn start_over() {
+  if @planner.start_over() { @pick = none }
+}
 
 pub fn undo() {
   if @planner.undo() { @pick = none }
@@ -69,5 +71,5 @@ pub fn redo() {
   if @planner.redo() { @pick = none }
 }
 
-pub fn wish_for(wish: Wish, time: Time) { @planner.wish_for(wish, time) }
+pub fn wish_for(wish: Wish, time: Time) -> Bool { @planner.wish_for(wish, time) }
 pub fn note(trial: Trial) { @planner.note(trial) }

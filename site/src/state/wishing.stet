@@ -16,8 +16,8 @@ var is_stopped = false
 pub live is_searching = not @is_stopped and arranging.search is some(it) and not it.is_finished()
 
 pub fn ask(wish: Wish) {
+  if not arranging.wish_for(wish, moment.time) { return }
   moment.pause()
-  arranging.wish_for(wish, moment.time)
   @wishes_made += 1
   @is_stopped = false
 }
