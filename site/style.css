@@ -11,6 +11,8 @@
   --highlighter: #ffe98a;
   --water: #58c4f0;
   --deep-water: #1565a8;
+  --wishful: #b5247c;
+  --wishful-paper: #ffe3f1;
 }
 
 html, body, .page { background: var(--paper); color: var(--ink) }
@@ -42,6 +44,21 @@ html, body, .page { background: var(--paper); color: var(--ink) }
 
 @media (max-width: 1049px) {
   .page { grid-template: "masthead" "scene" "below" "panel" / minmax(0, 1fr) }
+}
+
+/* A preview has a pen and a paper of its own, for its picture, card and timeline. */
+.page.previewing .scene, .page.previewing .now { border-color: var(--wishful); border-style: dashed }
+.previewing #timeline { --paper: #ffeef4; border-radius: 18px 10px 20px 12px; background: var(--paper) }
+
+/* Its banner takes the title's place in a wide window, and lies along the foot of a narrow one. */
+@media (min-width: 1050px) {
+  .previewing header h1, .previewing header p { opacity: 0 }
+}
+
+@media (max-width: 1049px) {
+  .page.previewing { padding-bottom: 96px }
+  .previewing .toasts { --toasts-inset: auto 1rem 96px auto }
+  html:has(.previewing) { scroll-padding-bottom: 96px }
 }
 
 button.felt-button {

@@ -6,15 +6,17 @@ import ./felt
 import ./keys
 import ./masthead { Masthead }
 import ./panel/panel { Panel }
+import ./preview
 import ./scene/scene { Scene }
 import ./sound/speaker { BrowserSpeaker, Speaker }
+import ./state/arranging
 import ./state/screen
 import ./timeline/timeline { Timeline }
 
 with Speaker = BrowserSpeaker {}
 
 view Page() {
-  <main class="page light" style.max-width="{screen.page_width}px" on.keydown={keys.press(event)}>
+  <main class="page light" class.previewing={arranging.is_previewing} style.max-width="{screen.page_width}px" on.keydown={keys.press(event)}>
     <felt.Pens/>
     <Masthead/>
     <Scene/>
@@ -24,6 +26,7 @@ view Page() {
       <EveningSlider/>
     </section>
     <Panel/>
+    <preview.Banner/>
     <keys.Help/>
     <toasts.ToastList/>
     <tooltips.Tooltips/>

@@ -2,11 +2,12 @@
 import page
 import widgets/dialog
 import widgets/shortcuts { Command }
+import ./preview
 import ./sound/listening
 import ./state/arranging
 import ./state/moment
 
-type Action = play | earlier | later | next | zoom_in | zoom_out | listen | undo | redo | help
+type Action = play | earlier | later | next | zoom_in | zoom_out | listen | undo | redo | keep | never_mind | help
 
 const commands = [
   Command { id: Action.play, label: "Play or pause", keys: "space" },
@@ -18,6 +19,8 @@ const commands = [
   Command { id: Action.listen, label: "Listen", keys: "l" },
   Command { id: Action.undo, label: "Undo", keys: "mod+z" },
   Command { id: Action.redo, label: "Redo", keys: "mod+shift+z" },
+  Command { id: Action.keep, label: "Keep a preview", keys: "k" },
+  Command { id: Action.never_mind, label: "Leave a preview", keys: "escape" },
   Command { id: Action.help, label: "This help", keys: "?" },
 ]
 
@@ -39,6 +42,8 @@ pub fn press(event: KeyEvent) {
     :listen => listening.switch()
     :undo => arranging.undo()
     :redo => arranging.redo()
+    :keep => arranging.keep()
+    :never_mind => preview.never_mind()
     :help => show_help()
   }
 }

@@ -20,7 +20,7 @@ pub view Masthead() {
       </Tool>
       <Tool
         label="Rub out my changes"
-        disabled={arranging.plan.changes.is_empty()}
+        disabled={arranging.is_previewing or arranging.plan.changes.is_empty()}
         on.click={arranging.start_over()}
       >
         <Icon name={icons.eraser}/>

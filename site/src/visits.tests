@@ -48,6 +48,13 @@ pub fn wish_at(fragment: Str, sight: Str) -> BrowserTab {
 
 pub fn offers_of(tab: BrowserTab) -> List<Text> { tab.texts(css("#offers li")) }
 
+// Previews the offer that begins with these words, as soon as the search has found it.
+pub fn preview_offer(tab: BrowserTab, words: Str) {
+  expect becomes_true(5s, () => offers_of(tab).any(it => it.starts_with(words)))
+  row = offers_of(tab).find_where(it => it.starts_with(words)) else panic("no offer")
+  tab.click(css("#offers li:nth-child({row + 1}) button"))
+}
+
 pub fn card_of(tab: BrowserTab) -> List<Text> { tab.texts(css(".now h2, .now p")) }
 
 // Where a dish is drawn, and how it's turned.

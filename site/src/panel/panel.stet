@@ -12,9 +12,11 @@ table Leaf | title: Str {
   wish     | "a wish"
 }
 
-pub view Panel() {
-  var leaf = Leaf.tonight
+var leaf = Leaf.tonight
 
+pub fn turn_to_the_wish() { @leaf = :wish }
+
+pub view Panel() {
   <aside>
     <Now/>
     <tabs.Tabs

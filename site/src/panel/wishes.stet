@@ -66,7 +66,7 @@ view Form() {
         for choice in Meter.all { <option value={choice.name}>{choice.words}</option> }
       </select>
     }
-    <button class="felt-button" disabled={@drafted is none}>"Wish"</button>
+    <button class="felt-button" disabled={@drafted is none or arranging.is_previewing}>"Wish"</button>
   </form>
   if @drafted is none {
     <p class="aside" role="alert">"A rhythm takes two different dishes."</p>
@@ -81,16 +81,17 @@ view DishChoice(label: Str, edit dish: Dish) {
 
 view Outlook(search: Search) {
   live question = search.question
+  live whose = if arranging.is_previewing { " in your own evening" } else { "" }
 
   <p class="asked">
     "At {clock.to_the_second(@question.at)} you wished for {words.wished(@question.wish)}."
   </p>
   <p class="coming">
     if @question.coming() is some(coming) {
-      <span>"One is coming at {clock.to_the_minute(coming.at)}."</span>
-      <button class="felt-button small" on.click={moment.visit(coming)}>"Take me there"</button>
+      <span>"One is coming at {clock.to_the_minute(coming.at)}{@whose}."</span>
+      <button class="felt-button small" disabled={arranging.is_previewing} on.click={moment.visit(coming)}>"Take me there"</button>
     } else {
-      <span>"None is coming."</span>
+      <span>"None is coming{@whose}."</span>
     }
   </p>
   if not wishing.is_searching { <p class="verdict">{words.verdict(search)}</p> }
@@ -107,15 +108,27 @@ view Progress(search: Search) {
   </div>
 }
 
+pub fn id_of(offer: Offer) -> HtmlName {
+  (dish, sort, place) = offer.tweak.rank()
+  "offer-{dish}-{sort}-{place}"
+}
+
 view Row(offer: Offer, rack: Rack) {
   <li>
-    <svg class="drawing" viewBox="-19 -19 38 38" aria-hidden="true">
-      <Doodle sight={offer.brings.sight}/>
-    </svg>
-    <span>
-      <b>"{words.instruction(offer.tweak, rack)} "</b>
-      <span>"{words.promise(offer.brings)} "</span>
-      <small>{words.cost(offer)}</small>
-    </span>
+    <button
+      id={id_of(offer)}
+      class="plain"
+      aria-current={arranging.preview?.tweak == offer.tweak}
+      on.click={wishing.preview(offer)}
+    >
+      <svg class="drawing" viewBox="-19 -19 38 38" aria-hidden="true">
+        <Doodle sight={offer.brings.sight}/>
+      </svg>
+      <span>
+        <b>"{words.instruction(offer.tweak, rack)} "</b>
+        "{words.promise(offer.brings)} "
+        <small>{words.cost(offer)}</small>
+      </span>
+    </button>
   </li>
 }

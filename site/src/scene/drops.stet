@@ -20,10 +20,10 @@ pub view Drips(dish: Dish, pose: Pose) {
         <Glints/>
       </g>
     }
-    if motion.splash(moment.kitchen, arranging.plan, dish, moment.time) is some(splash) {
+    if motion.splash(moment.kitchen, arranging.shown_plan, dish, moment.time) is some(splash) {
       <SplashMarks splash={splash}/>
     }
-    if motion.stream_strength(moment.kitchen, arranging.plan, dish, moment.time) is some(strength) {
+    if motion.stream_strength(moment.kitchen, arranging.shown_plan, dish, moment.time) is some(strength) {
       <Stream dish={dish} pose={pose} strength={strength}/>
     }
   </g>

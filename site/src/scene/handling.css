@@ -1,5 +1,6 @@
 .grip { fill: transparent; outline: none; cursor: grab }
 .grip:active { cursor: grabbing }
+.grip.fixed { cursor: default }
 .grip:focus-visible, .tilt:focus-visible .reach { stroke: var(--highlighter); stroke-width: 5; stroke-dasharray: 2 11; filter: drop-shadow(0 0 1.5px var(--ink)) }
 
 .peg { fill: #fffdf699; stroke: var(--ink); stroke-width: 3; stroke-dasharray: 2 9; pointer-events: none }

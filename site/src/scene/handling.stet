@@ -27,6 +27,7 @@ pub fn pose_of(dish: Dish) -> Pose {
 fn pick_up(dish: Dish, event: PointerEvent) {
   if event.button != 0 or @carry is not none { return }
   arranging.choose(dish)
+  if arranging.is_previewing { return }
   @carry = Carry { dish, pointer: event.id, base: home(dish) }
   moment.hold(:dish)
 }
@@ -74,6 +75,7 @@ pub view Grip(dish: Dish) {
   <ellipse
     id="grip-{dish.name}"
     class="grip"
+    class.fixed={arranging.is_previewing}
     cy="-50"
     rx="66"
     ry="64"
@@ -114,7 +116,7 @@ view TiltButton(side: Int, word: Str) {
     tabindex="0"
     role="button"
     aria-label="Tilt the {arranging.chosen.name} {word}"
-    aria-disabled={moment.rack.spot(arranging.chosen).tilt == side * steepest}
+    aria-disabled={arranging.is_previewing or moment.rack.spot(arranging.chosen).tilt == side * steepest}
     data-tip="Tilt the {arranging.chosen.name} {word}"
     on.click={arranging.tilt_by(side, moment.time)}
     on.keydown.enter={arranging.tilt_by(side, moment.time)}

@@ -4,6 +4,7 @@ import ../rules/almanac
 import ../rules/clock { Time }
 import ../rules/dish { Dish }
 import ../rules/evening { Evening }
+import ../rules/offer { Offer }
 import ../rules/plan { Plan }
 import ../rules/planner { Planner }
 import ../rules/rack { Peg, Rack, Tilt }
@@ -18,14 +19,19 @@ pub live plan = @planner.plan
 pub live can_undo = @planner.can_undo()
 pub live can_redo = @planner.can_redo()
 pub live search = @planner.search
+pub live preview = @planner.preview
+pub live is_previewing = @planner.is_previewing()
+
+// All that's drawn and heard follows from this, which is the person's own plan except in a preview.
+pub live shown_plan = @planner.shown()
 
 // The dish that has the buttons for tilting.
 pub var chosen = Dish.plate
 
-// The rhythm that the person went to watch. Any change to the plan ends it.
+// The rhythm that the person went to watch. Any change to the evening on show ends it.
 pub var pick: Rhythm? = none
 
-pub live evening = Evening(@plan)
+pub live evening = Evening(@shown_plan)
 pub live rhythms = rhythm.find_all(@evening)
 pub live entries = almanac.compile(@evening, @rhythms)
 
@@ -47,11 +53,12 @@ pub fn tilt_by(notches: Int, time: Time) {
 fn rearrange(rack: Rack, time: Time) {
   later = @plan.changes.count(change => change.at > time)
   if not @planner.rearrange(rack, time) { return }
-  if later > 0 {
-    toasts.show("That rubbed out {words.later_changes(later)}. Undo takes it back.")
-  }
-
+  tell_of_rubbing_out(later)
   @pick = none
+}
+
+fn tell_of_rubbing_out(later: Int) {
+  if later > 0 { toasts.show("That rubbed out {words.later_changes(later)}. Undo takes it back.") }
 }
 
 pub fn adopt(other: Plan) {
@@ -73,3 +80,16 @@ pub fn redo() {
 
 pub fn wish_for(wish: Wish, time: Time) -> Bool { @planner.wish_for(wish, time) }
 pub fn note(trial: Trial) { @planner.note(trial) }
+pub fn try_on(offer: Offer) -> Bool { @planner.try_on(offer) }
+
+pub fn never_mind() {
+  @planner.never_mind()
+  @pick = none
+}
+
+// The evening on show stays as it is, so the pick does too.
+pub fn keep() {
+  offer = @preview else return
+  @planner.keep()
+  tell_of_rubbing_out(offer.rubs_out)
+}

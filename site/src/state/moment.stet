@@ -29,7 +29,7 @@ var sights_visited = 0
 pub live time = @lens.time
 pub live span = @lens.span
 pub live kitchen = arranging.evening.at(@time)
-pub live rack = arranging.plan.rack_at(@time)
+pub live rack = arranging.shown_plan.rack_at(@time)
 pub live rhythms = arranging.rhythms.filter(rhythm => rhythm.is_playing_at(@time))
 pub live closeness = lenses.closeness(@span)
 pub live speed = if @is_hurrying { hurried_speed } else { 1.0 - 0.75 * @closeness }

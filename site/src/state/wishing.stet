@@ -1,6 +1,6 @@
-// Asks for a wish, and searches for its offers off the page's thread.
+// Asks for a wish, searches for its offers off the page's thread, and previews them.
 import worker
-import ../rules/offer { Question }
+import ../rules/offer { Offer, Question }
 import ../rules/search { Trial }
 import ../rules/tweak { Tweak }
 import ../rules/wish { Wish }
@@ -13,16 +13,30 @@ const trials_at_once = 3
 var wishes_made = 0
 var is_stopped = false
 
+// The moment and zoom at which the wish was made.
+var wished_from = moment.lens
+
 pub live is_searching = not @is_stopped and arranging.search is some(it) and not it.is_finished()
 
 pub fn ask(wish: Wish) {
   if not arranging.wish_for(wish, moment.time) { return }
   moment.pause()
+  @wished_from = moment.lens
   @wishes_made += 1
   @is_stopped = false
 }
 
 pub fn stop() { @is_stopped = true }
+
+pub fn preview(offer: Offer) {
+  if arranging.try_on(offer) { moment.visit(offer.brings) }
+}
+
+pub fn never_mind() {
+  if not arranging.is_previewing { return }
+  arranging.never_mind()
+  moment.pause_at(@wished_from.time, @wished_from.span)
+}
 
 task try_every_change {
   run while @is_searching

@@ -1,0 +1,171 @@
+import test_tabs { BrowserTab, css, role, wait }
+import ./visits {
+  ask_for, card_of, clock_of, finish_search, offers_of, open_link, pose_of, preview_offer, scrub,
+  wish_at,
+}
+import ./rules/link
+
+with test_tabs
+
+const unchanged = "7390000-18000000"
+const banner = css("#preview")
+
+fn changes_in(address: Str) -> List<Text> {
+  opened = link.parse(address.cut('#').1 else "") else panic("the link should read")
+  parts = link.write(link.Link { time: 0, span: 0, plan: opened.plan }).split('-').list()
+  parts[2..].map(part => "{part}")
+}
+
+// The clock, the card, the ledger, the rack, the drops and the ribbons.
+fn evening_of(tab: BrowserTab) -> List<Text> {
+  tab.click("every drop")
+  var seen = tab.texts(css(".clock, .now, .ledger tr"))
+  for dish in ["colander", "saucer", "teapot", "mug", "plate", "ladle"] {
+    seen.push(pose_of(tab, dish))
+    seen.push(tab.attribute(css(".ribbon.pen-{dish}"), "d") else panic("no ribbon"))
+    seen.push("{tab.count(css("#drips-{dish} *"))}")
+  }
+
+  seen
+}
+
+// This is the first offer of an eclipse that the search finds.
+const early_offer = "Tilt the teapot 1 right"
+
+fn previewing(fragment: Str) -> BrowserTab {
+  tab = open_link(fragment)
+  ask_for(tab, "an eclipse")
+  preview_offer(tab, early_offer)
+  tab.click("Stop")
+  tab
+}
+
+test "a rhythm's offer is previewed from its start, and keeping it leaves the clock and the card" {
+  set_time_limit(300s)
+  tab = open_link(unchanged)
+  tab.click("a wish")
+  tab.type("I wish for", "a rhythm")
+  tab.type("Meter", "three against two")
+  tab.click("Wish")
+  preview_offer(
+    tab,
+    "Move the teapot to the bottom shelf, peg 4 Teapot and colander at 11:36, three against two gains 20 sights, loses 12",
+  )
+  card: List<Text> = ["Teapot and colander", "three against two, until 11:40"]
+  expect card_of(tab) == card and clock_of(tab).starts_with("11:36")
+  tab.click("Pause")
+  scrub(tab, 16_680)
+  previewed = evening_of(tab)
+  tab.click("Keep it")
+  expect clock_of(tab) == "11:38:00" and card_of(tab) == card and evening_of(tab) == previewed
+  expect changes_in(tab.address()) == ["7390000.126478145423"]
+  expect tab.address().contains("-pick.teapot.colander.") and tab.count(banner) == 0
+  tab.click("a wish")
+  wait(1s)
+  expect tab.count(css("#offers, .asked")) == 0
+
+  expect evening_of(open_link("16680000-60000-7390000.126478145423")) == previewed
+
+  tab.click("Undo")
+  expect changes_in(tab.address()).is_empty() and tab.is_disabled("Undo")
+}
+
+test "keeping an offer rubs out the later change, and one Undo brings that back" {
+  set_time_limit(300s)
+  tab = wish_at("3600000-18000000-7390000.123478145443", "a pour")
+  expect tab.is_visible("One is coming at 10:06.") and offers_of(tab).size == 8
+  expect offers_of(tab).all(offer => offer.ends_with(", rubs out 1 later change"))
+  preview_offer(tab, "Move the ladle to the bottom shelf, peg 1 The ladle tips at 8:15")
+  tab.press("k")
+  expect changes_in(tab.address()) == ["3600000.123470145423"]
+  expect tab.is_visible("That rubbed out 1 later change. Undo takes it back.")
+  tab.click("Undo")
+  expect changes_in(tab.address()) == ["7390000.123478145443"] and tab.is_disabled("Undo")
+}
+
+test "Escape goes back to the offers and the wish's moment, with Redo as it was" {
+  set_time_limit(300s)
+  tab = open_link(unchanged)
+  tab.click("Tilt the plate right")
+  tab.click("Undo")
+  before = evening_of(tab)
+  ask_for(tab, "a pour")
+  finish_search(tab)
+  preview_offer(tab, "Swap the saucer and the plate")
+  expect clock_of(tab).starts_with("11:02")
+  tab.press_in(css("#offers li:first-child button"), "enter")
+  expect tab.texts(css("#preview p")) == ["Tilt the plate 3 right, at 9:03:10"]
+  scrub(tab, 14_400)
+  tab.click("tonight")
+  tab.press("ctrl+shift+z")
+  expect pose_of(tab, "plate").ends_with("rotate(21.0)") and tab.is_disabled("Redo")
+  tab.press("escape")
+  expect tab.count(banner) == 0 and tab.is_visible("Play") and offers_of(tab).size == 6
+  expect tab.is_focused(css("#offers li:first-child button"))
+  expect clock_of(tab) == "9:03:10" and evening_of(tab) == before
+  tab.click("a wish")
+  tab.press("ctrl+shift+z")
+  expect pose_of(tab, "plate").ends_with("rotate(0.0)") and offers_of(tab).is_empty()
+}
+
+test "in a preview, moving, tilting, Undo, rubbing out and wishing are off" {
+  set_time_limit(240s)
+  tab = open_link("0-18000000-0.123478145433")
+  tab.visit("/#{unchanged}-17000000.123478145433")
+  tab.click("Rub out my changes")
+  tab.click("Undo")
+  ask_for(tab, "an eclipse")
+  controls = ["Undo", "Redo", "Rub out my changes", "Wish", "Take me there", "Tilt the plate left"]
+  expect not controls.any(label => tab.is_disabled(label))
+  preview_offer(tab, early_offer)
+  tab.click("Stop")
+  tab.click("Pause")
+  expect controls.all(label => tab.is_disabled(label))
+
+  before = evening_of(tab)
+  for key in ["left", "shift+left", "ctrl+z", "ctrl+shift+z"] {
+    tab.press_in(css("#grip-mug"), key)
+  }
+
+  tab.press_in("Tilt the mug left", "enter")
+  tab.point_at(css("#rack"), 690.0, 320.0)
+  tab.pointer_down()
+  tab.point_at(css("#rack"), 470.0, 120.0)
+  expect tab.count(css(".peg")) == 0
+  tab.pointer_up()
+  expect evening_of(tab) == before and tab.count(banner) == 1
+
+  tab.click("Never mind")
+  expect tab.is_focused(css("#offers li:first-child button"))
+  expect not tab.is_disabled("Redo") and changes_in(tab.address()) == ["17000000.123478145433"]
+}
+
+test "Escape closes the help and leaves the preview, and does nothing without one" {
+  set_time_limit(240s)
+  tab = previewing(unchanged)
+  tab.click("How it works")
+  tab.press("escape")
+  expect tab.count(role(:dialog)) == 0 and tab.count(banner) == 1
+  tab.press("escape")
+  scrub(tab, 600)
+  for key in ["escape", "k"] { tab.press(key) }
+  expect clock_of(tab) == "7:10:00" and tab.is_disabled("Undo")
+}
+
+test "the banner is in view however the page is scrolled, and hides no button" {
+  set_time_limit(240s)
+  tab = previewing(unchanged)
+  for (width, height) in [(1_280, 800), (1_060, 400), (800, 600), (320, 640)] {
+    tab.resize(width, height)
+    for target in [
+      "Copy a link to this moment",
+      "Time of evening",
+      css("#offers li:last-child button"),
+    ] {
+      tab.focus(target)
+      box = tab.bounding_box(banner)
+      expect 0.0 <= box.y and box.y + box.height <= F64(height) and box.x + box.width <= F64(width)
+      expect not box.overlaps(tab.bounding_box(target))
+    }
+  }
+}
