@@ -169,3 +169,29 @@ test "the banner is in view however the page is scrolled, and hides no button" {
     }
   }
 }
+
+test "a previewed pour's list has nine new rows, and thirteen struck through in their places" {
+  set_time_limit(300s)
+  tab = open_link(unchanged)
+  own = tab.texts(css("#tonight li"))
+  ask_for(tab, "a pour")
+  preview_offer(tab, "Move the ladle to the bottom shelf, peg 1")
+  expect card_of(tab)[0] == "The ladle tips"
+  tab.click("tonight")
+  (new, lost) = (tab.texts(css("#tonight li:has(mark)")), tab.texts(css("#tonight del")))
+  expect new.size == 9 and new.has("9:52 The ladle tips new and wakes the whole rack")
+  expect tab.texts(css(".carded")) == ["9:52 The ladle tips new and wakes the whole rack"]
+  expect lost.size == 13 and lost[0].starts_with("9:02 Colander and saucer lost")
+  expect lost.all(row => own.has(row.replace(" lost", "")))
+  times = tab.texts(css("#tonight time")).map(time => time.pad_start(5))
+  expect times == times.sorted()
+
+  // A lost sight can't be visited, and isn't lit in its time.
+  tab.click("Pause")
+  scrub(tab, 7_390)
+  expect tab.count(css("#tonight li:has(del) :is(button, [aria-current])")) == 0
+  expect card_of(tab)[0] == "Each in its own time"
+  tab.click("Never mind")
+  tab.click("tonight")
+  expect tab.texts(css("#tonight li")) == own
+}

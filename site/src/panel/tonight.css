@@ -1,9 +1,12 @@
-ol { height: 100%; margin: 0; padding: 0; overflow-y: auto; list-style: none }
+ol { position: relative; height: 100%; margin: 0; padding: 0; overflow-y: auto; list-style: none }
 li { margin: 0 }
-button { display: grid; grid-template-columns: 44px 32px 1fr; align-items: center; gap: 8px; width: 100%; padding: 0 6px; border-radius: 12px 6px; outline-offset: -2px; line-height: 1.2; text-align: left; white-space: nowrap }
+.sight { display: grid; grid-template-columns: 44px 32px 1fr; align-items: center; gap: 8px; width: 100%; padding: 0 6px; border-radius: 12px 6px; outline-offset: -2px; line-height: 1.2; text-align: left; white-space: nowrap }
 button:hover { background: #f5ebd0 }
 button[aria-current="true"] { background: var(--highlighter) }
 .carded { box-shadow: inset 0 0 0 2.5px var(--ink) }
 time { font-weight: 700; text-align: right }
 svg { width: 32px; height: 32px }
 small { display: block; color: var(--pencil); font-size: 12px; font-style: italic }
+mark { padding: 0 5px; border-radius: 8px 4px 9px 5px; background: var(--wishful); color: #fffdf6; font-size: 11px; font-weight: 700 }
+del { color: var(--pencil); text-decoration: line-through 1.5px var(--wishful) }
+del svg { opacity: 0.4 }

@@ -2,6 +2,7 @@
 import page
 import ../rules/almanac { Entry }
 import ../rules/clock
+import ../rules/listing { Listed }
 import ../rules/words
 import ../state/arranging
 import ../state/moment
@@ -9,12 +10,17 @@ import ../timeline/doodles { Doodle }
 
 const row_height = 42
 
+live rows = match arranging.preview {
+  some(offer) => listing.merge(arranging.entries, offer.gained, offer.lost)
+  none => listing.merge(arranging.entries, [], [])
+}
+
 pub view Tonight() {
   var is_pointed_at = false
   var was_tabbed_to = false
   live current =
-    arranging.entries.find_where(entry => entry.is_on_at(moment.time) or entry.at > moment.time)
-  live carded = arranging.entries.find_where(entry => entry == moment.headliner)
+    @rows.find_where(row => is_lit(row) or row.entry.at > moment.time)
+  live carded = @rows.find_where(row => row.entry == moment.headliner)
 
   // This scrolls just the list. Scrolling a row into view would move the whole page on a phone.
   task follow_the_evening {
@@ -23,7 +29,7 @@ pub view Tonight() {
 
     // A row that was clicked keeps the focus too, but that shouldn't hold the list still.
     if @was_tabbed_to and page.exists("#tonight :focus") { return }
-    var top = max((@current else arranging.entries.size) - 1, 0)
+    var top = max((@current else @rows.size) - 1, 0)
 
     // The shortest list has room for three rows, and the card's has to be one of them.
     if @carded is some(carded) { top = max(top, carded - 2) }
@@ -36,27 +42,45 @@ pub view Tonight() {
     on.pointerleave={@is_pointed_at = false}
     on.focusin={@was_tabbed_to = page.exists("#tonight :focus-visible")}
   >
-    for at, entry in arranging.entries key at { <Row entry={entry}/> }
+    for at, row in @rows key at {
+      if row.fate == :lost { <LostRow entry={row.entry}/> } else { <Row row={row}/> }
+    }
   </ol>
 }
 
-view Row(entry: Entry) {
-  live is_carded = entry == moment.headliner
+fn is_lit(row: Listed) -> Bool { row.fate != :lost and row.entry.is_on_at(moment.time) }
+
+view Row(row: Listed) {
+  live is_carded = row.entry == moment.headliner
 
   <li>
     <button
-      class="plain"
+      class="plain sight"
       style.height="{row_height}px"
       class.carded={@is_carded}
-      aria-current={entry.is_on_at(moment.time)}
+      aria-current={is_lit(row)}
       aria-description={if @is_carded { "On the card" } else { none }}
-      on.click={moment.visit(entry)}
+      on.click={moment.visit(row.entry)}
     >
-      <time>"{clock.to_the_minute(entry.at)} "</time>
-      <svg class="drawing" viewBox="-19 -19 38 38" aria-hidden="true">
-        <Doodle sight={entry.sight}/>
-      </svg>
-      <span>"{words.headline(entry.sight)} " <small>{words.detail(entry.sight)}</small></span>
+      <Caption entry={row.entry}>
+        if row.fate == :gained { <mark>"new"</mark> " " }
+      </Caption>
     </button>
   </li>
+}
+
+view LostRow(entry: Entry) {
+  <li>
+    <del class="sight" style.height="{row_height}px">
+      <Caption entry={entry}><span class="sr-only">"lost "</span></Caption>
+    </del>
+  </li>
+}
+
+view Caption(entry: Entry, children: view()) {
+  <time>"{clock.to_the_minute(entry.at)} "</time>
+  <svg class="drawing" viewBox="-19 -19 38 38" aria-hidden="true">
+    <Doodle sight={entry.sight}/>
+  </svg>
+  <span>"{words.headline(entry.sight)} " children() <small>{words.detail(entry.sight)}</small></span>
 }
