@@ -186,12 +186,64 @@ test "a previewed pour's list has nine new rows, and thirteen struck through in 
   times = tab.texts(css("#tonight time")).map(time => time.pad_start(5))
   expect times == times.sorted()
 
-  // A lost sight can't be visited, and isn't lit in its time.
+  // The address holds no change, but a copied link opens the previewed evening as if it were kept.
   tab.click("Pause")
+  tab.click("Copy a link to this moment")
+  copied = tab.copied() else panic("nothing was copied")
+  expect changes_in(copied) == ["7390000.123470145423"] and changes_in(tab.address()).is_empty()
+  friend = open_link(copied.cut('#').1 else "")
+  expect friend.count(css("#preview, mark, del")) == 0 and evening_of(friend) == evening_of(tab)
+  tab.click("tonight")
+
+  // A lost sight can't be visited, and isn't lit in its time.
   scrub(tab, 7_390)
   expect tab.count(css("#tonight li:has(del) :is(button, [aria-current])")) == 0
   expect card_of(tab)[0] == "Each in its own time"
   tab.click("Never mind")
   tab.click("tonight")
   expect tab.texts(css("#tonight li")) == own
+}
+
+test "a reload drops a preview" {
+  set_time_limit(240s)
+  tab = previewing(unchanged)
+  wait(1s)
+  expect pose_of(tab, "teapot").ends_with("rotate(7.0)")
+  tab.reload()
+  expect tab.count(banner) == 0 and pose_of(tab, "teapot").ends_with("rotate(14.0)")
+}
+
+test "opening another link ends a preview, and clears the offers only if its plan is another" {
+  set_time_limit(240s)
+  tab = previewing(unchanged)
+  for (fragment, time, offers) in [
+    ("12-oops", "9:03:10", 1),
+    ("600000-60000", "7:10:00", 1),
+    ("660000-60000-0.123478145433", "7:11:00", 0),
+  ] {
+    preview_offer(tab, early_offer)
+    expect tab.count(banner) == 1
+    tab.visit("/#{fragment}")
+    expect tab.count(banner) == 0 and clock_of(tab) == time and offers_of(tab).size == offers
+    expect pose_of(tab, "teapot").ends_with("rotate(14.0)")
+  }
+}
+
+// This offer doesn't lose the colander and the saucer's rhythm, which plays at the wish's moment.
+test "leaving a preview ends the pick, though the moment and zoom are the wish's already" {
+  set_time_limit(240s)
+  tab = open_link(unchanged)
+  ask_for(tab, "an eclipse")
+  preview_offer(tab, "Move the teapot to the bottom shelf, peg 4")
+  tab.click("Stop")
+  tab.click("tonight")
+  visits.pick_row(tab, "9:02 Colander and saucer")
+  tab.click("Pause")
+  scrub(tab, 7_390)
+  tab.click("Whole evening")
+  wait(1s)
+  expect tab.address().starts_with("/#{unchanged}-pick.colander.saucer.")
+  tab.press("escape")
+  wait(1s)
+  expect tab.address() == "/#{unchanged}"
 }

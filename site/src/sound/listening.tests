@@ -1,6 +1,7 @@
 import test_tabs { role, wait }
 import ../visits { open_at, scrub }
 import ./score { Plink }
+import ../rules/clock
 
 type FakeSpeaker { works: Bool = true }
 
@@ -92,4 +93,19 @@ test "a pick changes no plink and no count" with test_tabs, Speaker = FakeSpeake
   plinks = Speaker.play.calls.map(call => call.args.plink)
   expect plinks.any(plink => plink.is_hushed) and visits.card_of(tab)[0] == "Saucer and teapot"
   expect plinks[..plinks.size / 2] == plinks[plinks.size / 2..] and ledgers[0] == ledgers[1]
+}
+
+test "a preview's plinks are those of its own evening" with test_tabs, Speaker = FakeSpeaker {} {
+  set_time_limit(240s)
+  tab = visits.open_link("7390000-18000000")
+  visits.ask_for(tab, "an eclipse")
+  visits.preview_offer(tab, "Tilt the teapot 1 right")
+  tab.click("Stop")
+  tab.click("Listen")
+  wait(4.2s)
+
+  // All six land at 9:19, when the unchanged rack has no eclipse.
+  last = Speaker.play.calls.last()?.args.plink.at else panic("nothing was heard")
+  expect clock.to_the_minute(last) == "9:19"
+  expect Speaker.play.calls.count(call => call.args.plink.at == last) == 6
 }

@@ -6,6 +6,7 @@ import ../rules/link { Link }
 import ../rules/plan { Plan }
 import ./arranging
 import ./moment
+import ./wishing
 
 // The fragment that the page last read or wrote, which it needn't read again.
 var known = ""
@@ -15,16 +16,20 @@ var saved_plan = Plan()
 
 var opening_choice = moment.choice
 
-fn save() {
-  @saved_plan = arranging.plan
-  @known = link.write(Link {
+fn fragment_for(plan: Plan) -> Text {
+  link.write(Link {
     time: moment.time,
     span: moment.span,
-    plan: arranging.plan,
+    plan,
     chosen: arranging.chosen,
     pick: arranging.pick?.id(),
   })
+}
 
+// The address never holds a previewed change, so a reload drops it.
+fn save() {
+  @saved_plan = arranging.plan
+  @known = fragment_for(arranging.plan)
   router.replace("#{@known}")
 }
 
@@ -33,6 +38,7 @@ task read_address {
 
   if router.fragment() == @known { return }
   @known = router.fragment()
+  wishing.never_mind()
   if link.parse(@known) is some(found) {
     arranging.adopt(found.plan)
     arranging.choose(found.chosen)
@@ -48,7 +54,7 @@ task read_address {
 }
 
 task write_address {
-  restart on arranging.plan, moment.choice, moment.is_playing
+  restart on arranging.plan, arranging.shown_plan, moment.choice, moment.is_playing
 
   // A change to the rack is saved at once, but a scrub is left to settle.
   if arranging.plan == @saved_plan { await sleep(250ms) }
@@ -62,8 +68,11 @@ pub action copy_link() {
   skip if running
 
   save()
-  if await Clipboard.write("{window.origin}{router.url.cut('#').0}#{@known}") {
+  fragment = fragment_for(arranging.shown_plan)
+  if await Clipboard.write("{window.origin}{router.url.cut('#').0}#{fragment}") {
     toasts.show("Copied a link to this very moment.")
+  } else if arranging.is_previewing {
+    toasts.show("This browser wouldn’t copy it. Keep the change, and the link will be in the address bar.")
   } else {
     toasts.show("This browser wouldn’t copy it, but the link is in the address bar.")
   }
