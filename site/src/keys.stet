@@ -7,7 +7,19 @@ import ./sound/listening
 import ./state/arranging
 import ./state/moment
 
-type Action = play | earlier | later | next | zoom_in | zoom_out | listen | undo | redo | keep | never_mind | help
+type Action =
+  | play
+  | earlier
+  | later
+  | next
+  | zoom_in
+  | zoom_out
+  | listen
+  | undo
+  | redo
+  | keep
+  | never_mind
+  | help
 
 const commands = [
   Command { id: Action.play, label: "Play or pause", keys: "space" },
@@ -75,6 +87,11 @@ pub view Help() {
         " with the curved "
         "arrows. A steeper dish drips faster, and one on top feeds whatever it leans toward. A "
         "change holds from that moment on. The ladle tips if it fills."
+      </p>
+      <p>
+        "Or " <b>"make a wish"</b> " for an eclipse, a pour or a rhythm. The almanac tries every "
+        "single change at that moment, and offers those that bring it. Choose an offer to "
+        <b>"preview"</b> " its evening. Nothing of yours changes unless you keep it."
       </p>
       <p>"With the focus on a dish, ← and → tilt it, and with Shift they move it."</p>
       <shortcuts.Sheet commands={commands}/>

@@ -63,3 +63,23 @@ test "Space does just what Enter does on every button that's drawn" {
     for tab in [by_enter, by_space] { tab.visit("/#{start}") }
   }
 }
+
+test "the hint and the help both mention wishing" {
+  tab = open_at(0)
+  tab.click("How it works")
+  expect tab.has_text(css("header p"), "make a wish") and tab.has_text(role(:dialog), "make a wish")
+}
+
+// The keys that work a select would otherwise play, scrub and listen.
+test "a wish can be made by the keyboard, and its fields keep their keys" {
+  set_time_limit(120s)
+  tab = open_link("7390000-18000000")
+  tab.press_in(role(:tab, "tonight"), "end")
+  for key in ["l", "n", "k"] { tab.press_in("I wish for", key) }
+  expect clock_of(tab) == "9:03:10" and tab.attribute("Listen", "aria-pressed") == "false"
+  tab.press("tab")
+  tab.press("space")
+  expect tab.is_visible("At 9:03:10 you wished for an eclipse.") and tab.is_visible("Play")
+  tab.press_in("Stop", "space")
+  expect not tab.is_visible("Stop") and tab.is_visible("Play")
+}

@@ -9,7 +9,8 @@ pub view Masthead() {
   <header>
     <h1><Lettering words="The Dish Rack Almanac"/></h1>
     <p>
-      "Drag along the ribbons to find a rhythm. Then try tilting the plate until it drips into the ladle."
+      "Drag along the ribbons to find a rhythm. Then try tilting the plate until it drips into the "
+      "ladle, or make a wish."
     </p>
     <div class="tools">
       <Tool label="Undo" disabled={not arranging.can_undo} on.click={arranging.undo()}>
