@@ -16,7 +16,12 @@ import ./timeline/timeline { Timeline }
 with Speaker = BrowserSpeaker {}
 
 view Page() {
-  <main class="page light" class.previewing={arranging.is_previewing} style.max-width="{screen.page_width}px" on.keydown={keys.press(event)}>
+  <main
+    class="page light"
+    class.previewing={arranging.is_previewing}
+    style.max-width="{screen.page_width}px"
+    on.keydown={keys.press(event)}
+  >
     <felt.Pens/>
     <Masthead/>
     <Scene/>

@@ -18,8 +18,7 @@ live rows = match arranging.preview {
 pub view Tonight() {
   var is_pointed_at = false
   var was_tabbed_to = false
-  live current =
-    @rows.find_where(row => is_lit(row) or row.entry.at > moment.time)
+  live current = @rows.find_where(row => is_lit(row) or row.entry.at > moment.time)
   live carded = @rows.find_where(row => row.entry == moment.headliner)
 
   // This scrolls just the list. Scrolling a row into view would move the whole page on a phone.
@@ -82,5 +81,7 @@ view Caption(entry: Entry, children: view()) {
   <svg class="drawing" viewBox="-19 -19 38 38" aria-hidden="true">
     <Doodle sight={entry.sight}/>
   </svg>
-  <span>"{words.headline(entry.sight)} " children() <small>{words.detail(entry.sight)}</small></span>
+  <span>
+    "{words.headline(entry.sight)} " children() <small>{words.detail(entry.sight)}</small>
+  </span>
 }

@@ -66,7 +66,9 @@ view Form() {
         for choice in Meter.all { <option value={choice.name}>{choice.words}</option> }
       </select>
     }
-    <button class="felt-button" disabled={@drafted is none or arranging.is_previewing}>"Wish"</button>
+    <button class="felt-button" disabled={@drafted is none or arranging.is_previewing}>
+      "Wish"
+    </button>
   </form>
   if @drafted is none {
     <p class="aside" role="alert">"A rhythm takes two different dishes."</p>
@@ -89,7 +91,13 @@ view Outlook(search: Search) {
   <p class="coming">
     if @question.coming() is some(coming) {
       <span>"One is coming at {clock.to_the_minute(coming.at)}{@whose}."</span>
-      <button class="felt-button small" disabled={arranging.is_previewing} on.click={moment.visit(coming)}>"Take me there"</button>
+      <button
+        class="felt-button small"
+        disabled={arranging.is_previewing}
+        on.click={moment.visit(coming)}
+      >
+        "Take me there"
+      </button>
     } else {
       <span>"None is coming{@whose}."</span>
     }

@@ -23,7 +23,8 @@ pub view Drips(dish: Dish, pose: Pose) {
     if motion.splash(moment.kitchen, arranging.shown_plan, dish, moment.time) is some(splash) {
       <SplashMarks splash={splash}/>
     }
-    if motion.stream_strength(moment.kitchen, arranging.shown_plan, dish, moment.time) is some(strength) {
+    if motion.stream_strength(moment.kitchen, arranging.shown_plan, dish, moment.time)
+        is some(strength) {
       <Stream dish={dish} pose={pose} strength={strength}/>
     }
   </g>

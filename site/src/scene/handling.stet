@@ -116,7 +116,9 @@ view TiltButton(side: Int, word: Str) {
     tabindex="0"
     role="button"
     aria-label="Tilt the {arranging.chosen.name} {word}"
-    aria-disabled={arranging.is_previewing or moment.rack.spot(arranging.chosen).tilt == side * steepest}
+    aria-disabled={
+      arranging.is_previewing or moment.rack.spot(arranging.chosen).tilt == side * steepest
+    }
     data-tip="Tilt the {arranging.chosen.name} {word}"
     on.click={arranging.tilt_by(side, moment.time)}
     on.keydown.enter={arranging.tilt_by(side, moment.time)}

@@ -72,7 +72,9 @@ pub action copy_link() {
   if await Clipboard.write("{window.origin}{router.url.cut('#').0}#{fragment}") {
     toasts.show("Copied a link to this very moment.")
   } else if arranging.is_previewing {
-    toasts.show("This browser wouldn’t copy it. Keep the change, and the link will be in the address bar.")
+    toasts.show(
+      "This browser wouldn’t copy it. Keep the change, and the link will be in the address bar."
+    )
   } else {
     toasts.show("This browser wouldn’t copy it, but the link is in the address bar.")
   }

@@ -58,7 +58,9 @@ fn rearrange(rack: Rack, time: Time) {
 }
 
 fn tell_of_rubbing_out(later: Int) {
-  if later > 0 { toasts.show("That rubbed out {words.later_changes(later)}. Undo takes it back.") }
+  if later > 0 {
+    toasts.show("That rubbed out {words.later_changes(later)}. Undo takes it back.")
+  }
 }
 
 pub fn adopt(other: Plan) {
