@@ -34,6 +34,10 @@ pub type Search {
     }
   }
   claim every tweak in @untried { tweak.suits(@question.rack()) }
+  // None is made twice.
+  claim every offer in @offers {
+    not @untried.has(offer.tweak) and @offers.count(other => other.tweak == offer.tweak) == 1
+  }
   // The soonest sight goes first, then the fewest lost.
   claim every at in 1..@offers.size {
     (one, next) = (@offers[at - 1], @offers[at])

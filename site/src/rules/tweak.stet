@@ -33,10 +33,35 @@ pub fn all_for(rack: Rack) -> List<Tweak> {
   claim every tweak: Tweak { result.has(tweak) == tweak.suits(rack) }
 
   var tweaks = List<Tweak>()
-  for dish in Dish.all {
-    for tilt in -steepest..=steepest { tweaks.push(:tilt(dish, tilt)) }
-    for peg in 0..=last_peg { tweaks.push(:move(dish, peg)) }
+  for done, dish in Dish.all {
+    invariant has_all_before((done, 0, -steepest), tweaks)
+
+    for tilt in -steepest..=steepest {
+      invariant has_all_before((done, 0, tilt), tweaks)
+
+      tweaks.push(:tilt(dish, tilt))
+    }
+
+    for peg in 0..=last_peg {
+      invariant has_all_before((done, 1, peg), tweaks)
+
+      tweaks.push(:move(dish, peg))
+    }
   }
 
   tweaks.filter(tweak => tweak.suits(rack))
+}
+
+spec fn has_all_before(rank: (Int, Int, Int), tweaks: [Tweak]) -> Bool {
+  every tweak: Tweak { tweak.rank() >= rank or tweaks.has(tweak) }
+}
+
+// Whatever one tilt or move by hand can do to a rack, a tweak that suits it does too.
+pub proof fn none_is_left_out(rack: Rack, dish: Dish, tilt: Tilt, peg: Peg) {
+  claim rack.tilted(dish, tilt) == rack or Tweak.tilt(dish, tilt).suits(rack)
+  claim rack.moved(dish, peg) == rack
+    or Tweak.move(dish, peg).suits(rack)
+    or (rack.dish_on(peg) is some(other)
+      and Tweak.move(other, rack.spot(dish).peg).suits(rack)
+      and rack.moved(other, rack.spot(dish).peg) == rack.moved(dish, peg))
 }
