@@ -34,8 +34,6 @@ pub fn all_for(rack: Rack) -> List<Tweak> {
 
   var tweaks = List<Tweak>()
   for done, dish in Dish.all {
-    invariant has_all_before((done, 0, -steepest), tweaks)
-
     for tilt in -steepest..=steepest {
       invariant has_all_before((done, 0, tilt), tweaks)
 
