@@ -72,7 +72,8 @@ fn is_for_a_control(key: Str) -> Bool {
 pub view Help() {
   if @shows_help {
     <dialog.Dialog class="help" aria-label="How it works" on.close={@shows_help = false}>
-      <h2>"How it works"</h2>
+      // With the focus on the button, a phone would open this scrolled to its end.
+      <h2 tabindex="-1" autofocus>"How it works"</h2>
       <p>
         "Each dish drips more slowly as it empties, and its ribbon thins. A drop that lets go sends "
         "a shiver along the wire, which can shake loose another that’s nearly ready. So when two "

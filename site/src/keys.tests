@@ -83,3 +83,10 @@ test "a wish can be made by the keyboard, and its fields keep their keys" {
   tab.press_in("Stop", "space")
   expect not tab.is_visible("Stop") and tab.is_visible("Play")
 }
+
+test "the help opens at its top on a phone" {
+  tab = open_link("0-18000000")
+  tab.resize(360, 640)
+  tab.click("How it works")
+  expect tab.bounding_box(css(".help h2")).y > 0.0
+}
