@@ -140,13 +140,19 @@ test "in a preview, moving, tilting, Undo, rubbing out and wishing are off" {
   expect not tab.is_disabled("Redo") and changes_in(tab.address()) == ["17000000.123478145433"]
 }
 
-test "Escape closes the help and leaves the preview, and does nothing without one" {
+test "Escape closes the help or a tooltip before a preview, and does nothing without one" {
   set_time_limit(240s)
   tab = previewing(unchanged)
   tab.click("How it works")
   tab.press("escape")
   expect tab.count(role(:dialog)) == 0 and tab.count(banner) == 1
+  tab.hover("Copy a link to this moment")
+  wait(1s)
+  expect tab.count(role(:tooltip)) == 1
   tab.press("escape")
+  expect tab.count(role(:tooltip)) == 0 and tab.count(banner) == 1
+  tab.press("escape")
+  expect tab.count(banner) == 0
   scrub(tab, 600)
   for key in ["escape", "k"] { tab.press(key) }
   expect clock_of(tab) == "7:10:00" and tab.is_disabled("Undo")
