@@ -55,9 +55,13 @@ ready. That's why rhythms last for minutes, and why tilting one dish changes eve
   is the wish's own "Take me there", which leads into your own evening.
 - **Keep it**, or K, makes the change at the wish's moment, as one step of Undo. The moment and the
   pick stay. **Never mind**, or Escape, goes back to the offers, paused at the wish's moment and zoom,
-  with no pick. Opening another link ends the preview too, even one that's too smudged to read.
+  with no pick. If the help or a tooltip is open, Escape closes that first. Opening another link ends
+  the preview too, even one that's too smudged to read.
 - The address goes on holding your own plan, but a copied link holds the previewed one. Neither holds
   the wish.
+
+The search runs in workers, three changes at a time, and takes two to four seconds on four cores. If
+no worker can be loaded, the page does the work itself between frames.
 
 ## The rules that it keeps
 
@@ -98,8 +102,18 @@ arranging the rack, from seven until midnight. `stet prove --list-claims` prints
 - The card only shows a sight that's on, and nothing but an eclipse or a pour takes it from a pick
   that's playing.
 - Of the sights that are still to be reached, the next is the one that has to be reached soonest.
+- **An offer never lies, and none is missing.** A finished search has one offer for each single tilt
+  or move that brings the wished sight after the wish's moment, a minute or more before any that's
+  coming, and no others. Each one's first such sight, gains, losses and count of later changes are
+  those of making that change by hand. The soonest goes first, and then the fewest lost. Keeping an
+  offer leaves the very plan that was previewed, and no offer outlasts the plan that it was made for.
+- **Wishing and previewing change nothing of the plan, Undo or Redo.** During a preview, moving,
+  tilting, Undo, Redo, rubbing out and wishing change nothing at all.
+- A preview's list has all of its own sights and the lost ones, in order, and just the gained ones
+  are new.
 - **No arrangement or link can stop the rules.** Reading a link, working out an evening, looking up
-  a moment, and finding its rhythms, sights and plinks all end, and never panic.
+  a moment, and finding its rhythms, sights and plinks all end, and never panic. So does weighing a
+  change against a wish.
 - No two dishes share a peg. Moving or tilting one changes no other, except the one that it swaps
   with. Scrubbing reaches the moment that's asked for, and zooming never changes it.
 
@@ -115,9 +129,13 @@ code's own constants. These are **only tested**:
   which plinks are hushed, and whether one sounds like the tray or a dish.
 - That a braid is drawn within its row, that braids keep their full size on an evening that never
   has more than five at once, and that doodles keep clear of each other.
-- When a pick begins and ends, that it changes no count or plink, and which braid is ringed.
+- When a pick begins and ends, that it changes no count or plink, and which braid and row are ringed.
 - That a link shows the same moment, card and close-up as the page that it was copied from, which
   links are refused, that the address keeps up, and Undo.
+- That the page carries a search through to its end, that there are 69 changes, how the remaining ties
+  are ordered, and how an offer is worded.
+- That keeping an offer is one step of Undo, where a preview begins and leaves the moment and the pick,
+  and what the address and a copied link hold meanwhile.
 - The pointer, the fingers and the keys.
 - That the rest of the page doesn't panic. Its sums and indexes are **checked at run time**.
 
@@ -126,12 +144,15 @@ Tests check which plinks are played and when, but nobody has listened to them.
 ## The code
 
 Beside rules/, site/src/ has state/ for the vars, and scene/, timeline/, panel/ and sound/ for what
-you see and hear. Five files in rules/ are only for the proofs: watching.stet says what a moment
-means, laws.stet what has to happen in each millisecond, soundness.stet why a dish always holds the
-water that's landing, proofs/rhythm.stet why the search misses nothing, and proofs/earned.stet why a
-change keeps the marks that were earned.
+you see and hear. rules/planner.stet holds the plan, its history, the search and the preview as one
+value, so that its claims cover every way of changing them. Five files in rules/ are only for the
+proofs: watching.stet says what a moment means, laws.stet what has to happen in each millisecond,
+soundness.stet why a dish always holds the water that's landing, proofs/rhythm.stet why the search
+misses nothing, and proofs/earned.stet why a change keeps the marks that were earned.
 
 It uses Stet's look, icons, tabs, dialog, toasts, tooltips, shortcuts, data_table, gestures and undo.
-It leaves out two parts that might seem to fit. extra/zoomable enlarges a picture both ways, whereas
+It leaves out these parts that might seem to fit. extra/zoomable enlarges a picture both ways, whereas
 the timeline zooms only in time and is redrawn as it does. extra/sortable orders the rows of a list,
-whereas the dishes swap pegs in a drawing and leave gaps.
+whereas the dishes swap pegs in a drawing and leave gaps. A wish's choices are a few plain words each,
+which need neither widgets/combobox's typing nor widgets/menus' markup, so they're the browser's own
+selects.
