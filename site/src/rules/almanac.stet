@@ -68,6 +68,9 @@ pub fn compile(evening: Evening, rhythms: [Rhythm]) -> List<Entry> {
 pub fn foretell(plan: Plan) -> List<Entry> {
   claim never panics
   claim terminates
+  claim every entry: Entry {
+    result.has(entry) == entry.occurs_in(Evening(plan), rhythm.find_all(Evening(plan)))
+  }
 
   evening = Evening(plan)
   compile(evening, rhythm.find_all(evening))

@@ -56,6 +56,8 @@ spec fn has_all_before(rank: (Int, Int, Int), tweaks: [Tweak]) -> Bool {
 
 // Whatever one tilt or move by hand can do to a rack, a tweak that suits it does too.
 pub proof fn none_is_left_out(rack: Rack, dish: Dish, tilt: Tilt, peg: Peg) {
+  claim Tweak.tilt(dish, tilt).made_to(rack) == rack.tilted(dish, tilt)
+  claim Tweak.move(dish, peg).made_to(rack) == rack.moved(dish, peg)
   claim rack.tilted(dish, tilt) == rack or Tweak.tilt(dish, tilt).suits(rack)
   claim rack.moved(dish, peg) == rack
     or Tweak.move(dish, peg).suits(rack)
