@@ -39,6 +39,18 @@ which is 18 in a window 390 wide and 65 at 1,280. Past that they overlap, with t
 A drop that lets go sends a shiver along the wire, which can shake loose another that's nearly
 ready. That's why rhythms last for minutes, and why tilting one dish changes every dish's future.
 
+## Rubbing out one change
+
+- Each change's row in tonight's list has an **eraser**, which takes away all that was done at that
+  moment, as one step of Undo. Changes that are a millisecond apart have a row and an eraser each.
+- Earlier changes are untouched, and later ones stay at their moments. A dish that a later change moved
+  goes to the same peg, and one that it tilted ends at the same tilt. A swap counts as moving both.
+- Every other dish stays as it now stands, unless it's on a peg that a moved dish needs. Then the two
+  change places, as they would by hand.
+- A later change that's left with nothing to do goes too, and the page says so.
+- The moment, the zoom and the chosen dish stay, and so does playing or being paused. The focus goes
+  to the row that now comes next in the evening, or else to the last.
+
 ## Wishing
 
 - Under **a wish**, ask for an eclipse, a pour, or two different dishes in one meter or in any. Either
@@ -50,6 +62,9 @@ ready. That's why rhythms last for minutes, and why tilting one dish changes eve
   begins on the same millisecond, with the same two dishes and meter.
 - Offers appear as they're found, and can be chosen at once. A search that you stop keeps those, and
   says that there may be others. A new wish, or any change to the plan, clears the search.
+- When a search ends or is stopped, its first offer is brought into view, unless you've scrolled the
+  wish's tab or the page, or chosen an offer, since you asked. If another tab is open, that waits until
+  you come back.
 - Choosing an offer **previews** its evening. Tonight's list marks the gained sights as new, and
   strikes the lost ones through. Moving, tilting, Undo, Redo, rubbing out and wishing are off, and so
   is the wish's own "Take me there", which leads into your own evening.
