@@ -26,3 +26,18 @@ pub fn Plan.changed(take self, time: Time, rack: Rack) -> Plan {
   if plan.rack_at(time) != rack { plan.changes.push(Change { at: time, rack }) }
   plan
 }
+
+// The plan with the change at `time` rubbed out. Each later change still does what it did, and goes
+// too if that's now nothing.
+pub fn Plan.without(self, time: Time) -> Plan {
+  var plan = Plan(), before = Rack()
+  for change in @changes {
+    if change.at != time {
+      plan = plan.changed(change.at, plan.rack_at(change.at).redone(before, change.rack))
+    }
+
+    before = change.rack
+  }
+
+  plan
+}

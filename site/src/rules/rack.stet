@@ -93,3 +93,16 @@ pub fn Rack.tilted(self, dish: Dish, tilt: Tilt) -> Rack {
   spots[Int(dish)].tilt = tilt
   Rack { spots }
 }
+
+// Does to this rack what turned `before` into `after`. Each dish that was moved goes to the same
+// peg, as if by hand, and each that was tilted ends at the same tilt.
+pub fn Rack.redone(self, before: Rack, after: Rack) -> Rack {
+  var rack = self
+  for dish in Dish.all {
+    (from, to) = (before.spot(dish), after.spot(dish))
+    if to.peg != from.peg { rack = rack.moved(dish, to.peg) }
+    if to.tilt != from.tilt { rack = rack.tilted(dish, to.tilt) }
+  }
+
+  rack
+}
