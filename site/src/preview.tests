@@ -1,20 +1,13 @@
 import test_tabs { BrowserTab, css, role, wait }
 import ./visits {
-  ask_for, card_of, clock_of, finish_search, offers_of, open_link, pose_of, preview_offer, scrub,
+  ask_for, card_of, changes_in, clock_of, finish_search, offers_of, open_link, pose_of, preview_offer, scrub,
   wish_at,
 }
-import ./rules/link
 
 with test_tabs
 
 const unchanged = "7390000-18000000"
 const banner = css("#preview")
-
-fn changes_in(address: Str) -> List<Text> {
-  opened = link.parse(address.cut('#').1 else "") else panic("the link should read")
-  parts = link.write(link.Link { time: 0, span: 0, plan: opened.plan }).split('-').list()
-  parts[2..].map(part => "{part}")
-}
 
 // The clock, the card, the ledger, the rack, the drops and the ribbons.
 fn evening_of(tab: BrowserTab) -> List<Text> {

@@ -1,5 +1,6 @@
 // Steps that the page tests share.
 import test_tabs { BrowserTab, becomes_true, css, open_tab, role }
+import ./rules/link
 
 // Opens the page, paused at this many seconds after seven.
 pub fn open_at(seconds: Int) -> BrowserTab {
@@ -24,7 +25,7 @@ pub fn clock_of(tab: BrowserTab) -> Text { tab.texts(role(:timer)).join("") }
 // Picks the row of tonight's list that begins with these words.
 pub fn pick_row(tab: BrowserTab, words: Str) {
   row = tab.texts(css("#tonight li")).find_where(it => it.starts_with(words)) else panic("no row")
-  tab.click(css("#tonight li:nth-child({row + 1}) button"))
+  tab.click(css("#tonight li:nth-child({row + 1}) .sight"))
 }
 
 // Asks for "an eclipse", "a pour" or "a rhythm", and leaves the search running.
@@ -53,6 +54,12 @@ pub fn preview_offer(tab: BrowserTab, words: Str) {
   expect becomes_true(5s, () => offers_of(tab).any(it => it.starts_with(words)))
   row = offers_of(tab).find_where(it => it.starts_with(words)) else panic("no offer")
   tab.click(css("#offers li:nth-child({row + 1}) button"))
+}
+
+pub fn changes_in(address: Str) -> List<Text> {
+  opened = link.parse(address.cut('#').1 else "") else panic("the link should read")
+  parts = link.write(link.Link { time: 0, span: 0, plan: opened.plan }).split('-').list()
+  parts[2..].map(part => "{part}")
 }
 
 pub fn card_of(tab: BrowserTab) -> List<Text> { tab.texts(css(".now h2, .now p")) }

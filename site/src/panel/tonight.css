@@ -1,7 +1,9 @@
 ol { position: relative; height: 100%; margin: 0; padding: 0; overflow-y: auto; list-style: none }
-li { margin: 0 }
-.sight { display: grid; grid-template-columns: 44px 32px 1fr; align-items: center; gap: 8px; width: 100%; padding: 0 6px; border-radius: 12px 6px; outline-offset: -2px; line-height: 1.2; text-align: left; white-space: nowrap }
-button:hover { background: #f5ebd0 }
+li { display: flex; margin: 0 }
+.sight { display: grid; flex: 1; grid-template-columns: 44px 32px 1fr; align-items: center; gap: 8px; min-width: 0; padding: 0 6px; border-radius: 12px 6px; outline-offset: -2px; line-height: 1.2; text-align: left; white-space: nowrap }
+.eraser { display: grid; flex: none; place-items: center; width: 44px; border-radius: 6px 12px; outline-offset: -2px; font-size: 18px }
+.eraser:disabled { opacity: 0.35 }
+button:hover:enabled { background: #f5ebd0 }
 button[aria-current="true"] { background: var(--highlighter) }
 .carded { box-shadow: inset 0 0 0 2.5px var(--ink) }
 time { font-weight: 700; text-align: right }

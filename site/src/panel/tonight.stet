@@ -1,7 +1,8 @@
 // The almanac itself: a list of the evening's sights, each of which can be visited.
+import icons { Icon }
 import page
 import ../rules/almanac { Entry }
-import ../rules/clock
+import ../rules/clock { Time }
 import ../rules/listing { Listed }
 import ../rules/words
 import ../state/arranging
@@ -65,7 +66,29 @@ view Row(row: Listed) {
         if row.fate == :gained { <mark>"new"</mark> " " }
       </Caption>
     </button>
+    if row.entry.sight is :change { <Eraser at={Time(row.entry.at)}/> }
   </li>
+}
+
+view Eraser(at: Time) {
+  live label = "Rub out the {clock.to_the_minute(at)} change"
+
+  <button
+    class="plain eraser"
+    aria-label={@label}
+    data-tip={@label}
+    disabled={arranging.is_previewing}
+    on.click={rub_out(at)}
+  >
+    <Icon name={icons.eraser}/>
+  </button>
+}
+
+// The focus goes to a row and never to an eraser, so a key that's held down rubs out nothing more.
+fn rub_out(at: Time) {
+  arranging.rub_out(at)
+  next = @rows.find_where(row => row.entry.at >= at) else (@rows.size - 1)
+  Window.focus_match("#tonight .sight", next)
 }
 
 view LostRow(entry: Entry) {

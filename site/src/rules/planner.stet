@@ -65,6 +65,13 @@ pub fn Planner.start_over(edit self) -> Bool {
   true
 }
 
+// Rubs out just the change at `time`, and returns whether it did.
+pub fn Planner.rub_out(edit self, time: Time) -> Bool {
+  if @is_previewing() or not @plan.changes.any(change => change.at == time) { return false }
+  @step_to(@plan.without(time))
+  true
+}
+
 pub fn Planner.can_undo(self) -> Bool { not @is_previewing() and @history.can_undo() }
 pub fn Planner.can_redo(self) -> Bool { not @is_previewing() and @history.can_redo() }
 

@@ -1,4 +1,4 @@
-import ./plans { feeding_the_ladle }
+import ./plans { Move, feeding_the_ladle, plan_of }
 
 const nine = 7_200_000
 const tilted = Rack().tilted(:mug, 3)
@@ -18,11 +18,12 @@ test "any change to the plan clears the search, and a trial that's still out doe
   var planner = wishing()
   late = Trial(Question(:pour, planner.plan, nine), :tilt(:plate, 2))
   expect planner.search?.offers.size == 1
-  match each(0..5) {
+  match each(0..6) {
     0 => expect planner.rearrange(Rack(), 5)
     1 => expect planner.undo()
     2 => expect planner.redo()
     3 => expect planner.start_over()
+    4 => expect planner.rub_out(0)
     else => planner.adopt(feeding_the_ladle())
   }
 
@@ -32,7 +33,7 @@ test "any change to the plan clears the search, and a trial that's still out doe
 
 test "what leaves the plan as it was leaves the search too" {
   var planner = wishing()
-  expect not planner.rearrange(tilted, nine)
+  expect not planner.rearrange(tilted, nine) and not planner.rub_out(nine)
   planner.adopt(Plan().changed(0, tilted))
   expect planner == wishing()
 
@@ -50,7 +51,7 @@ fn previewing() -> Planner {
 test "a preview turns off every change, and leaves no trace" {
   var planner = previewing()
   expect planner.shown() == planner.plan.changed(nine, tilted.tilted(:plate, 3))
-  expect not planner.rearrange(Rack(), 5) and not planner.start_over()
+  expect not planner.rearrange(Rack(), 5) and not planner.start_over() and not planner.rub_out(0)
   expect not planner.undo() and not planner.redo() and not planner.wish_for(:eclipse, 5)
   expect planner == previewing()
   planner.never_mind()
@@ -74,4 +75,17 @@ test "opening a link ends a preview, even if it has the same plan" {
   var planner = previewing()
   planner.adopt(wishing().plan)
   expect planner == wishing()
+}
+
+test "rubbing out any change is one step, which Undo and Redo take back and forth" (
+  moves: List<Move>,
+) {
+  plan = plan_of(moves)
+  for change in plan.changes {
+    var planner = Planner()
+    planner.adopt(plan)
+    expect planner.rub_out(change.at) and planner.plan == plan.without(change.at)
+    expect planner.undo() and planner.plan == plan and not planner.can_undo()
+    expect planner.redo() and planner.plan == plan.without(change.at) and not planner.can_redo()
+  }
 }

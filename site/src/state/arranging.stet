@@ -72,6 +72,14 @@ pub fn start_over() {
   if @planner.start_over() { @pick = none }
 }
 
+pub fn rub_out(time: Time) {
+  others = @plan.changes.size - 1
+  if not @planner.rub_out(time) { return }
+  @pick = none
+  idle = others - @plan.changes.size
+  if idle > 0 { toasts.show(words.left_idle(idle)) }
+}
+
 pub fn undo() {
   if @planner.undo() { @pick = none }
 }

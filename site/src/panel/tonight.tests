@@ -1,0 +1,132 @@
+import test_tabs { BrowserTab, css, role, wait }
+import ../visits {
+  ask_for, changes_in, clock_of, offers_of, open_link, pick_row, pose_of, preview_offer, scrub,
+}
+
+with test_tabs
+
+const tilt_then_move = "3600000.123478145443-9000000.123678145443"
+const tilt_and_back = "3600000.123478145443-7390000.123478145423-9000000.123678145423"
+
+fn open_with(changes: Str) -> BrowserTab { open_link("7390000-18000000-{changes}") }
+
+fn eraser(time: Str) -> Text { role(:button, "Rub out the {time} change") }
+fn changes_of(tab: BrowserTab) -> Text { changes_in(tab.address()).join("-") }
+fn pours_of(tab: BrowserTab) -> List<Text> { tab.texts(css("#tonight li:has(.bowl) time")) }
+fn eclipses_of(tab: BrowserTab) -> List<Text> { tab.texts(css("#tonight li:has(.corona) time")) }
+
+test "rubbing out the only change leaves the usual evening, paused where it was" {
+  tab = open_with("7390000.123478145443")
+  expect pours_of(tab) == ["10:06"] and tab.count(css(".eraser")) == 1
+  tab.click(eraser("9:03"))
+  expect tab.address() == "/#7390000-18000000" and tab.count(css("#tonight li")) == 26
+  expect pours_of(tab).is_empty() and tab.count(css(".eraser")) == 0
+  wait(2s)
+  expect clock_of(tab) == "9:03:10" and tab.is_visible("Play")
+}
+
+test "a later move outlasts the tilt before it, and Undo and Redo take one step" {
+  set_time_limit(120s)
+  tab = open_with(tilt_then_move)
+  expect pours_of(tab).size == 3
+  tab.click(eraser("8:00"))
+  expect changes_of(tab) == "9000000.123678145423" and not tab.screen().contains("nothing to do")
+  expect pours_of(tab).is_empty() and eclipses_of(tab) == ["8:23", "9:29"]
+  expect pose_of(tab, "plate").ends_with("rotate(-7.0)")
+  tab.click("Undo")
+  expect changes_of(tab) == tilt_then_move and tab.is_disabled("Undo")
+  tab.click("Redo")
+  expect changes_of(tab) == "9000000.123678145423"
+  tab.click("Undo")
+  tab.click(eraser("9:30"))
+  expect changes_of(tab) == "3600000.123478145443" and tab.is_disabled("Redo")
+}
+
+test "a later tilt ends at the same tilt, on the dish's own peg" {
+  (changes, left, pour) = each(
+    ("3600000.123478145463-7390000.123478145453", "7390000.123478145453", "9:53"),
+    ("3600000.123458145423-7390000.123458145443", "7390000.123478145443", "10:06"),
+  )
+  tab = open_with(changes)
+  tab.click(eraser("8:00"))
+  expect changes_of(tab) == left and pours_of(tab) == [pour]
+}
+
+test "by keyboard, a change that's left with nothing to do goes too, and the page says so" {
+  set_time_limit(120s)
+  tab = open_with(tilt_and_back)
+  tab.press_in(css("#tonight .sight", showing: "8:00"), "tab")
+  expect tab.is_focused(eraser("8:00"))
+  tab.press(each("enter", "space"))
+  expect changes_of(tab) == "9000000.123678145423" and tab.is_visible("Play")
+  expect tab.is_visible("That left 1 later change with nothing to do, so it went too.")
+  expect tab.texts(css("#tonight :focus time")) == ["8:13"]
+  tab.press("ctrl+z")
+  expect changes_of(tab) == tilt_and_back and tab.is_disabled("Undo")
+}
+
+test "two changes that are left with nothing to do are counted" {
+  tab = open_with("60000.123458145443-120000.123458145423-180000.123478145423")
+  tab.click(eraser("7:01"))
+  expect changes_of(tab) == ""
+  expect tab.is_visible("That left 2 later changes with nothing to do, so they went too.")
+}
+
+test "the focus goes to the next row's own button, or else the last's, and is in view" {
+  set_time_limit(120s)
+  (changes, time, focused) = each(
+    ("1800000.123478145424-1860000.123478145434", "7:30", "7:31"),
+    ("18000000.123678145423", "12:00", "11:40"),
+  )
+  tab = open_with(changes)
+  tab.press_in(eraser(time), "enter")
+  wait(1s)
+  expect tab.texts(css("#tonight .sight:focus time")) == [focused]
+  expect tab.bounding_box(css("#tonight :focus")).overlaps(tab.bounding_box(css("#tonight")))
+}
+
+test "rubbing out a change in the middle moves the later pours, and leaves the earlier ledger" {
+  set_time_limit(120s)
+  tab = open_with("3600000.123478145443-7390000.123470145443-9000000.143270145443")
+  expect pours_of(tab) == ["8:24", "9:14", "10:55"]
+  scrub(tab, 7_200)
+  tab.click("every drop")
+  ledger = tab.texts(css(".ledger tr"))
+  tab.click("tonight")
+  tab.click(eraser("9:03"))
+  expect changes_of(tab) == "3600000.123478145443-9000000.143278145443"
+  expect pours_of(tab) == ["8:24", "9:17", "11:03"]
+  tab.click("every drop")
+  expect clock_of(tab) == "9:00:00" and tab.texts(css(".ledger tr")) == ledger
+}
+
+test "the erasers are off in a preview, and one ends the pick and the offers but not the playing" {
+  set_time_limit(300s)
+  tab = open_with(tilt_then_move)
+  ask_for(tab, "an eclipse")
+  preview_offer(tab, "")
+  tab.click("Stop")
+  tab.click("tonight")
+  expect tab.count(css(".eraser")) == 2 and tab.count(css(".eraser:enabled")) == 0
+  tab.click("Never mind")
+  expect offers_of(tab).size > 0
+  tab.click("tonight")
+  pick_row(tab, "7:56 Colander and plate")
+  wait(2s)
+  expect tab.address().contains("-pick.colander.plate.")
+  before = clock_of(tab)
+  tab.click(eraser("9:30"))
+  expect clock_of(tab) == before and tab.address().ends_with("-60000-3600000.123478145443")
+  wait(2s)
+  expect before < clock_of(tab) < "7:57:59" and tab.is_visible("Pause")
+  tab.click("a wish")
+  expect tab.count(css("#offers, .asked")) == 0
+}
+
+test "the zoom and the chosen dish stay, and the rest of the row still goes to the change" {
+  tab = open_link("7390000-60000-{tilt_then_move}-dish.ladle")
+  tab.click(eraser("9:30"))
+  expect tab.address() == "/#7390000-60000-3600000.123478145443-dish.ladle"
+  pick_row(tab, "8:00 You shift the dishes")
+  expect clock_of(tab) == "8:00:00" and changes_of(tab) == "3600000.123478145443"
+}
