@@ -38,7 +38,8 @@ pub view Tonight() {
 
   <ol
     id="tonight"
-    on.pointerenter={@is_pointed_at = true}
+    // A finger or a pen leaves as it lifts or begins to scroll, which would snatch the list away.
+    on.pointerenter={@is_pointed_at = not event.touch and not event.pen}
     on.pointerleave={@is_pointed_at = false}
     on.focusin={@was_tabbed_to = page.exists("#tonight :focus-visible")}
   >

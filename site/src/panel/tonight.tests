@@ -1,4 +1,4 @@
-import test_tabs { BrowserTab, css, role, wait }
+import test_tabs { BrowserTab, css, open_blank_tab, role, wait }
 import ../visits {
   ask_for, changes_in, clock_of, offers_of, open_link, pick_row, pose_of, preview_offer, scrub,
 }
@@ -129,4 +129,33 @@ test "the zoom and the chosen dish stay, and the rest of the row still goes to t
   expect tab.address() == "/#7390000-60000-3600000.123478145443-dish.ladle"
   pick_row(tab, "8:00 You shift the dishes")
   expect clock_of(tab) == "8:00:00" and changes_of(tab) == "3600000.123478145443"
+}
+
+// The list opens at 9:03, more than one swipe below this change.
+test "on a phone, the list stays where a finger scrolls it, and an eraser there can be tapped" {
+  set_time_limit(120s)
+  tab = open_blank_tab()
+  tab.add_touch_screen()
+  tab.resize(320, 640)
+  tab.visit("/#7390000-18000000-{tilt_then_move}")
+  list = css("#tonight")
+  expect not tab.overflows_horizontally(list) and not tab.overflows_horizontally(css("html"))
+  for _ in 0..2 {
+    expect not tab.bounding_box(eraser("8:00")).overlaps(tab.bounding_box(list))
+    tab.finger_down(list, 100.0, 20.0)
+    tab.finger_move(list, 100.0, 190.0)
+    wait(1s)
+    tab.finger_up()
+    wait(1s)
+  }
+
+  box = tab.bounding_box(eraser("8:00"))
+  expect box.overlaps(tab.bounding_box(list)) and box.width >= 44.0 and box.height >= 42.0
+  tab.tap(eraser("8:00"))
+  expect changes_of(tab) == "9000000.123678145423" and clock_of(tab) == "9:03:10"
+  expect tab.count(css("#tonight :focus")) == 1
+
+  // It still follows the evening afterwards.
+  scrub(tab, 17_000)
+  expect tab.bounding_box(css("#tonight li:last-child")).overlaps(tab.bounding_box(list))
 }
