@@ -94,6 +94,10 @@ pub view Help() {
         "single change at that moment, and offers those that bring it. Choose an offer to "
         <b>"preview"</b> " its evening. Nothing of yours changes unless you keep it."
       </p>
+      <p>
+        "To " <b>"rub out one change"</b> ", press the eraser on its row of tonight’s list. Your "
+        "other changes stay, unless that leaves one with nothing to do."
+      </p>
       <p>"With the focus on a dish, ← and → tilt it, and with Shift they move it."</p>
       <shortcuts.Sheet commands={commands}/>
       <button class="felt-button" on.click={@shows_help = false}>"Back to the dishes"</button>

@@ -70,6 +70,12 @@ test "the hint and the help both mention wishing" {
   expect tab.has_text(css("header p"), "make a wish") and tab.has_text(role(:dialog), "make a wish")
 }
 
+test "the help mentions the erasers" {
+  tab = open_at(0)
+  tab.click("How it works")
+  expect tab.has_text(role(:dialog), "To rub out one change, press the eraser on its row")
+}
+
 // The keys that work a select would otherwise play, scrub and listen.
 test "a wish can be made by the keyboard, and its fields keep their keys" {
   set_time_limit(120s)
