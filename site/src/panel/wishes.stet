@@ -1,4 +1,5 @@
 // Where a wish is made, and its offers are listed.
+import page
 import ../rules/clock
 import ../rules/dish { Dish }
 import ../rules/offer { Offer, Question }
@@ -32,6 +33,13 @@ live drafted: Wish? = match @kind {
 }
 
 pub view Wishes() {
+  task show_first_offer {
+    run while wishing.should_show_offer and not wishing.is_searching
+
+    if arranging.search?.offers.first() is some(first) { Window.scroll_into_view(id_of(first)) }
+    wishing.leave_scroll_alone()
+  }
+
   <Form/>
   <div role="status">
     if arranging.search is some(search) { <Outlook search={search}/> }
@@ -51,7 +59,7 @@ pub view Wishes() {
 }
 
 view Form() {
-  <form on.submit={wishing.ask(@drafted else return)}>
+  <form id="wish" on.submit={wishing.ask(@drafted else return)}>
     <label>
       "I wish for"
       <select value={edit @kind}>
@@ -106,8 +114,18 @@ view Outlook(search: Search) {
 }
 
 view Progress(search: Search) {
-  // In a short window, the form leaves no room for this.
-  task come_into_view { Window.scroll_into_view("progress") }
+  task come_into_view {
+    restart on wishing.wishes_made
+
+    // In a short window, the form leaves no room for this.
+    Window.scroll_into_view("progress")
+    await next_draw()
+
+    // If the form moves after that, the person has scrolled the tab or the page.
+    top = page.rect("#wish")?.y
+    while page.rect("#wish")?.y == top { _ = await Window.wait_for_input(false) }
+    wishing.leave_scroll_alone()
+  }
 
   <div id="progress" class="progress">
     <progress aria-label="Changes tried" max={search.size} value={search.tried()}></progress>

@@ -1,4 +1,4 @@
-import test_tabs { BrowserTab, css, open_tab, wait }
+import test_tabs { BrowserTab, becomes_true, css, open_tab, wait }
 import ../visits { ask_for, clock_of, finish_search, offers_of, open_link, scrub, wish_at }
 
 with test_tabs
@@ -107,4 +107,75 @@ test "a search's progress is in view in a short window, and the form fits a phon
   expect button.y + button.height <= min(leaf.y + leaf.height, F64(height)) + 1.0
   expect not tab.overflows_horizontally(css("html"))
     and not tab.overflows_horizontally(css(".leaf"))
+}
+
+const first_offer = css("#offers li:first-child button")
+
+fn wishing_in_a_window(width: Int, height: Int) -> BrowserTab {
+  tab = open_link(unchanged)
+  tab.resize(width, height)
+  tab.click("a wish")
+  tab.type("I wish for", "a rhythm")
+  tab.type("The other dish", "ladle")
+  tab.click("Wish")
+  tab
+}
+
+fn shows_the_first_offer(tab: BrowserTab, height: Int) -> Bool {
+  (offer, leaf) = (tab.bounding_box(first_offer), tab.bounding_box(css(".leaf")))
+  max(leaf.y, 0.0) <= offer.y
+    and offer.y + offer.height <= min(leaf.y + leaf.height, F64(height)) + 0.5
+}
+
+fn await_an_offer(tab: BrowserTab) { expect becomes_true(5s, () => offers_of(tab).size > 0) }
+
+test "when a search ends, its first offer is wholly in view" {
+  set_time_limit(300s)
+  tab = wishing_in_a_window(1_366, 650)
+  tab.click("Listen")
+  finish_search(tab)
+  expect outlook(tab)[2] == "3 offers to bring it:"
+  expect offers_of(tab)[0].starts_with("Swap the saucer and the plate")
+  expect shows_the_first_offer(tab, 650)
+}
+
+test "a stopped search shows its first offer, though the one before was scrolled" {
+  set_time_limit(300s)
+  (width, height) = each((1_366, 650), (360, 640))
+  tab = wishing_in_a_window(width, height)
+  await_an_offer(tab)
+  tab.scroll_by(css("#progress"), 0.0, -30.0)
+  tab.click("Wish")
+  await_an_offer(tab)
+  expect not shows_the_first_offer(tab, height)
+  tab.click("Stop")
+  expect shows_the_first_offer(tab, height)
+}
+
+test "the end of a search scrolls nothing once the tab or the page is scrolled, or an offer chosen" {
+  set_time_limit(300s)
+  tab = wishing_in_a_window(1_366, 650)
+  await_an_offer(tab)
+  match each(0..3) {
+    0 => tab.scroll_by(css("#progress"), 0.0, -10.0)
+    1 => tab.scroll_by(css("h1"), 0.0, 10.0)
+    else => tab.fire_event(first_offer, "click")
+  }
+
+  form = tab.bounding_box(css("#wish"))
+  tab.fire_event("Stop", "click")
+  expect tab.count(css(".verdict")) == 1 and tab.bounding_box(css("#wish")) == form
+  expect not shows_the_first_offer(tab, 650)
+}
+
+test "a search that ends behind another tab shows its first offer on the first return alone" {
+  set_time_limit(300s)
+  tab = wishing_in_a_window(1_366, 650)
+  tab.click("tonight")
+  wait(1s)
+  tab.click("a wish")
+  expect offers_of(tab).size == 3 and shows_the_first_offer(tab, 650)
+  tab.click("tonight")
+  tab.click("a wish")
+  expect not shows_the_first_offer(tab, 650)
 }
