@@ -16,9 +16,9 @@ progress::-webkit-progress-bar { height: 9px; background: none }
 progress::-webkit-progress-value { background: var(--water) }
 progress::-moz-progress-bar { background: var(--water) }
 
-ol { margin: 0; padding: 0; list-style: none }
+ol { margin: 0; padding: 0 0 2px; list-style: none }
 li { margin: 0 }
-li button { display: grid; grid-template-columns: 32px 1fr; align-items: center; gap: 8px; width: 100%; padding: 3px 4px; border: 2.5px dashed transparent; border-radius: 12px 6px; outline-offset: -2px; font-size: 13px; line-height: 1.25; text-align: left; white-space: normal }
+li button { display: grid; grid-template-columns: 32px 1fr; align-items: center; gap: 8px; width: 100%; padding: 3px 4px; border: 2.5px dashed transparent; border-radius: 12px 6px; outline-offset: -2px; scroll-margin: 2px; font-size: 13px; line-height: 1.25; text-align: left; white-space: normal }
 li button:hover { background: #f5ebd0 }
 li button[aria-current="true"] { border-color: var(--wishful); background: var(--wishful-paper) }
 svg { width: 32px; height: 32px }

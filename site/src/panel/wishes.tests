@@ -123,8 +123,7 @@ fn wishing_in_a_window(width: Int, height: Int) -> BrowserTab {
 
 fn shows_the_first_offer(tab: BrowserTab, height: Int) -> Bool {
   (offer, leaf) = (tab.bounding_box(first_offer), tab.bounding_box(css(".leaf")))
-  max(leaf.y, 0.0) <= offer.y
-    and offer.y + offer.height <= min(leaf.y + leaf.height, F64(height)) + 0.5
+  max(leaf.y, 0.0) <= offer.y and offer.y + offer.height <= min(leaf.y + leaf.height, F64(height))
 }
 
 fn await_an_offer(tab: BrowserTab) { expect becomes_true(5s, () => offers_of(tab).size > 0) }
