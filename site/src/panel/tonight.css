@@ -12,3 +12,8 @@ small { display: block; color: var(--pencil); font-size: 12px; font-style: itali
 mark { padding: 0 5px; border-radius: 8px 4px 9px 5px; background: var(--wishful); color: #fffdf6; font-size: 11px; font-weight: 700 }
 del { color: var(--pencil); text-decoration: line-through 1.5px var(--wishful) }
 del svg { opacity: 0.4 }
+
+/* On the narrowest phones, a change's words have to make room for its eraser. */
+@media (max-width: 359px) {
+  li:has(.eraser) span { font-size: 14px }
+}

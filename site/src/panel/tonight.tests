@@ -151,6 +151,7 @@ test "on a phone, the list stays where a finger scrolls it, and an eraser there 
 
   box = tab.bounding_box(eraser("8:00"))
   expect box.overlaps(tab.bounding_box(list)) and box.width >= 44.0 and box.height >= 42.0
+  expect not tab.overflows_horizontally(css("#tonight .sight", showing: "8:00"))
   tab.tap(eraser("8:00"))
   expect changes_of(tab) == "9000000.123678145423" and clock_of(tab) == "9:03:10"
   expect tab.count(css("#tonight :focus")) == 1
