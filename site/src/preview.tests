@@ -1,7 +1,7 @@
 import test_tabs { BrowserTab, css, role, wait }
 import ./visits {
-  ask_for, card_of, changes_in, clock_of, finish_search, offers_of, open_link, pose_of, preview_offer, scrub,
-  wish_at,
+  ask_for, card_of, changes_in, clock_of, finish_search, offers_of, open_link, pose_of,
+  preview_offer, scrub, wish_at,
 }
 
 with test_tabs

@@ -17,6 +17,8 @@ pub type Planner {
   // No offer outlives the plan that it was made for.
   claim if @search is some(search) { search.question.plan == @plan }
   claim if @preview is some(offer) { @search is some(search) and search.offers.has(offer) }
+  // There's room for the latest step.
+  claim @history.max_steps > 0
 
 pub fn Planner.new() -> Planner { Planner {} }
 
@@ -67,9 +69,26 @@ pub fn Planner.start_over(edit self) -> Bool {
 
 // Rubs out just the change at `time`, and returns whether it did.
 pub fn Planner.rub_out(edit self, time: Time) -> Bool {
-  if @is_previewing() or not @plan.changes.any(change => change.at == time) { return false }
+  claim result == (not old @is_previewing() and (old @plan).changes_at(time))
+  claim if result {
+    @plan == (old @plan).without(time) and @search is none
+  } else {
+    self == old self
+  }
+
+  if @is_previewing() or not @plan.changes_at(time) { return false }
   @step_to(@plan.without(time))
   true
+}
+
+// One Undo brings back the very plan that a change was rubbed out of.
+pub proof fn undo_takes_back_rubbing_out(before: Planner, time: Time) {
+  claim is_taken_back(before, time)
+}
+
+fn is_taken_back(take planner: Planner, time: Time) -> Bool {
+  plan = copy planner.plan
+  not planner.rub_out(time) or (planner.undo() and planner.plan == plan)
 }
 
 pub fn Planner.can_undo(self) -> Bool { not @is_previewing() and @history.can_undo() }

@@ -97,12 +97,51 @@ pub fn Rack.tilted(self, dish: Dish, tilt: Tilt) -> Rack {
 // Does to this rack what turned `before` into `after`. Each dish that was moved goes to the same
 // peg, as if by hand, and each that was tilted ends at the same tilt.
 pub fn Rack.redone(self, before: Rack, after: Rack) -> Rack {
+  claim never panics
+  claim terminates
+  claim result.is_redone(self, before, after)
+  claim if self == before { result == after }
+
   var rack = self
-  for dish in Dish.all {
+  for done, dish in Dish.all {
+    invariant rack.is_redone_for(done, self, before, after)
+
     (from, to) = (before.spot(dish), after.spot(dish))
     if to.peg != from.peg { rack = rack.moved(dish, to.peg) }
     if to.tilt != from.tilt { rack = rack.tilted(dish, to.tilt) }
   }
 
   rack
+}
+
+// This is what becomes of `standing` at a change that once turned `before` into `after`.
+pub spec fn Rack.is_redone(self, standing: Rack, before: Rack, after: Rack) -> Bool {
+  @is_redone_for(dish_count, standing, before, after)
+}
+
+// The same, counting only what the change did to the first `done` dishes.
+spec fn Rack.is_redone_for(self, done: Int, standing: Rack, before: Rack, after: Rack) -> Bool {
+  every dish: Dish {
+    (was, now, then) = (standing.spot(dish), @spot(dish), after.spot(dish))
+    is_tilted = Int(dish) < done and then.tilt != before.spot(dish).tilt
+    is_in_the_way = any other: Dish {
+      is_moved(other, done, before, after) and after.spot(other).peg == was.peg
+    }
+
+    has_its_peg = if is_moved(dish, done, before, after) {
+      now.peg == then.peg
+    } else if is_in_the_way {
+      any other: Dish {
+        is_moved(other, done, before, after) and standing.spot(other).peg == now.peg
+      }
+    } else {
+      now.peg == was.peg
+    }
+
+    has_its_peg and now.tilt == if is_tilted { then.tilt } else { was.tilt }
+  }
+}
+
+spec fn is_moved(dish: Dish, done: Int, before: Rack, after: Rack) -> Bool {
+  Int(dish) < done and after.spot(dish).peg != before.spot(dish).peg
 }

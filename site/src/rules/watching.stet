@@ -107,6 +107,14 @@ pub proof fn the_past_stays_put(plan: Plan, at: Time, rack: Rack, earlier: Int) 
   if earlier >= 0 { the_past_stays_put(plan, at, rack, earlier - 1) }
 }
 
+// So does rubbing out a change.
+pub proof fn rubbing_out_leaves_the_past(plan: Plan, at: Time, earlier: Int) {
+  require earlier < at
+  claim watched_until(plan.without(at), earlier) == watched_until(plan, earlier)
+
+  if earlier >= 0 { rubbing_out_leaves_the_past(plan, at, earlier - 1) }
+}
+
 // Each dish's list has, in order, just the times up to `until` at which a watcher sees its drips
 // land.
 pub spec fn lists_the_drips(landings: Landings, plan: Plan, until: Int) -> Bool {
