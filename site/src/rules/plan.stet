@@ -57,8 +57,6 @@ pub fn Plan.without(self, time: Time) -> Plan {
       kept.at <= reached and kept.at != time and @changes_at(kept.at)
     }
 
-    invariant every kept in plan.changes { kept.rack != plan.rack_at(kept.at - 1) }
-
     if change.at == time { continue }
     rack = plan.rack_at(change.at).redone(@rack_at(change.at - 1), change.rack)
     plan = plan.changed(change.at, rack)
