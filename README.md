@@ -50,6 +50,7 @@ ready. That's why rhythms last for minutes, and why tilting one dish changes eve
 - A later change that's left with nothing to do goes too, and the page says so.
 - The moment, the zoom and the chosen dish stay, and so does playing or being paused. The focus goes
   to the row that now comes next in the evening, or else to the last.
+- A list that you've scrolled by finger stays there until the evening moves on to another row.
 
 ## Wishing
 
@@ -122,13 +123,19 @@ arranging the rack, from seven until midnight. `stet prove --list-claims` prints
   coming, and no others. Each one's first such sight, gains, losses and count of later changes are
   those of making that change by hand. The soonest goes first, and then the fewest lost. Keeping an
   offer leaves the very plan that was previewed, and no offer outlasts the plan that it was made for.
+- **Rubbing out a change leaves the past alone, and one Undo brings back the very plan.** The rack, the
+  water and the drops are as they were at every earlier time, and no change is left at that moment.
+  Each later change leaves a dish that it moved on the same peg, and one that it tilted at the same
+  tilt. It tilts no other dish, and moves no other unless that's in the way, and then only to a peg
+  that a moved dish has left. No change is left with nothing to do, or at a new moment, and no offer
+  remains.
 - **Wishing and previewing change nothing of the plan, Undo or Redo.** During a preview, moving,
   tilting, Undo, Redo, rubbing out and wishing change nothing at all.
 - A preview's list has all of its own sights and the lost ones, in order, and just the gained ones
   are new.
 - **No arrangement or link can stop the rules.** Reading a link, working out an evening, looking up
   a moment, and finding its rhythms, sights and plinks all end, and never panic. So does weighing a
-  change against a wish.
+  change against a wish, and working out the plan that's left when one is rubbed out.
 - No two dishes share a peg. Moving or tilting one changes no other, except the one that it swaps
   with. Scrubbing reaches the moment that's asked for, and zooming never changes it.
 
@@ -146,11 +153,15 @@ code's own constants. These are **only tested**:
   has more than five at once, and that doodles keep clear of each other.
 - When a pick begins and ends, that it changes no count or plink, and which braid and row are ringed.
 - That a link shows the same moment, card and close-up as the page that it was copied from, which
-  links are refused, that the address keeps up, and Undo.
+  links are refused, that the address keeps up, and the rest of Undo and Redo.
 - That the page carries a search through to its end, that there are 69 changes, how the remaining ties
   are ordered, and how an offer is worded.
 - That keeping an offer is one step of Undo, where a preview begins and leaves the moment and the pick,
   and what the address and a copied link hold meanwhile.
+- That each eraser rubs out its own row's change, what the page then says, and that the moment stays,
+  the pick ends and the focus is in the list. Also which peg a dish in the way takes, if several
+  were moved at once.
+- When the first offer is brought into view.
 - The pointer, the fingers and the keys.
 - That the rest of the page doesn't panic. Its sums and indexes are **checked at run time**.
 
