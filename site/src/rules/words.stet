@@ -95,5 +95,6 @@ pub fn cost(offer: Offer) -> Text {
 pub fn later_changes(count: Int) -> Text { count.with_noun("later change", "later changes") }
 
 pub fn left_idle(count: Int) -> Text {
-  "That left {later_changes(count)} with nothing to do, so {if count == 1 { "it" } else { "they" }} went too."
+  pronoun = if count == 1 { "it" } else { "they" }
+  "That left {later_changes(count)} with nothing to do, so {pronoun} went too."
 }
