@@ -82,88 +82,101 @@ no worker can be loaded, the page does the work itself between frames.
 ## The rules that it keeps
 
 The rules are in site/src/rules/, which has no vars or views. These are **proved** for every way of
-arranging the rack, from seven until midnight. `stet prove --list-claims` prints the claims.
+arranging the rack, from seven until midnight. `stet prove --list-claims` prints the claims. The proofs
+cover what the rules work out. That the page draws, lists and plays it faithfully is only tested.
 
-- **A moment is identical however you reach it.** The water and the drops that are looked up for a
-  time are those that you'd get by sitting through every millisecond since seven. A change to the
-  rack leaves them as they were at every earlier time.
+The water:
+
+- **A moment is identical however you reach it.** The water and the drops at any time are those that
+  you'd get by sitting through every millisecond since seven. A change to the rack leaves them as they
+  were at every earlier time.
 - **Every drop is accounted for.** Those on the dishes, in the tray and evaporated always add up to
   33,300. A falling drop counts as its dish's until it lands.
-- **Each drop that lets go lands exactly once,** 400 ms later, unless midnight comes first. Nothing
-  else lands. Water moves only by drying in a draft, or by landing: on the dish that it was leaning
-  over from the top shelf, or else in the tray. If the dishes are moved as it falls, it lands on
-  whatever is there by then. That all goes for pours too.
-- **A full ladle tips in place of its next drip, and every pour wakes the rack.** Each new drop's
-  pace comes from its dish's water, its tilt and the time since the latest pour. It's never quicker
-  for the dish being emptier or flatter, or the pour longer ago.
+- **Each drop or pour that lets go lands exactly once,** 400 ms later, unless midnight comes first.
+  Nothing else lands. From a dish that leans on the top shelf, it lands on the dish that's beneath that
+  side by then, if there is one. Otherwise it lands in the tray. Water moves in no other way, except by
+  drying in a draft.
+- **A full ladle tips in place of its next drip.** Each new drop's pace comes from its dish's water,
+  its tilt and the time since the latest pour. It's never quicker for the dish being emptier or flatter,
+  or the pour longer ago. That a pour really hurries the drips and wakes a stopped dish is only tested,
+  and a dish that's too dry sleeps through it.
 - **A wet dish drips.** One that holds 350 drops or more is always growing a drop, which lets go
   within 45 seconds, unless midnight comes first.
+
+The sights:
+
 - **The rhythms that are found are just those that occur in the drips.** In a rhythm, two dishes
   land on the same millisecond at each bar line, for at least eight bars and three minutes. In each
   bar they drip just as many times as one of the seven meters says, with every gap within an eighth
   of an even beat. Every such stretch is found, from its first bar to its last.
 - **A change never unmarks a rhythm that had already earned its mark.** One that had played eight
   bars and three minutes before the change stays marked from the same first bar, and earlier eclipses
-  and pours stay too. Other marks in the past may be redrawn, since they describe the evening as it
-  now stands: a rhythm that's cut short goes unmarked, and a woken dish's "last drip" goes.
-- **Tonight's list has just the sights that occur,** in order: every rhythm that it's given, every
-  change, every pour, every eclipse, and the last drip of each dish that stops over 45.4 seconds
-  before midnight. At an eclipse, all six drips land on the same millisecond.
-- **The drips that are looked up for a stretch of time have none missing and none made up.** Each
-  has one plink, there are no others, and just the pours have a pour's noise.
+  and pours stay too. That's proved of tilting and moving. For rubbing out, only the earlier drips are
+  proved to stay. Other marks in the past may be redrawn, since they describe the evening as it now
+  stands: a rhythm that's cut short goes unmarked, and a woken dish's "last drip" goes.
+- **Tonight's list has just the sights that occur,** in order: every rhythm, change, pour and eclipse,
+  and the last drip of each dish that stops over 45.4 seconds before midnight. At an eclipse, all six
+  drips land on the same millisecond.
+- **Each drip has one plink,** there are no others, and just the pours have a pour's noise.
 - **No braid lies over another while both rhythms play.** Every rhythm is given a braid, in one of
   the five gaps between the ribbons. Two that play at once in the same gap get different rows of it.
-- Every other sight in view is given a doodle, or shares one with a sight of its kind that's within
-  20 pixels. The moment is always in view.
-- The card only shows a sight that's on, and nothing but an eclipse or a pour takes it from a pick
-  that's playing.
-- Of the sights that are still to be reached, the next is the one that has to be reached soonest.
-- **An offer never lies, and none is missing.** A finished search has one offer for each single tilt
-  or move that brings the wished sight after the wish's moment, a minute or more before any that's
-  coming, and no others. Each one's first such sight, gains, losses and count of later changes are
-  those of making that change by hand. The soonest goes first, and then the fewest lost. Keeping an
-  offer leaves the very plan that was previewed, and no offer outlasts the plan that it was made for.
-- **Rubbing out a change leaves the past alone, and one Undo brings back the very plan.** The rack, the
-  water and the drops are as they were at every earlier time, and no change is left at that moment.
-  Each later change leaves a dish that it moved on the same peg, and one that it tilted at the same
-  tilt. It tilts no other dish, and moves no other unless that's in the way, and then only to a peg
-  that a moved dish has left. No change is left with nothing to do, or at a new moment, and no offer
-  remains.
+- Every other sight in view is given a doodle, or shares one with a sight of its kind. That they share
+  only when they're within 20 pixels is only tested.
+- The card is only ever headed by a sight that's on. Nothing but an eclipse or a pour takes it from a
+  pick that's playing.
+- The next sight, for N and the card's "Take me there", is the soonest that's still ahead. If several
+  begin together, it's just one of them.
+- Scrubbing reaches the moment that's asked for, zooming never changes it, and it's always in view.
+
+Your changes:
+
+- No two dishes share a peg. Moving or tilting one changes no other, except the one that it swaps with.
+- **Rubbing out a change leaves the past alone, and one Undo brings back the very plan.** The change
+  goes, and the rack, the water and the drops are as they were at every earlier time.
+- **The later changes still do what they did,** at their own moments. Each takes the dishes that it
+  moved to the same pegs, and those that it tilted to the same tilts. It affects no other dish, except
+  that one in the way goes to a peg that a moved dish has left. A change with nothing left to do goes.
+- **An offer never lies, and none is missing.** A finished search offers just the single tilts and
+  moves that bring the wished sight after the wish's moment, a minute or more before any that's coming.
+  Each offer's sight, gains, losses and count of later changes are those of making that change by hand.
+  The soonest goes first, and then the fewest lost. Keeping an offer leaves the very plan that was
+  previewed, and any change to the plan clears the offers.
 - **Wishing and previewing change nothing of the plan, Undo or Redo.** During a preview, moving,
   tilting, Undo, Redo, rubbing out and wishing change nothing at all.
 - A preview's list has all of its own sights and the lost ones, in order, and just the gained ones
   are new.
-- **No arrangement or link can stop the rules.** Reading a link, working out an evening, looking up
-  a moment, and finding its rhythms, sights and plinks all end, and never panic. So does weighing a
-  change against a wish, and working out the plan that's left when one is rubbed out.
-- No two dishes share a peg. Moving or tilting one changes no other, except the one that it swaps
-  with. Scrubbing reaches the moment that's asked for, and zooming never changes it.
+- **No arrangement or link can hang or crash the rules.** That covers reading a link, working out an
+  evening, looking up a moment, finding its rhythms, sights and plinks, weighing a change against a
+  wish, and working out the plan that's left when one is rubbed out.
 
-The proofs stop at those values, and take the numbers, such as 400 ms and three minutes, from the
-code's own constants. These are **only tested**:
+These are **only tested**:
 
-- Those numbers, how much a dish slows, how much a pour hurries it, and how early a sight is reached.
+- The numbers above, such as 400 ms and three minutes, which the proofs take from the code.
+- That a dish slows at all as it empties or is laid flatter, and by how much.
 - That a drop lets go early only when a shiver shakes it loose, and that there are any rhythms or
   eclipses to find.
 - That no rhythm is marked twice, and no sight is listed twice.
+- How long a sight counts as on, how early you're taken to it, and which rhythm the card shows when
+  there's no pick.
 - That the page hands the rules the right plan, rhythms and times, and then draws, lists and plays
   what they say. That includes how wide a ribbon is, where a braid, a splash or a stream is drawn,
   which plinks are hushed, and whether one sounds like the tray or a dish.
 - That a braid is drawn within its row, that braids keep their full size on an evening that never
   has more than five at once, and that doodles keep clear of each other.
 - When a pick begins and ends, that it changes no count or plink, and which braid and row are ringed.
-- That a link shows the same moment, card and close-up as the page that it was copied from, which
-  links are refused, that the address keeps up, and the rest of Undo and Redo.
+- That a link holds your changes, and shows the same moment, card and close-up as the page that it was
+  copied from. Also which links are refused, and that the address keeps up.
+- What Redo brings back, and what Undo does after anything but rubbing out one change.
 - That the page carries a search through to its end, that there are 69 changes, how the remaining ties
   are ordered, and how an offer is worded.
-- That keeping an offer is one step of Undo, where a preview begins and leaves the moment and the pick,
-  and what the address and a copied link hold meanwhile.
+- Where a preview begins and leaves the moment and the pick, and what the address and a copied link
+  hold meanwhile.
 - That each eraser rubs out its own row's change, what the page then says, and that the moment stays,
   the pick ends and the focus is in the list. Also which peg a dish in the way takes, if several
   were moved at once.
 - When the first offer is brought into view.
 - The pointer, the fingers and the keys.
-- That the rest of the page doesn't panic. Its sums and indexes are **checked at run time**.
+- That the rest of the page doesn't crash. Its sums and indexes are **checked at run time**.
 
 Tests check which plinks are played and when, but nobody has listened to them.
 
