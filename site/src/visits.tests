@@ -1,5 +1,5 @@
 // Steps that the page tests share.
-import test_tabs { BrowserTab, becomes_true, css, open_tab, role }
+import test_tabs { BrowserTab, becomes_true, css, open_blank_tab, open_tab, role, wait }
 import ./rules/link
 
 // Opens the page, paused at this many seconds after seven.
@@ -15,6 +15,63 @@ pub fn open_at(seconds: Int) -> BrowserTab {
 pub fn open_link(fragment: Str) -> BrowserTab {
   tab = open_tab("/#{fragment}")
   tab.set_frame_rate(20)
+  tab
+}
+
+// The same, on a screen that's worked by finger.
+pub fn open_on_phone(fragment: Str, width: Int = 390, height: Int = 750) -> BrowserTab {
+  tab = open_blank_tab()
+  tab.add_touch_screen()
+  tab.resize(width, height)
+  tab.visit("/#{fragment}")
+  tab.set_frame_rate(20)
+  tab
+}
+
+// A place in the window. It stays put, whatever is drawn or scrolled under it.
+pub data Spot { x: F64, y: F64 }
+
+pub fn Spot.plus(self, across: F64, down: F64) -> Spot { Spot { x: @x + across, y: @y + down } }
+
+pub fn middle_of(tab: BrowserTab, target: Str) -> Spot {
+  box = tab.bounding_box(target)
+  Spot { x: box.x + box.width / 2.0, y: box.y + box.height / 2.0 }
+}
+
+const whole_page = css("html")
+
+pub fn scrolled(tab: BrowserTab) -> F64 { -tab.bounding_box(whole_page).y }
+
+// Scrolls the page as far as it takes, or as it can go, to bring the target's top to this height.
+pub fn bring_to(tab: BrowserTab, target: Str, y: F64) {
+  tab.scroll_by(css("h1"), 0.0, tab.bounding_box(target).y - y)
+}
+
+pub fn touch(tab: BrowserTab, spot: Spot, finger: Int = 1) {
+  tab.finger_down(whole_page, spot.x, spot.y + scrolled(tab), finger: finger)
+}
+
+pub type Hand = mouse | finger
+
+pub fn press_at(tab: BrowserTab, spot: Spot, hand: Hand) {
+  if hand == :finger {
+    touch(tab, spot)
+    tab.finger_up()
+  } else {
+    tab.point_at(whole_page, spot.x, spot.y + scrolled(tab))
+    tab.pointer_down()
+    tab.pointer_up()
+  }
+}
+
+// Opens a link on a laptop or a phone, and presses twice where the target is at first.
+pub fn press_twice(fragment: Str, target: Str, hand: Hand, gap: Duration) -> BrowserTab {
+  tab = if hand == :finger { open_on_phone(fragment) } else { open_link(fragment) }
+  bring_to(tab, target, 400.0)
+  spot = middle_of(tab, target)
+  press_at(tab, spot, hand)
+  wait(gap)
+  press_at(tab, spot, hand)
   tab
 }
 

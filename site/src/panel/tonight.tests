@@ -1,6 +1,7 @@
 import test_tabs { BrowserTab, css, open_blank_tab, role, wait }
 import ../visits {
-  ask_for, changes_in, clock_of, offers_of, open_link, pick_row, pose_of, preview_offer, scrub,
+  Hand, ask_for, changes_in, clock_of, offers_of, open_link, pick_row, pose_of, press_twice,
+  preview_offer, scrub,
 }
 
 with test_tabs
@@ -159,4 +160,24 @@ test "on a phone, the list stays where a finger scrolls it, and an eraser there 
   // It still follows the evening afterwards.
   scrub(tab, 17_000)
   expect tab.bounding_box(css("#tonight li:last-child")).overlaps(tab.bounding_box(list))
+}
+
+const five_seconds_apart = "7390000.123478145443-7395000.123678145443"
+
+fn press_first_eraser_twice(hand: Hand, gap: Duration) -> BrowserTab {
+  first = css(":nth-child(1 of li:has(.eraser)) .eraser")
+  press_twice("7390000-18000000-{five_seconds_apart}", first, hand, gap)
+}
+
+test "a double click or tap on an eraser rubs out one change, and one Undo brings it back" {
+  set_time_limit(120s)
+  tab = press_first_eraser_twice(each(Hand.all), each(80ms, 250ms, 450ms))
+  expect changes_of(tab) == "7395000.123678145423" and tab.count(css("#tonight .sight:focus")) == 1
+  tab.click("Undo")
+  expect changes_of(tab) == five_seconds_apart and tab.is_disabled("Undo")
+}
+
+test "two presses on an eraser's spot, a second apart, rub out two changes" {
+  set_time_limit(120s)
+  expect changes_of(press_first_eraser_twice(each(Hand.all), 1s)) == ""
 }

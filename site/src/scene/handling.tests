@@ -29,6 +29,12 @@ test "tilting a dish redraws the future and leaves the past" {
   expect stance(tab, "plate") == "Plate, top shelf, peg 4, tilted 1 left, dripping into the tray"
 }
 
+test "both clicks of a double click tilt a dish" {
+  tab = visits.open_link("7390000-18000000")
+  tab.double_click("Tilt the plate right")
+  expect visits.changes_in(tab.address()) == ["7390000.123478145443"]
+}
+
 test "a dish that's dropped on another changes places with it" {
   tab = open_at(7_200)
   carry_mug(tab, 470.0, 120.0)

@@ -1,6 +1,6 @@
 import test_tabs { BrowserTab, css, open_tab, wait }
 import ../rules/plans { eight_braids_link, eleven_braids_link, five_pours_link }
-import ../visits { clock_of, open_at, open_link }
+import ../visits { Hand, card_of, clock_of, open_at, open_link, press_twice }
 
 with test_tabs
 
@@ -243,4 +243,12 @@ test "every eclipse and pour has its dotted line, beneath the braids" {
   rare = tab.count(css("#tonight li:has(.corona, .bowl)"))
   expect rare > 10 and tab.count(css(".plumb")) == rare
   expect tab.count(css(".plumb:has(~ g .braid)")) == rare
+}
+
+test "a double click or tap on an eclipse's doodle goes to watch its countdown" {
+  set_time_limit(120s)
+  tab = press_twice("7390000-18000000", "8:23, An eclipse", each(Hand.all), 80ms)
+  expect card_of(tab)[0] == "An eclipse" and tab.is_visible("in 4…")
+  wait(300ms)
+  expect tab.address() == "/#5032817-20000"
 }
