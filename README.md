@@ -39,6 +39,12 @@ which is 18 in a window 390 wide and 65 at 1,280. Past that they overlap, with t
 A drop that lets go sends a shiver along the wire, which can shake loose another that's nearly
 ready. That's why rhythms last for minutes, and why tilting one dish changes every dish's future.
 
+## Presses, swipes and the focus
+
+- **A double click or tap on an eraser or a doodle does just what one does.** A press is the second of
+  a double if it comes within three quarters of a second and 30 pixels of a click or tap on either, and
+  it's ignored wherever it lands. The tilt arrows count every click.
+
 ## Rubbing out one change
 
 - Each change's row in tonight's list has an **eraser**, which takes away all that was done at that
@@ -194,4 +200,4 @@ It leaves out these parts that might seem to fit. extra/zoomable enlarges a pict
 the timeline zooms only in time and is redrawn as it does. extra/sortable orders the rows of a list,
 whereas the dishes swap pegs in a drawing and leave gaps. A wish's choices are a few plain words each,
 which need neither widgets/combobox's typing nor widgets/menus' markup, so they're the browser's own
-selects.
+selects. gestures.Taps knows a double only once it has lifted, and by then a mouse has scrubbed.

@@ -10,6 +10,7 @@ import ./preview
 import ./scene/scene { Scene }
 import ./sound/speaker { BrowserSpeaker, Speaker }
 import ./state/arranging
+import ./state/hand
 import ./state/screen
 import ./timeline/timeline { Timeline }
 
@@ -21,6 +22,7 @@ view Page() {
     class.previewing={arranging.is_previewing}
     style.max-width="{screen.page_width}px"
     on.keydown={keys.press(event)}
+    on.mousedown={hand.begin_click(event)}
   >
     <felt.Pens/>
     <Masthead/>

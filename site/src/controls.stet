@@ -5,6 +5,7 @@ import ./rules/clock { midnight, second }
 import ./rules/lens { shortest_span }
 import ./sound/listening
 import ./state/arranging
+import ./state/hand
 import ./state/moment
 
 pub view Controls() {
@@ -46,13 +47,11 @@ view ZoomSlider() {
 
   <div class="zoom">
     <button class="link" on.click={moment.zoom_to(midnight)}>"Whole evening"</button>
-    <input
-      type="range"
+    <Slider
       aria-label="Zoom"
-      min="0"
       max={zoom_notches}
-      value={@notch}
-      on.input={moment.zoom_to(span_at(value))}
+      notch={@notch}
+      on.slide={moment.zoom_to(span_at(value))}
     />
     <button class="link" on.click={moment.zoom_to(shortest_span)}>"One drop"</button>
   </div>
@@ -65,17 +64,31 @@ pub view EveningSlider() {
   <div class="whole-evening">
     <Icon name={icons.sun}/>
     <time>{clock.to_the_minute(0)}</time>
-    <input
+    <Slider
       class="evening"
-      type="range"
       aria-label="Time of evening"
       aria-valuetext={clock.to_the_second(@seconds * second)}
-      min="0"
       max={midnight / second}
-      value={@seconds}
-      on.input={moment.go_to(value * second)}
+      notch={@seconds}
+      on.slide={moment.go_to(value * second)}
     />
     <time>{clock.to_the_minute(midnight)}</time>
     <Icon name={icons.moon}/>
   </div>
+}
+
+// The browser sets a slider as soon as a finger lands on it, without waiting for a click.
+view Slider(notch: Int, on.slide: Int, ...input) {
+  var is_ignored = false
+
+  <input
+    type="range"
+    min="0"
+    ...
+    value={notch}
+    on.pointerdown={@is_ignored = event.touch and hand.is_second_of_double(event)}
+    on.touchend={@is_ignored = false}
+    on.touchcancel={@is_ignored = false}
+    on.input={if not @is_ignored { on.slide(value) }}
+  />
 }

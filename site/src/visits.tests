@@ -44,6 +44,7 @@ pub fn scrolled(tab: BrowserTab) -> F64 { -tab.bounding_box(whole_page).y }
 
 // Scrolls the page as far as it takes, or as it can go, to bring the target's top to this height.
 pub fn bring_to(tab: BrowserTab, target: Str, y: F64) {
+  tab.scroll_by(css("h1"), 0.0, -scrolled(tab))
   tab.scroll_by(css("h1"), 0.0, tab.bounding_box(target).y - y)
 }
 
@@ -64,15 +65,17 @@ pub fn press_at(tab: BrowserTab, spot: Spot, hand: Hand) {
   }
 }
 
-// Opens a link on a laptop or a phone, and presses twice where the target is at first.
-pub fn press_twice(fragment: Str, target: Str, hand: Hand, gap: Duration) -> BrowserTab {
-  tab = if hand == :finger { open_on_phone(fragment) } else { open_link(fragment) }
+pub fn open_for(hand: Hand, fragment: Str) -> BrowserTab {
+  if hand == :finger { open_on_phone(fragment) } else { open_link(fragment) }
+}
+
+// Presses twice where the target is at first.
+pub fn press_twice(tab: BrowserTab, target: Str, hand: Hand, gap: Duration) {
   bring_to(tab, target, 400.0)
   spot = middle_of(tab, target)
   press_at(tab, spot, hand)
   wait(gap)
   press_at(tab, spot, hand)
-  tab
 }
 
 pub fn scrub(tab: BrowserTab, seconds: Int) { tab.type("Time of evening", "{seconds}") }

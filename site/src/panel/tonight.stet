@@ -6,6 +6,7 @@ import ../rules/clock { Time }
 import ../rules/listing { Listed }
 import ../rules/words
 import ../state/arranging
+import ../state/hand
 import ../state/moment
 import ../timeline/doodles { Doodle }
 
@@ -79,7 +80,10 @@ view Eraser(at: Time) {
     aria-label={@label}
     data-tip={@label}
     disabled={arranging.is_previewing}
-    on.click={rub_out(at)}
+    on.click={
+      hand.ignore_double_of(event)
+      rub_out(at)
+    }
   >
     <Icon name={icons.eraser}/>
   </button>

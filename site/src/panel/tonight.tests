@@ -165,8 +165,9 @@ test "on a phone, the list stays where a finger scrolls it, and an eraser there 
 const five_seconds_apart = "7390000.123478145443-7395000.123678145443"
 
 fn press_first_eraser_twice(hand: Hand, gap: Duration) -> BrowserTab {
-  first = css(":nth-child(1 of li:has(.eraser)) .eraser")
-  press_twice("7390000-18000000-{five_seconds_apart}", first, hand, gap)
+  tab = visits.open_for(hand, "7390000-18000000-{five_seconds_apart}")
+  press_twice(tab, css(":nth-child(1 of li:has(.eraser)) .eraser"), hand, gap)
+  tab
 }
 
 test "a double click or tap on an eraser rubs out one change, and one Undo brings it back" {
@@ -180,4 +181,12 @@ test "a double click or tap on an eraser rubs out one change, and one Undo bring
 test "two presses on an eraser's spot, a second apart, rub out two changes" {
   set_time_limit(120s)
   expect changes_of(press_first_eraser_twice(each(Hand.all), 1s)) == ""
+}
+
+test "a quick press on the next row's eraser is no double" {
+  set_time_limit(120s)
+  tab = open_with(five_seconds_apart)
+  tab.click(css(":nth-child(2 of li:has(.eraser)) .eraser"))
+  tab.click(eraser("9:03"))
+  expect changes_of(tab) == ""
 }

@@ -4,6 +4,7 @@ import ../rules/clock
 import ../rules/dish { Dish }
 import ../rules/words
 import ../state/arranging
+import ../state/hand
 import ../state/moment
 import ./paper { Paper }
 import ./sights
@@ -74,7 +75,10 @@ view Marker(entry: Entry, x: F64, scale: F64) {
     aria-label={@label}
     data-tip={@label}
     on.pointerdown={event.stop_propagation()}
-    on.click={moment.visit(entry)}
+    on.click={
+      hand.ignore_double_of(event)
+      moment.visit(entry)
+    }
     on.keydown.enter={moment.visit(entry)}
     on.keydown.space.prevent={
       // The visit may redraw this doodle away before the shortcuts can see that it had the focus.

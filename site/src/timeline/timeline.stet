@@ -5,6 +5,7 @@ import ../rules/clock { midnight }
 import ../rules/dish { Dish }
 import ../scene/crockery { Crock }
 import ../state/arranging
+import ../state/hand
 import ../state/moment
 import ../state/screen
 import ./doodles { Doodles, PlumbLines }
@@ -27,7 +28,8 @@ fn scrub(event: PointerEvent) {
 }
 
 fn press(event: PointerEvent) {
-  if event.button != 0 or event.x * @width / event.width < @sheet.left - 6.0 { return }
+  if event.button != 0 or hand.is_second_of_double(event) { return }
+  if event.x * @width / event.width < @sheet.left - 6.0 { return }
   @pointers.press(event)
   moment.hold(:timeline)
 

@@ -247,8 +247,12 @@ test "every eclipse and pour has its dotted line, beneath the braids" {
 
 test "a double click or tap on an eclipse's doodle goes to watch its countdown" {
   set_time_limit(120s)
-  tab = press_twice("7390000-18000000", "8:23, An eclipse", each(Hand.all), 80ms)
+  hand = each(Hand.all)
+  tab = visits.open_for(hand, "7390000-18000000")
+  press_twice(tab, "8:23, An eclipse", hand, 80ms)
   expect card_of(tab)[0] == "An eclipse" and tab.is_visible("in 4…")
   wait(300ms)
-  expect tab.address() == "/#5032817-20000"
+
+  // The countdown begins at 5,032,601, and plays for five frames before the address is written.
+  expect tab.address() == "/#5032851-20000"
 }
