@@ -52,6 +52,18 @@ pub fn touch(tab: BrowserTab, spot: Spot, finger: Int = 1) {
   tab.finger_down(whole_page, spot.x, spot.y + scrolled(tab), finger: finger)
 }
 
+pub fn move_finger(tab: BrowserTab, spot: Spot, finger: Int = 1) {
+  tab.finger_move(whole_page, spot.x, spot.y + scrolled(tab), finger: finger)
+}
+
+// Slides a finger through these spots, and waits for the address to be written.
+pub fn swipe_through(tab: BrowserTab, path: [Spot]) {
+  touch(tab, path[0])
+  for spot in path[1..] { move_finger(tab, spot) }
+  tab.finger_up()
+  wait(300ms)
+}
+
 pub type Hand = mouse | finger
 
 pub fn press_at(tab: BrowserTab, spot: Spot, hand: Hand) {

@@ -1,5 +1,7 @@
 import test_tabs { BrowserTab, css, open_tab, wait }
-import ../visits { clock_of, open_at, scrub }
+import ../visits {
+  Spot, bring_to, clock_of, middle_of, open_at, open_on_phone, scrolled, scrub, swipe_through,
+}
 
 with test_tabs
 
@@ -119,4 +121,26 @@ test "an arrow with Alt, Ctrl or Meta is left to the browser, wherever the focus
       }
     }
   }
+}
+
+test "on a phone, a swipe up the picture's wall scrolls the page" {
+  set_time_limit(120s)
+  (width, height) = each((844, 340), (667, 375), (390, 750))
+  tab = open_on_phone("7390000-18000000", width: width, height: height)
+  bring_to(tab, picture, 0.0)
+  (box, before) = (tab.bounding_box(picture), scrolled(tab))
+  wall = Spot { x: box.x + 0.04 * box.width, y: box.y + 0.45 * box.height }
+  swipe_through(tab, [wall, wall.plus(0.0, -80.0)])
+  expect scrolled(tab) > before + 40.0 and tab.address() == "/#7390000-18000000"
+}
+
+test "on a phone, a dish that's swiped up or down is dragged, and the page stays" {
+  set_time_limit(120s)
+  (dish, other) = each(("saucer", "teapot"), ("teapot", "saucer"))
+  tab = open_on_phone("7390000-18000000")
+  bring_to(tab, picture, 40.0)
+  before = scrolled(tab)
+  swipe_through(tab, [dish, other].map(name => middle_of(tab, css("#grip-{name}"))))
+  expect tab.address() == "/#7390000-18000000-7390000.132478145423-dish.{dish}"
+  expect scrolled(tab) == before
 }
