@@ -1,6 +1,8 @@
 // Whatever a hand does, the page does just what it meant.
 import test_tabs { BrowserTab, css, wait }
-import ../visits { Hand, bring_to, middle_of, open_for, press_at }
+import ../visits {
+  Hand, bring_to, middle_of, open_for, open_on_phone, press_at, scrolled, swipe_through,
+}
 
 with test_tabs
 
@@ -38,5 +40,35 @@ test "on any eraser or doodle, a double press ends just where one press does" {
     press_at(twice, spot.plus(across, down), hand)
     wait(300ms)
     expect outcome(twice) == outcome(once)
+  }
+}
+
+const picked = "8100000-3600000-pick.saucer.teapot.7946681"
+
+// Something of every kind that a finger can land on, apart from a dish or a list that scrolls.
+const landing_places = [
+  "#sun",
+  ".tilt[aria-label$=left]",
+  ".play",
+  ".zoom input",
+  "#timeline",
+  ".name.pen-mug",
+  ":nth-child(1 of .doodle)",
+  "input.evening",
+]
+
+test "a swipe up or down from anything but a dish scrolls the page, and does nothing else" {
+  set_time_limit(240s)
+
+  // A thumb may set off sideways, and seldom goes straight.
+  (hook, across, down) = each((0.0, 0.0, -70.0), (0.0, -50.0, 70.0), (11.0, 11.0, -70.0))
+  tab = open_on_phone(picked, width: 844, height: 340)
+  wait(1s)
+  before = tab.screen()
+  for selector in landing_places {
+    bring_to(tab, css(selector), 90.0)
+    (start, top) = (middle_of(tab, css(selector)), scrolled(tab))
+    swipe_through(tab, [start, start.plus(hook, 0.0), start.plus(across, down)])
+    expect (top - scrolled(tab)) / down > 0.3 and tab.screen() == before
   }
 }
