@@ -44,6 +44,10 @@ ready. That's why rhythms last for minutes, and why tilting one dish changes eve
 - **A double click or tap on an eraser or a doodle does just what one does.** A press is the second of
   a double if it comes within three quarters of a second and 30 pixels of a click or tap on either, and
   it's ignored wherever it lands. The tilt arrows count every click.
+- **A swipe up or down scrolls the page and does nothing else,** unless it starts on a dish in the
+  picture, which it drags. A preview's dishes can't be dragged, so there it scrolls from those too.
+- A finger or a pen sets a slider or scrubs the timeline with a tap, or once it has gone 16 pixels
+  along, and further along than up or down.
 
 ## Rubbing out one change
 

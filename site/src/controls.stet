@@ -5,7 +5,7 @@ import ./rules/clock { midnight, second }
 import ./rules/lens { shortest_span }
 import ./sound/listening
 import ./state/arranging
-import ./state/hand
+import ./state/hand { Intent }
 import ./state/moment
 
 pub view Controls() {
@@ -77,18 +77,39 @@ pub view EveningSlider() {
   </div>
 }
 
-// The browser sets a slider as soon as a finger lands on it, without waiting for a click.
+// The browser sets a slider as soon as a finger lands on it, so that's held back until the finger
+// turns out to be tapping or sliding.
 view Slider(notch: Int, on.slide: Int, ...input) {
-  var is_ignored = false
+  var intent = Intent.sliding
+  var held_back: Int? = none
+
+  fn slide() {
+    if @held_back.take() is some(wanted) { on.slide(wanted) }
+  }
+
+  fn finish() {
+    @intent = :sliding
+    @held_back = none
+  }
 
   <input
     type="range"
     min="0"
     ...
     value={notch}
-    on.pointerdown={@is_ignored = event.touch and hand.is_second_of_double(event)}
-    on.touchend={@is_ignored = false}
-    on.touchcancel={@is_ignored = false}
-    on.input={if not @is_ignored { on.slide(value) }}
+    on.pointerdown={@intent = hand.intent_of(event)}
+    on.pointermove={
+      @intent = @intent.after_move(event)
+      if @intent == :sliding { slide() }
+    }
+    on.pointerup={
+      if @intent.is_tap(event) { slide() }
+      finish()
+    }
+    // A finger that's scrolling has had its pointer cancelled, but can set the slider until it
+    // lifts.
+    on.touchend={finish()}
+    on.touchcancel={finish()}
+    on.input={if @intent == :sliding { on.slide(value) } else { @held_back = value }}
   />
 }

@@ -25,9 +25,8 @@ pub fn pose_of(dish: Dish) -> Pose {
 }
 
 fn pick_up(dish: Dish, event: PointerEvent) {
-  if event.button != 0 or @carry is not none { return }
+  if event.button != 0 or @carry is not none or arranging.is_previewing { return }
   arranging.choose(dish)
-  if arranging.is_previewing { return }
   @carry = Carry { dish, pointer: event.id, base: home(dish) }
   moment.hold(:dish)
 }
@@ -86,6 +85,10 @@ pub view Grip(dish: Dish) {
     on.focus={arranging.choose(dish)}
     on.pointerdown={pick_up(dish, event)}
     on.pointermove={}
+    // Browsers ignore `touch-action` on a part of a drawing.
+    on.touchmove={if @carry is not none { event.prevent_default() }}
+    // A preview's dishes can't be dragged, so a finger that lands on one may be scrolling.
+    on.click={if arranging.is_previewing { arranging.choose(dish) }}
     on.keydown={press_key(dish, event)}
   />
 }

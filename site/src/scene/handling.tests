@@ -144,3 +144,18 @@ test "on a phone, a dish that's swiped up or down is dragged, and the page stays
   expect tab.address() == "/#7390000-18000000-7390000.132478145423-dish.{dish}"
   expect scrolled(tab) == before
 }
+
+test "in a preview, a swipe from a dish only scrolls, and a tap chooses it" {
+  set_time_limit(240s)
+  tab = open_on_phone("7390000-18000000")
+  visits.ask_for(tab, "an eclipse")
+  visits.preview_offer(tab, "")
+  tab.click("Stop")
+  tab.click("Pause")
+  bring_to(tab, picture, 100.0)
+  (mug, before) = (css("#grip-mug"), scrolled(tab))
+  swipe_through(tab, [middle_of(tab, mug), middle_of(tab, mug).plus(0.0, -80.0)])
+  expect scrolled(tab) > before + 40.0 and tab.is_visible("Tilt the plate left")
+  tab.tap(mug)
+  expect tab.is_visible("Tilt the mug left")
+}

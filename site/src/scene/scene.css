@@ -2,5 +2,5 @@
 
 /* Each layer is kept as a picture of its own, so a falling drop doesn't redraw the felt-tip. */
 .scene > svg { position: absolute; width: 100%; height: 100%; will-change: transform }
-#rack { touch-action: none }
+#rack { touch-action: pan-y }
 .caption { position: absolute; inset: auto auto 8px 10px; margin: 0; padding: 2px 10px; border-radius: 10px 6px; background: var(--paper); font-style: italic }

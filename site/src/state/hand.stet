@@ -38,3 +38,28 @@ task stop_second_clicks {
     click.stop_propagation()
   }, capture: true)
 }
+
+// A browser decides whether a finger is scrolling once it has gone 15 pixels, and cancels its press
+// if it is. Until then its moves come to the page, and a tap may wobble by a few.
+const sliding_distance = 16.0
+const wobble = 8.0
+
+// What a press on the timeline or a slider is taken for.
+pub type Intent = undecided(x: F64, y: F64) | sliding | ignored
+
+pub fn intent_of(press: PointerEvent) -> Intent {
+  if is_second_of_double(press) { return :ignored }
+  if press.touch or press.pen { :undecided(press.client_x, press.client_y) } else { :sliding }
+}
+
+pub fn Intent.after_move(self, event: PointerEvent) -> Intent {
+  :undecided(x, y) = self else return self
+  (across, down) = ((event.client_x - x).abs(), (event.client_y - y).abs())
+  if across >= sliding_distance and across > down { :sliding } else { self }
+}
+
+// Whether a finger that lifts here has made a tap, or a slide that was too short to tell.
+pub fn Intent.is_tap(self, lift: PointerEvent) -> Bool {
+  :undecided(x, y) = self else return false
+  (lift.client_y - y).abs() <= max(wobble, (lift.client_x - x).abs())
+}

@@ -5,7 +5,7 @@ import ../rules/clock { midnight }
 import ../rules/dish { Dish }
 import ../scene/crockery { Crock }
 import ../state/arranging
-import ../state/hand
+import ../state/hand { Intent }
 import ../state/moment
 import ../state/screen
 import ./doodles { Doodles, PlumbLines }
@@ -18,10 +18,8 @@ live sheet = Paper(moment.lens, @width)
 
 var pointers = gestures.Pointers.new()
 
-// A pinch stays a pinch until its last finger has lifted.
-type Gesture = undecided | scrub | pinch
-
-var gesture = Gesture.undecided
+// A pinch's fingers are ignored until the last of them has lifted.
+var intent = Intent.ignored
 
 fn scrub(event: PointerEvent) {
   moment.scrub_to(@sheet.time_at(event.x * @width / event.width))
@@ -32,32 +30,26 @@ fn press(event: PointerEvent) {
   if event.x * @width / event.width < @sheet.left - 6.0 { return }
   @pointers.press(event)
   moment.hold(:timeline)
-
-  // A finger may be the first of a pinch, which shouldn't move the moment.
-  if not event.touch { scrub(event) }
+  @intent = if @pointers.count() > 1 { :ignored } else { hand.intent_of(event) }
+  if @intent == :sliding { scrub(event) }
 }
 
 fn drag(event: PointerEvent) {
   motion = @pointers.move(event) else return
-  if motion.pointer_count > 1 {
-    @gesture = :pinch
-    moment.zoom_by(motion.scale)
-  }
-
-  // A finger that sets off up or down is scrolling the page, though its first moves come here.
-  is_scrolling = event.touch and motion.dy.abs() >= motion.dx.abs()
-  if @gesture == :undecided and not is_scrolling { @gesture = :scrub }
-  if @gesture == :scrub { scrub(event) }
+  if motion.pointer_count > 1 { moment.zoom_by(motion.scale) }
+  @intent = @intent.after_move(event)
+  if @intent == :sliding { scrub(event) }
 }
 
 fn lift(event: PointerEvent) {
-  if @pointers.lift(event) and event.touch { scrub(event) }
+  @pointers.lift(event)
+  if @intent.is_tap(event) { scrub(event) }
   finish_gesture()
 }
 
 fn finish_gesture() {
   if @pointers.count() > 0 { return }
-  @gesture = :undecided
+  @intent = :ignored
   moment.release(:timeline)
 }
 
