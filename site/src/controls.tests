@@ -1,9 +1,9 @@
 import test_tabs { BrowserTab, wait }
-import ./visits { Spot, clock_of, middle_of, open_on_phone, press_at, scrolled, swipe_through }
+import ./visits {
+  Spot, clock_of, middle_of, open_on_phone, picked, press_at, scrolled, swipe_through,
+}
 
 with test_tabs
-
-const picked = "8100000-3600000-pick.saucer.teapot.7946681"
 
 fn near_right_end(tab: BrowserTab, slider: Str) -> Spot {
   middle_of(tab, slider).plus(tab.bounding_box(slider).width / 2.0 - 20.0, 0.0)

@@ -64,6 +64,28 @@ pub fn swipe_through(tab: BrowserTab, path: [Spot]) {
   wait(300ms)
 }
 
+// Lands two fingers in turn, and moves each away from the other by this share of the gap between
+// them.
+pub fn pinch(tab: BrowserTab, first: Spot, second: Spot, share: F64) {
+  (across, down) = ((second.x - first.x) * share, (second.y - first.y) * share)
+  touch(tab, first)
+  touch(tab, second, finger: 2)
+  move_finger(tab, first.plus(-across, -down))
+  move_finger(tab, second.plus(across, down), finger: 2)
+  tab.finger_up()
+  tab.finger_up(finger: 2)
+  wait(300ms)
+}
+
+// A link to 9:15, with an hour on the timeline, in a rhythm that the card wouldn't show unasked.
+pub const picked = "8100000-3600000-pick.saucer.teapot.7946681"
+
+// The span of the timeline, if nothing else in the address differs from `picked`.
+pub fn span_if_still_picked(tab: BrowserTab) -> Int? {
+  rest = try tab.address().strip_prefix("/#8100000-")
+  (try rest.strip_suffix("-pick.saucer.teapot.7946681")).to_int()
+}
+
 pub type Hand = mouse | finger
 
 pub fn press_at(tab: BrowserTab, spot: Spot, hand: Hand) {

@@ -1,7 +1,7 @@
 // Whatever a hand does, the page does just what it meant.
 import test_tabs { BrowserTab, css, wait }
 import ../visits {
-  Hand, bring_to, middle_of, open_for, open_on_phone, press_at, scrolled, swipe_through,
+  Hand, bring_to, middle_of, open_for, open_on_phone, picked, press_at, scrolled, swipe_through,
 }
 
 with test_tabs
@@ -42,8 +42,6 @@ test "on any eraser or doodle, a double press ends just where one press does" {
     expect outcome(twice) == outcome(once)
   }
 }
-
-const picked = "8100000-3600000-pick.saucer.teapot.7946681"
 
 // Something of every kind that a finger can land on, apart from a dish or a list that scrolls.
 const landing_places = [

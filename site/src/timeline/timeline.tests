@@ -1,6 +1,9 @@
 import test_tabs { BrowserTab, css, open_tab, wait }
 import ../rules/plans { eight_braids_link, eleven_braids_link, five_pours_link }
-import ../visits { Hand, card_of, clock_of, open_at, open_link, press_twice }
+import ../visits {
+  Hand, card_of, clock_of, middle_of, open_at, open_link, open_on_phone, picked, pinch, press_twice,
+  span_if_still_picked,
+}
 
 with test_tabs
 
@@ -255,4 +258,28 @@ test "a double click or tap on an eclipse's doodle goes to watch its countdown" 
 
   // The countdown begins at 5,032,601, and plays for five frames before the address is written.
   expect tab.address() == "/#5032851-20000"
+}
+
+test "a pinch zooms in from a doodle and out from a dish's name, whichever finger lands first" {
+  set_time_limit(120s)
+  (button, across, share) = each(("9:29, An eclipse", 0.0, 0.3), ("Choose the teapot", 150.0, -0.3))
+  tab = open_on_phone(picked)
+  (one, other) = (middle_of(tab, button), middle_of(tab, timeline).plus(across, 0.0))
+  if each(false, true) { pinch(tab, one, other, share) } else { pinch(tab, other, one, share) }
+  span = span_if_still_picked(tab) else panic("more than the zoom has changed: {tab.address()}")
+  expect if share > 0.0 { span < 3_000_000 } else { span > 6_000_000 }
+}
+
+test "a tap on a dish's name only chooses it, and a drag from a name or a doodle does nothing" {
+  set_time_limit(120s)
+  tab = open_on_phone(picked)
+  for button in ["Choose the mug", "9:29, An eclipse"] {
+    start = middle_of(tab, button)
+    visits.swipe_through(tab, [start, start.plus(60.0, 0.0)])
+    expect tab.address() == "/#{picked}"
+  }
+
+  tab.tap("Choose the teapot")
+  wait(300ms)
+  expect tab.address() == "/#8100000-3600000-dish.teapot-pick.saucer.teapot.7946681"
 }
