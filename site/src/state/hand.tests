@@ -1,7 +1,8 @@
 // Whatever a hand does, the page does just what it meant.
 import test_tabs { BrowserTab, css, wait }
 import ../visits {
-  Hand, bring_to, middle_of, open_for, open_on_phone, picked, press_at, scrolled, swipe_through,
+  Hand, Spot, bring_to, clock_of, middle_of, open_for, open_on_phone, picked, pinch, press_at,
+  scrolled, span_if_still_picked, swipe_through,
 }
 
 with test_tabs
@@ -69,4 +70,51 @@ test "a swipe up or down from anything but a dish scrolls the page, and does not
     swipe_through(tab, [start, start.plus(hook, 0.0), start.plus(across, down)])
     expect (top - scrolled(tab)) / down > 0.3 and tab.screen() == before
   }
+}
+
+// A doodle, a dish's name, the margin above the names, the ribbons and the ruler.
+fn places_on_the_timeline(tab: BrowserTab) -> List<Spot> {
+  box = tab.bounding_box(css("#timeline"))
+  corner = Spot { x: box.x, y: box.y }
+  [
+    middle_of(tab, "9:29, An eclipse"),
+    middle_of(tab, "Choose the mug"),
+    corner.plus(8.0, 8.0),
+    corner.plus(150.0, 110.0),
+    corner.plus(270.0, 215.0),
+  ]
+}
+
+test "two fingers anywhere on the timeline zoom it by just their pinch, and do nothing else" {
+  set_time_limit(240s)
+  tab = open_on_phone(picked)
+  places = places_on_the_timeline(tab)
+  first = places[each(0..5)]
+  for second in places.filter(place => place != first) {
+    pinch(tab, first, second, -0.25)
+    expect span_if_still_picked(tab) is some(span) and (span - 7_200_000).abs() < 100_000
+    expect scrolled(tab) == 0.0
+    tab.visit("/#{picked}")
+  }
+}
+
+test "a pinch may carry its doodle out of view and end off the timeline, and time still goes on" {
+  set_time_limit(120s)
+  tab = open_on_phone(picked)
+  doodle = middle_of(tab, "9:29, An eclipse")
+  pinch(tab, doodle, doodle.plus(0.0, 60.0), 2.0)
+  expect span_if_still_picked(tab) is some(span) and (span - 720_000).abs() < 10_000
+  expect tab.count(css(".doodle")) == 0
+  tab.click("Play")
+  wait(1.5s)
+  expect clock_of(tab) == "9:15:01"
+}
+
+test "a finger that would be the second of a double tap can still be one of a pinch" {
+  set_time_limit(120s)
+  tab = open_on_phone(picked)
+  doodle = middle_of(tab, "9:29, An eclipse")
+  press_at(tab, doodle, :finger)
+  pinch(tab, doodle, doodle.plus(-200.0, 0.0), -0.25)
+  expect tab.address().ends_with("-40000") and tab.is_visible("in 4…")
 }
