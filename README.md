@@ -48,6 +48,8 @@ ready. That's why rhythms last for minutes, and why tilting one dish changes eve
   picture, which it drags. A preview's dishes can't be dragged, so there it scrolls from those too.
 - A finger or a pen sets a slider or scrubs the timeline with a tap, or once it has gone 16 pixels
   along, and further along than up or down.
+- **Two fingers anywhere on the timeline zoom it,** even on a doodle or a dish's name, and leave the
+  moment, the pick and the chosen dish alone.
 
 ## Rubbing out one change
 

@@ -116,5 +116,8 @@ test "a finger that would be the second of a double tap can still be one of a pi
   doodle = middle_of(tab, "9:29, An eclipse")
   press_at(tab, doodle, :finger)
   pinch(tab, doodle, doodle.plus(-200.0, 0.0), -0.25)
-  expect tab.address().ends_with("-40000") and tab.is_visible("in 4…")
+
+  // The span is rounded at each move.
+  span = tab.address().cut('-').1?.to_int() else panic("no span")
+  expect (span - 40_000).abs() < 10 and tab.is_visible("in 4…")
 }

@@ -74,7 +74,7 @@ view Marker(entry: Entry, x: F64, scale: F64) {
     role="button"
     aria-label={@label}
     data-tip={@label}
-    on.pointerdown={event.stop_propagation()}
+    on.pointerdown={hand.keep_the_click(event)}
     on.click={
       hand.ignore_double_of(event)
       moment.visit(entry)

@@ -1,4 +1,5 @@
 // The timeline under the rack, which is dragged to choose a moment.
+import browser
 import extra/gestures
 import ../lettering { Strokes }
 import ../rules/clock { midnight }
@@ -26,12 +27,19 @@ fn scrub(event: PointerEvent) {
 }
 
 fn press(event: PointerEvent) {
-  if event.button != 0 or hand.is_second_of_double(event) { return }
-  if event.x * @width / event.width < @sheet.left - 6.0 { return }
+  if event.button != 0 { return }
+
+  // Every finger is followed, wherever it lands, since another may join it in a pinch.
   @pointers.press(event)
-  moment.hold(:timeline)
-  @intent = if @pointers.count() > 1 { :ignored } else { hand.intent_of(event) }
+  is_pinch = @pointers.count() > 1
+  @intent = if is_pinch or not is_on_the_paper(event) { :ignored } else { hand.intent_of(event) }
+  if is_pinch or @intent != :ignored { moment.hold(:timeline) }
   if @intent == :sliding { scrub(event) }
+}
+
+fn is_on_the_paper(event: PointerEvent) -> Bool {
+  button = browser.event_of(event.handle)?.target_element?.closest("[role=button]")
+  button is none and event.x * @width / event.width >= @sheet.left - 6.0
 }
 
 fn drag(event: PointerEvent) {
@@ -78,6 +86,8 @@ pub view Timeline() {
       @pointers.cancel(event)
       finish_gesture()
     }
+    // Without this, a browser gives a finger near the top edge to the nearest control above.
+    on.mousedown={}
     on.wheel={turn_wheel(event)}
   >
     <clipPath id="sheet">
@@ -116,7 +126,7 @@ view Name(dish: Dish) {
     on.click={arranging.choose(dish)}
     on.keydown.enter={arranging.choose(dish)}
     on.keydown.space.prevent={arranging.choose(dish)}
-    on.pointerdown={event.stop_propagation()}
+    on.pointerdown={hand.keep_the_click(event)}
   >
     <rect
       class.chosen={arranging.chosen == dish}
