@@ -111,12 +111,12 @@ test "a search's progress is in view in a short window, and the form fits a phon
 
 const first_offer = css("#offers li:first-child button")
 
-fn wishing_in_a_window(width: Int, height: Int) -> BrowserTab {
+fn wishing_in_a_window(width: Int, height: Int, partner: Str = "ladle") -> BrowserTab {
   tab = open_link(unchanged)
   tab.resize(width, height)
   tab.click("a wish")
   tab.type("I wish for", "a rhythm")
-  tab.type("The other dish", "ladle")
+  tab.type("The other dish", partner)
   tab.click("Wish")
   tab
 }
@@ -177,4 +177,18 @@ test "a search that ends behind another tab shows its first offer on the first r
   tab.click("tonight")
   tab.click("a wish")
   expect not shows_the_first_offer(tab, 650)
+}
+
+// Enter asks again without moving the tab, as the focus is still on "Wish".
+test "a second wish shows its first offer, though the first one's offers were scrolled" {
+  set_time_limit(600s)
+  (partner, distance) = each(("ladle", -60.0), ("mug", 400.0))
+  tab = wishing_in_a_window(1_366, 650, partner: partner)
+  finish_search(tab)
+  tab.scroll_by(css(".leaf"), 0.0, distance)
+  expect not shows_the_first_offer(tab, 650)
+  tab.press("enter")
+  expect tab.is_visible("Stop")
+  finish_search(tab)
+  expect shows_the_first_offer(tab, 650)
 }
