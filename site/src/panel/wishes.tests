@@ -192,3 +192,39 @@ test "a second wish shows its first offer, though the first one's offers were sc
   finish_search(tab)
   expect shows_the_first_offer(tab, 650)
 }
+
+type Earlier = scrolled_offers | scrolled_while_searching | scrolled_page
+
+test "whatever was scrolled before asking, and in any window, the first offer comes into view" {
+  set_time_limit(600s)
+  (width, height, earlier) = each(
+    (1_366, 650, Earlier.scrolled_offers),
+    (1_366, 650, Earlier.scrolled_while_searching),
+    (1_920, 1_080, Earlier.scrolled_offers),
+    (360, 640, Earlier.scrolled_offers),
+    (360, 640, Earlier.scrolled_page),
+  )
+  tab = wishing_in_a_window(width, height, partner: "mug")
+  expect becomes_true(5s, () => offers_of(tab).size >= 8)
+  if earlier != :scrolled_while_searching { tab.fire_event("Stop", "click") }
+  if earlier == :scrolled_page {
+    visits.bring_to(tab, css("h1"), 0.0)
+  } else {
+    tab.scroll_by(css(".leaf"), 0.0, 300.0)
+  }
+
+  tab.press("enter")
+  expect becomes_true(5s, () => offers_of(tab).size >= 6)
+  tab.fire_event("Stop", "click")
+  expect shows_the_first_offer(tab, height)
+}
+
+test "turning a phone during a search doesn't count as scrolling" {
+  set_time_limit(300s)
+  tab = wishing_in_a_window(360, 640)
+  await_an_offer(tab)
+  tab.resize(640, 360)
+  tab.press("shift")
+  tab.fire_event("Stop", "click")
+  expect shows_the_first_offer(tab, 360)
+}
