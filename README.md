@@ -76,8 +76,9 @@ ready. That's why rhythms last for minutes, and why tilting one dish changes eve
 - Offers appear as they're found, and can be chosen at once. A search that you stop keeps those, and
   says that there may be others. A new wish, or any change to the plan, clears the search.
 - When a search ends or is stopped, its first offer is brought into view, unless you've chosen an
-  offer meanwhile, or scrolled the wish's tab or the page while that tab was open. If another tab is
-  open when it ends, that waits until you come back.
+  offer meanwhile, or scrolled the wish's tab or the page while that tab was open. Scrolling that
+  you did before asking doesn't count. If another tab is open when it ends, that waits until you come
+  back.
 - Choosing an offer **previews** its evening. Tonight's list marks the gained sights as new, and
   strikes the lost ones through. Moving, tilting, Undo, Redo, rubbing out and wishing are off, and so
   is the wish's own "Take me there", which leads into your own evening.

@@ -10,6 +10,7 @@ import ../rules/wish { Pairing, Wish }
 import ../rules/words
 import ../state/arranging
 import ../state/moment
+import ../state/screen
 import ../state/wishing
 import ../timeline/doodles { Doodle }
 
@@ -119,9 +120,13 @@ view Progress(search: Search) {
 
     // In a short window, the form leaves no room for this.
     Window.scroll_into_view("progress")
-    await next_draw()
+  }
 
-    // If the form moves after that, the person has scrolled the tab or the page.
+  // If the form moves, and the layout hasn't changed, the person has scrolled the tab or the page.
+  task notice_scrolling {
+    restart on wishing.wishes_made, screen.size, @kind
+
+    await next_draw()
     top = page.rect("#wish")?.y
     while page.rect("#wish")?.y == top { _ = await Window.wait_for_input(false) }
     wishing.leave_scroll_alone()

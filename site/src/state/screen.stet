@@ -1,6 +1,6 @@
 // The window's size, for the drawings that are laid out to suit it.
 
-var size = Window.size()
+pub var size = Window.size()
 
 pub live is_phone = @size.0 < 732
 
