@@ -1,4 +1,4 @@
-import test_tabs { css, role, wait }
+import test_tabs { BrowserTab, css, role, wait }
 import ./visits { clock_of, open_at, open_link }
 
 with test_tabs
@@ -95,4 +95,47 @@ test "the help opens at its top on a phone" {
   tab.resize(360, 640)
   tab.click("How it works")
   expect tab.bounding_box(css(".help h2")).y > 0.0
+}
+
+test "coming back from another of the browser's tabs keeps the close-up that a link opened" {
+  tab = open_link("7390000-18000000")
+  tab.click(css("#grip-mug"))
+  tab.visit("/#7391000-2000-dish.ladle")
+  tab.hide()
+  tab.show()
+
+  // A browser then tells the element that had the focus that it has it again.
+  tab.fire_event(css("#grip-mug"), "focus")
+  wait(1s)
+  expect tab.address() == "/#7391000-2000-dish.ladle"
+  expect tab.is_visible("A drop on the ladle, in slow motion")
+}
+
+fn tab_to(tab: BrowserTab, target: Str) {
+  for _ in 0..20 {
+    tab.press("tab")
+    if tab.is_focused(target) { return }
+  }
+
+  panic("Tab never reached it")
+}
+
+test "tabbing on to Listen keeps a close-up" {
+  set_time_limit(120s)
+  tab = open_link("7391000-2000-dish.saucer")
+  always(() => tab.has_text(css(".caption"), "saucer"), () => tab_to(tab, "Listen"))
+  wait(1s)
+  expect tab.address() == "/#7391000-2000-dish.saucer"
+}
+
+test "the dish that has the focus is chosen only by Enter or an arrow" {
+  set_time_limit(120s)
+  (key, changes) = each(("enter", ""), ("right", "-7390000.123478145523"))
+  tab = open_link("7390000-18000000")
+  tab_to(tab, css("#grip-mug"))
+  wait(1s)
+  expect tab.address() == "/#7390000-18000000"
+  tab.press(key)
+  wait(1s)
+  expect tab.address() == "/#7390000-18000000{changes}-dish.mug"
 }
