@@ -1,4 +1,4 @@
-import test_tabs { BrowserTab, css, role, wait }
+import test_tabs { BoundingBox, BrowserTab, css, role, wait }
 import ./visits { clock_of, open_at, open_link }
 
 with test_tabs
@@ -138,4 +138,37 @@ test "the dish that has the focus is chosen only by Enter or an arrow" {
   tab.press(key)
   wait(1s)
   expect tab.address() == "/#7390000-18000000{changes}-dish.mug"
+}
+
+// Whether the focus is on screen, and not in a part of the picture that a close-up has cut off.
+fn shows_the_focus(tab: BrowserTab, width: Int) -> Bool {
+  frame = if tab.count(css("#rack :focus")) > 0 {
+    tab.bounding_box(css(".scene"))
+  } else {
+    BoundingBox { x: 0.0, y: 0.0, width: F64(width), height: 800.0 }
+  }
+
+  tab.bounding_box(css(":focus")).overlaps(frame)
+}
+
+test "at any zoom, Tab changes nothing on its way down the page, and stops only where it's seen" {
+  set_time_limit(240s)
+  (width, fragment) = each(
+    (1_280, "7391000-18000000-dish.mug"),
+    (1_280, "7391000-8000-dish.ladle"),
+    (1_280, "7391000-2000-dish.saucer"),
+    (390, "7391000-4000-dish.colander"),
+    (390, "7391000-2000"),
+  )
+  tab = open_link(fragment)
+  tab.resize(width, 800)
+  chosen = css(".name:has(.chosen)")
+  before = tab.name_of(chosen)
+  while not tab.is_focused(role(:tab, "tonight")) {
+    tab.press("tab")
+    expect tab.name_of(chosen) == before and shows_the_focus(tab, width)
+  }
+
+  wait(1s)
+  expect tab.address() == "/#{fragment}"
 }
