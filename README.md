@@ -50,6 +50,10 @@ ready. That's why rhythms last for minutes, and why tilting one dish changes eve
   along, and further along than up or down.
 - **Two fingers anywhere on the timeline zoom it,** even on a doodle or a dish's name, and leave the
   moment, the pick and the chosen dish alone.
+- **A dish is chosen** by pressing or dragging it, by its name on the timeline, by Enter, ← or → while it
+  has the focus, or by a link. The focus alone never chooses one.
+- In a close-up, Tab passes over the dishes that are out of the picture. If you zoom past the one that
+  has the focus, the whole picture is ringed instead.
 
 ## Rubbing out one change
 

@@ -98,7 +98,9 @@ pub view Help() {
         "To " <b>"rub out one change"</b> ", press the eraser on its row of tonight’s list. Your "
         "other changes stay, unless that leaves one with nothing to do."
       </p>
-      <p>"With the focus on a dish, ← and → tilt it, and with Shift they move it."</p>
+      <p>
+        "With the focus on a dish, Enter chooses it, ← and → tilt it, and with Shift they move it."
+      </p>
       <shortcuts.Sheet commands={commands}/>
       <button class="felt-button" on.click={@shows_help = false}>"Back to the dishes"</button>
     </dialog.Dialog>

@@ -46,7 +46,7 @@ test "Space on an eclipse's doodle goes to watch it" {
   expect tab.texts(css(".countdown")) == ["in 4…"] and tab.is_visible("Pause")
 }
 
-// A dish's grip is worked by the arrows, and Enter does nothing there.
+// On a dish's grip, Space still plays or pauses, since a click on the dish leaves the focus there.
 test "Space does just what Enter does on every button that's drawn" {
   set_time_limit(120s)
   start = "3600000-18000000-7380000.123478145443"
@@ -74,6 +74,12 @@ test "the help mentions the erasers" {
   tab = open_at(0)
   tab.click("How it works")
   expect tab.has_text(role(:dialog), "To rub out one change, press the eraser on its row")
+}
+
+test "the help says that Enter chooses a dish" {
+  tab = open_at(0)
+  tab.click("How it works")
+  expect tab.has_text(role(:dialog), "With the focus on a dish, Enter chooses it")
 }
 
 // The keys that work a select would otherwise play, scrub and listen.
@@ -171,4 +177,12 @@ test "at any zoom, Tab changes nothing on its way down the page, and stops only 
 
   wait(1s)
   expect tab.address() == "/#{fragment}"
+}
+
+test "in a close-up, Tab still stops at the chosen dish, and passes over one that's out of view" {
+  tab = open_link("7391000-2000-dish.saucer")
+  tab.press_in("How it works", "tab")
+  expect tab.is_focused(css("#grip-saucer"))
+  tab.press("tab")
+  expect tab.is_focused("Play")
 }

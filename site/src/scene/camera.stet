@@ -20,6 +20,10 @@ pub fn Frame.closed_in(self, point: Point, closeness: F64) -> Frame {
   Frame { x: new_middle.x - width / 2.0, y: new_middle.y - height / 2.0, width, height }
 }
 
+pub fn Frame.has(self, point: Point) -> Bool {
+  @x <= point.x <= @x + @width and @y <= point.y <= @y + @height
+}
+
 pub fn Frame.view_box(self) -> Text {
   [@x, @y, @width, @height].map(part => part.to_fixed(1)).join(" ")
 }

@@ -4,6 +4,7 @@ import ../rules/rack { Peg, last_peg, steepest }
 import ../rules/words
 import ../state/arranging
 import ../state/moment
+import ./camera { Frame }
 import ./geometry { Point, Pose }
 import ./motion
 
@@ -69,26 +70,32 @@ fn press_key(dish: Dish, event: KeyEvent) {
   }
 }
 
+const grip_middle = -50.0
+
 // The part of the picture that a dish is picked up by.
-pub view Grip(dish: Dish) {
+pub view Grip(dish: Dish, frame: Frame) {
+  // A close-up always shows the chosen dish's lip, and Tab passes over those that it leaves out.
+  live is_in_view =
+    dish == arranging.chosen or frame.has(pose_of(dish).place(Point { y: grip_middle }))
+
   <ellipse
     id="grip-{dish.name}"
     class="grip"
     class.fixed={arranging.is_previewing}
-    cy="-50"
+    cy={grip_middle}
     rx="66"
     ry="64"
     transform={pose_of(dish).transform()}
-    tabindex="0"
+    tabindex={if @is_in_view { 0 } else { -1 }}
     role="button"
     aria-label={words.stance(moment.rack, dish)}
-    on.focus={arranging.choose(dish)}
     on.pointerdown={pick_up(dish, event)}
     on.pointermove={}
     // Browsers ignore `touch-action` on a part of a drawing.
     on.touchmove={if @carry is not none { event.prevent_default() }}
     // A preview's dishes can't be dragged, so a finger that lands on one may be scrolling.
     on.click={if arranging.is_previewing { arranging.choose(dish) }}
+    on.keydown.enter={arranging.choose(dish)}
     on.keydown={press_key(dish, event)}
   />
 }

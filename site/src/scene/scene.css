@@ -4,3 +4,6 @@
 .scene > svg { position: absolute; width: 100%; height: 100%; will-change: transform }
 #rack { touch-action: pan-y }
 .caption { position: absolute; inset: auto auto 8px 10px; margin: 0; padding: 2px 10px; border-radius: 10px 6px; background: var(--paper); font-style: italic }
+
+/* Zooming in can leave the focus on a dish that's out of the picture. */
+.scene:has(:global([tabindex="-1"]:focus-visible)) { outline: 3px dotted var(--ink); outline-offset: 2px }

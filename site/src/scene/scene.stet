@@ -60,7 +60,7 @@ view MovingLayer() {
       if not handling.is_lifted(dish) { <Drips dish={dish} pose={pose_of(dish)}/> }
     }
     if moment.headliner is some(entry) and entry.sight is :eclipse { <Eclipse at={entry.at}/> }
-    for dish in Dish.all { <Grip dish={dish}/> }
+    for dish in Dish.all { <Grip dish={dish} frame={@frame}/> }
     if moment.closeness < 0.3 { <Guides/> }
   </svg>
 }
