@@ -43,7 +43,8 @@ ready. That's why rhythms last for minutes, and why tilting one dish changes eve
 
 - **A double click or tap on an eraser or a doodle does just what one does.** A press is the second of
   a double if it comes within three quarters of a second and 30 pixels of a click or tap on either, and
-  it's ignored wherever it lands. The tilt arrows count every click.
+  it's ignored wherever it lands. The same goes for a tap on a row of tonight's list, which then scrolls.
+  The tilt arrows count every click.
 - **A swipe up or down scrolls the page and does nothing else,** unless it starts on a dish in the
   picture, which it drags. A preview's dishes can't be dragged, so there it scrolls from those too.
 - A finger or a pen sets a slider or scrubs the timeline with a tap, or once it has gone 16 pixels
@@ -192,7 +193,7 @@ These are **only tested**:
   the pick ends and the focus is in the list. Also which peg a dish in the way takes, if several
   were moved at once.
 - When the first offer is brought into view.
-- The pointer, the fingers and the keys.
+- The pointer, the fingers and the keys, and so all that's under "Presses, swipes and the focus".
 - That the rest of the page doesn't crash. Its sums and indexes are **checked at run time**.
 
 Tests check which plinks are played and when, but nobody has listened to them.

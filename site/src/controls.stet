@@ -106,8 +106,7 @@ view Slider(notch: Int, on.slide: Int, ...input) {
       if @intent.is_tap(event) { slide() }
       finish()
     }
-    // A finger that's scrolling has had its pointer cancelled, but can set the slider until it
-    // lifts.
+    // A scrolling finger's pointer is cancelled, but it can still set the slider until it lifts.
     on.touchend={finish()}
     on.touchcancel={finish()}
     on.input={if @intent == :sliding { on.slide(value) } else { @held_back = value }}

@@ -62,7 +62,11 @@ view Row(row: Listed) {
       class.carded={@is_carded}
       aria-current={is_lit(row)}
       aria-description={if @is_carded { "On the card" } else { none }}
-      on.click={moment.visit(row.entry)}
+      on.click={
+        // The list holds still under a mouse, but follows the evening under a finger or a pen.
+        if event.touch or event.pen { hand.ignore_double_of(event) }
+        moment.visit(row.entry)
+      }
     >
       <Caption entry={row.entry}>
         if row.fate == :gained { <mark>"new"</mark> " " }

@@ -190,3 +190,11 @@ test "a quick press on the next row's eraser is no double" {
   tab.click(eraser("9:03"))
   expect changes_of(tab) == ""
 }
+
+// Going to a sight scrolls the list, which brings another row or its eraser under the finger.
+test "a double tap on a row goes to that row's sight" {
+  set_time_limit(120s)
+  tab = visits.open_on_phone("7390000-18000000")
+  press_twice(tab, css("#tonight .sight", showing: "9:14"), :finger, 600ms)
+  expect visits.card_of(tab) == ["Plate and teapot", "five against two, until 9:17"]
+}

@@ -91,7 +91,7 @@ pub view Grip(dish: Dish, frame: Frame) {
     aria-label={words.stance(moment.rack, dish)}
     on.pointerdown={pick_up(dish, event)}
     on.pointermove={}
-    // Browsers ignore `touch-action` on a part of a drawing.
+    // This stops the page scrolling, as Chromium ignores `touch-action` on a part of a drawing.
     on.touchmove={if @carry is not none { event.prevent_default() }}
     // A preview's dishes can't be dragged, so a finger that lands on one may be scrolling.
     on.click={if arranging.is_previewing { arranging.choose(dish) }}

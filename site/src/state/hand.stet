@@ -7,7 +7,7 @@ const double_reach = 30.0
 
 data Click { x: F64, y: F64, time: F64 }
 
-// The latest click on an eraser or a doodle, which leaves something else under the pointer.
+// The latest click that may have left something else under the pointer, as an eraser's does.
 var first_click: Click? = none
 
 var ignores_click = false

@@ -19,7 +19,7 @@ live sheet = Paper(moment.lens, @width)
 
 var pointers = gestures.Pointers.new()
 
-// A pinch's fingers are ignored until the last of them has lifted.
+// Once there's a pinch, no finger scrubs until the last has lifted.
 var intent = Intent.ignored
 
 fn scrub(event: PointerEvent) {
