@@ -1,5 +1,6 @@
 import test_tabs { css, open_tab, wait }
-import ./visits { clock_of, open_at, pose_of, scrub }
+import ./visits/opening { open_at, scrub }
+import ./visits/reading { clock_of, pose_of }
 
 with test_tabs
 

@@ -1,11 +1,11 @@
 import test_tabs { BrowserTab, wait }
-import ./visits {
-  Spot, clock_of, middle_of, open_on_phone, picked, press_at, scrolled, swipe_through,
-}
+import ./visits/opening { open_on_phone }
+import ./visits/pointing { WindowPoint, middle_of, press_at, scrolled, swipe_through }
+import ./visits/reading { clock_of, picked }
 
 with test_tabs
 
-fn near_right_end(tab: BrowserTab, slider: Str) -> Spot {
+fn near_right_end(tab: BrowserTab, slider: Str) -> WindowPoint {
   middle_of(tab, slider).plus(tab.bounding_box(slider).width / 2.0 - 20.0, 0.0)
 }
 
@@ -13,19 +13,19 @@ test "a swipe up from a slider scrolls the page, and leaves the slider where it 
   set_time_limit(120s)
   slider = each("Time of evening", "Zoom")
   tab = open_on_phone(picked)
-  (spot, before) = (near_right_end(tab, slider), tab.value(slider))
-  swipe_through(tab, [spot, spot.plus(0.0, -100.0)])
+  (point, before) = (near_right_end(tab, slider), tab.value(slider))
+  swipe_through(tab, [point, point.plus(0.0, -100.0)])
   expect scrolled(tab) > 50.0 and tab.address() == "/#{picked}" and tab.value(slider) == before
 }
 
 test "a tap on a slider sets it, and so does a drag along it" {
   set_time_limit(120s)
   tab = open_on_phone(picked)
-  spot = near_right_end(tab, "Time of evening")
-  press_at(tab, spot, :finger)
+  point = near_right_end(tab, "Time of evening")
+  press_at(tab, point, :finger)
   expect clock_of(tab).starts_with("11:4")
   wait(1s)
-  swipe_through(tab, [spot.plus(-30.0, 0.0), middle_of(tab, "Time of evening")])
+  swipe_through(tab, [point.plus(-30.0, 0.0), middle_of(tab, "Time of evening")])
   expect clock_of(tab) == "9:30:00"
   swipe_through(tab, [near_right_end(tab, "Zoom"), middle_of(tab, "Zoom")])
   expect tab.value("Zoom") == "50" and clock_of(tab) == "9:30:00" and scrolled(tab) == 0.0

@@ -1,10 +1,11 @@
-import test_tabs { BoundingBox, BrowserTab, css, role, wait }
-import ./visits { clock_of, open_at, open_link }
+import test_tabs { BoundingBox, BrowserTab, css, open_tab, role, wait }
+import ./visits/opening { open_at, open_link }
+import ./visits/reading { clock_of }
 
 with test_tabs
 
 test "the keys move the moment, zoom, and play" {
-  tab = test_tabs.open_tab("/#7200000-18000000")
+  tab = open_tab("/#7200000-18000000")
   tab.press("right")
   expect clock_of(tab) == "9:03:00"
   tab.press("i")

@@ -1,8 +1,7 @@
 import test_tabs { BrowserTab, css, role, wait }
-import ./visits {
-  ask_for, card_of, changes_in, clock_of, finish_search, offers_of, open_link, pose_of,
-  preview_offer, scrub, wish_at,
-}
+import ./visits/asking { ask_for, finish_search, offers_of, preview_offer, wish_at }
+import ./visits/opening { open_link, pick_row, scrub }
+import ./visits/reading { card_of, changes_in, clock_of, pose_of }
 
 with test_tabs
 
@@ -236,7 +235,7 @@ test "leaving a preview ends the pick, though the moment and zoom are the wish's
   preview_offer(tab, "Move the teapot to the bottom shelf, peg 4")
   tab.click("Stop")
   tab.click("tonight")
-  visits.pick_row(tab, "9:02 Colander and saucer")
+  pick_row(tab, "9:02 Colander and saucer")
   tab.click("Pause")
   scrub(tab, 7_390)
   tab.click("Whole evening")

@@ -3,7 +3,8 @@ import ../rules/almanac { Entry }
 import ../rules/evening { Evening }
 import ../rules/plans { eight_braids_link, plan_in }
 import ../rules/rhythm
-import ../visits { card_of, clock_of, open_at, open_link, pick_row, scrub }
+import ../visits/opening { open_at, open_link, pick_row, scrub }
+import ../visits/reading { card_of, clock_of }
 
 with test_tabs
 

@@ -1,6 +1,7 @@
 import test_tabs { BrowserTab, css, wait }
 import ../rules/plans { eight_braids_link, five_pours_link }
-import ../visits { clock_of, open_at, open_link, pick_row, pose_of, scrub }
+import ../visits/opening { open_at, open_link, pick_row, scrub }
+import ../visits/reading { clock_of, pose_of }
 
 with test_tabs
 

@@ -1,8 +1,8 @@
 import test_tabs { BrowserTab, css, open_blank_tab, role, wait }
-import ../visits {
-  Hand, ask_for, changes_in, clock_of, offers_of, open_link, pick_row, pose_of, press_twice,
-  preview_offer, scrub,
-}
+import ../visits/asking { ask_for, offers_of, preview_offer }
+import ../visits/opening { open_for, open_link, open_on_phone, pick_row, scrub }
+import ../visits/pointing { Hand, press_twice }
+import ../visits/reading { card_of, changes_in, clock_of, pose_of }
 
 with test_tabs
 
@@ -165,7 +165,7 @@ test "on a phone, the list stays where a finger scrolls it, and an eraser there 
 const five_seconds_apart = "7390000.123478145443-7395000.123678145443"
 
 fn press_first_eraser_twice(hand: Hand, gap: Duration) -> BrowserTab {
-  tab = visits.open_for(hand, "7390000-18000000-{five_seconds_apart}")
+  tab = open_for(hand, "7390000-18000000-{five_seconds_apart}")
   press_twice(tab, css(":nth-child(1 of li:has(.eraser)) .eraser"), hand, gap)
   tab
 }
@@ -194,7 +194,7 @@ test "a quick press on the next row's eraser is no double" {
 // Going to a sight scrolls the list, which brings another row or its eraser under the finger.
 test "a double tap on a row goes to that row's sight" {
   set_time_limit(120s)
-  tab = visits.open_on_phone("7390000-18000000")
+  tab = open_on_phone("7390000-18000000")
   press_twice(tab, css("#tonight .sight", showing: "9:14"), :finger, 600ms)
-  expect visits.card_of(tab) == ["Plate and teapot", "five against two, until 9:17"]
+  expect card_of(tab) == ["Plate and teapot", "five against two, until 9:17"]
 }

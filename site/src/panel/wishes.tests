@@ -1,5 +1,8 @@
 import test_tabs { BrowserTab, becomes_true, css, open_tab, wait }
-import ../visits { ask_for, clock_of, finish_search, offers_of, open_link, scrub, wish_at }
+import ../visits/asking { ask_for, finish_search, offers_of }
+import ../visits/opening { open_link, scrub }
+import ../visits/pointing { bring_to }
+import ../visits/reading { clock_of }
 
 with test_tabs
 
@@ -208,7 +211,7 @@ test "whatever was scrolled before asking, and in any window, the first offer co
   expect becomes_true(5s, () => offers_of(tab).size >= 8)
   if earlier != :scrolled_while_searching { tab.fire_event("Stop", "click") }
   if earlier == :scrolled_page {
-    visits.bring_to(tab, css("h1"), 0.0)
+    bring_to(tab, css("h1"), 0.0)
   } else {
     tab.scroll_by(css(".leaf"), 0.0, 300.0)
   }

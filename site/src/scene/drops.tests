@@ -3,7 +3,7 @@ import ../rules/clock { midnight }
 import ../rules/link { Link }
 import ../rules/plans { five_pours, pouring_on_the_saucer }
 import ../rules/rack { Peg, Rack, Tilt }
-import ../visits { open_at, open_link, scrub }
+import ../visits/opening { open_at, open_link, scrub }
 
 with test_tabs
 

@@ -1,7 +1,8 @@
 import test_tabs { BrowserTab, css, open_tab, wait }
-import ../visits {
-  Spot, bring_to, clock_of, middle_of, open_at, open_on_phone, scrolled, scrub, swipe_through,
-}
+import ../visits/asking { ask_for, preview_offer }
+import ../visits/opening { open_at, open_link, open_on_phone, scrub }
+import ../visits/pointing { WindowPoint, bring_to, middle_of, scrolled, swipe_through }
+import ../visits/reading { changes_in, clock_of }
 
 with test_tabs
 
@@ -32,9 +33,9 @@ test "tilting a dish redraws the future and leaves the past" {
 }
 
 test "both clicks of a double click tilt a dish" {
-  tab = visits.open_link("7390000-18000000")
+  tab = open_link("7390000-18000000")
   tab.double_click("Tilt the plate right")
-  expect visits.changes_in(tab.address()) == ["7390000.123478145443"]
+  expect changes_in(tab.address()) == ["7390000.123478145443"]
 }
 
 test "a dish that's dropped on another changes places with it" {
@@ -42,8 +43,8 @@ test "a dish that's dropped on another changes places with it" {
   carry_mug(tab, 470.0, 120.0)
   expect tab.attribute(css(".peg.nearest"), "cx") == "461"
   tab.pointer_up()
-  expect visits.pose_of(tab, "mug") == "translate(461 172) rotate(7.0)"
-  expect visits.pose_of(tab, "colander") == "translate(689 362) rotate(-14.0)"
+  expect reading.pose_of(tab, "mug") == "translate(461 172) rotate(7.0)"
+  expect reading.pose_of(tab, "colander") == "translate(689 362) rotate(-14.0)"
 }
 
 test "a dish goes back if it's dropped off the rack, or at Escape" {
@@ -53,7 +54,7 @@ test "a dish goes back if it's dropped off the rack, or at Escape" {
   carry_mug(tab, 470.0, 120.0)
   tab.press("escape")
   tab.pointer_up()
-  expect visits.pose_of(tab, "mug") == "translate(689 362) rotate(7.0)" and tab.is_disabled("Undo")
+  expect reading.pose_of(tab, "mug") == "translate(689 362) rotate(7.0)" and tab.is_disabled("Undo")
 }
 
 test "time waits for a carried dish, even if another finger taps, and goes on if it's interrupted" {
@@ -76,7 +77,7 @@ test "the arrow keys tilt a dish and move it, as far as it can go" {
     tab.press_in(css("#grip-saucer"), "shift+left")
   }
 
-  expect visits.pose_of(tab, "saucer") == "translate(385 362) rotate(-21.0)"
+  expect reading.pose_of(tab, "saucer") == "translate(385 362) rotate(-21.0)"
   expect tab.is_disabled("Tilt the saucer left") and clock_of(tab) == "9:00:00"
 }
 
@@ -129,7 +130,7 @@ test "on a phone, a swipe up the picture's wall scrolls the page" {
   tab = open_on_phone("7390000-18000000", width: width, height: height)
   bring_to(tab, picture, 0.0)
   (box, before) = (tab.bounding_box(picture), scrolled(tab))
-  wall = Spot { x: box.x + 0.04 * box.width, y: box.y + 0.45 * box.height }
+  wall = WindowPoint { x: box.x + 0.04 * box.width, y: box.y + 0.45 * box.height }
   swipe_through(tab, [wall, wall.plus(0.0, -80.0)])
   expect scrolled(tab) > before + 40.0 and tab.address() == "/#7390000-18000000"
 }
@@ -148,8 +149,8 @@ test "on a phone, a dish that's swiped up or down is dragged, and the page stays
 test "in a preview, a swipe from a dish only scrolls, and a tap chooses it" {
   set_time_limit(240s)
   tab = open_on_phone("7390000-18000000")
-  visits.ask_for(tab, "an eclipse")
-  visits.preview_offer(tab, "")
+  ask_for(tab, "an eclipse")
+  preview_offer(tab, "")
   tab.click("Stop")
   tab.click("Pause")
   bring_to(tab, picture, 100.0)

@@ -1,7 +1,9 @@
-import test_tabs { role, wait }
-import ../visits { open_at, scrub }
-import ./score { Plink }
+import test_tabs { css, wait }
 import ../rules/clock
+import ../visits/asking { ask_for, preview_offer }
+import ../visits/opening { open_at, open_link, pick_row, scrub }
+import ../visits/reading { card_of }
+import ./score { Plink }
 
 type FakeSpeaker { works: Bool = true }
 
@@ -80,26 +82,26 @@ test "a pick changes no plink and no count" with test_tabs, Speaker = FakeSpeake
   tab.click("Listen")
   for row in ["7:20 Saucer and teapot", "9:12 Saucer and teapot"] {
     tab.click("tonight")
-    visits.pick_row(tab, row)
+    pick_row(tab, row)
     tab.click("Pause")
     scrub(tab, 8_100)
     tab.click("Play")
     wait(8s)
     tab.click("Pause")
     tab.click("every drop")
-    ledgers.push(tab.texts(test_tabs.css(".ledger tr")))
+    ledgers.push(tab.texts(css(".ledger tr")))
   }
 
   plinks = Speaker.play.calls.map(call => call.args.plink)
-  expect plinks.any(plink => plink.is_hushed) and visits.card_of(tab)[0] == "Saucer and teapot"
+  expect plinks.any(plink => plink.is_hushed) and card_of(tab)[0] == "Saucer and teapot"
   expect plinks[..plinks.size / 2] == plinks[plinks.size / 2..] and ledgers[0] == ledgers[1]
 }
 
 test "a preview's plinks are those of its own evening" with test_tabs, Speaker = FakeSpeaker {} {
   set_time_limit(240s)
-  tab = visits.open_link("7390000-18000000")
-  visits.ask_for(tab, "an eclipse")
-  visits.preview_offer(tab, "Tilt the teapot 1 right")
+  tab = open_link("7390000-18000000")
+  ask_for(tab, "an eclipse")
+  preview_offer(tab, "Tilt the teapot 1 right")
   tab.click("Stop")
   tab.click("Listen")
   wait(4.2s)

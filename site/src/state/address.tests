@@ -1,6 +1,7 @@
 import test_tabs { BrowserTab, css, open_tab, wait }
 import ../rules/plans { five_pours_link }
-import ../visits { card_of, clock_of, open_at, open_link, pick_row, scrub }
+import ../visits/opening { open_at, open_link, pick_row, scrub }
+import ../visits/reading { card_of, clock_of, pose_of }
 
 with test_tabs
 
@@ -42,8 +43,7 @@ test "a reload keeps the changes and the moment" {
   tab.press_in(css("#grip-mug"), "shift+right")
   wait(1s)
   tab.reload()
-  expect clock_of(tab) == "8:00:00"
-    and visits.pose_of(tab, "mug") == "translate(765 172) rotate(7.0)"
+  expect clock_of(tab) == "8:00:00" and pose_of(tab, "mug") == "translate(765 172) rotate(7.0)"
 }
 
 test "saving a change doesn't pause the evening" {
@@ -62,7 +62,7 @@ test "a change is kept even if the page is reloaded at once" {
   tab = open_tab("/")
   tab.press_in(css("#grip-mug"), "right")
   tab.reload()
-  expect visits.pose_of(tab, "mug") == "translate(689 362) rotate(14.0)"
+  expect pose_of(tab, "mug") == "translate(689 362) rotate(14.0)"
 }
 
 test "a smudged link doesn't take the place of the changes" {
@@ -72,7 +72,7 @@ test "a smudged link doesn't take the place of the changes" {
   tab.visit("/#12-oops")
   wait(1s)
   tab.reload()
-  expect visits.pose_of(tab, "mug") == "translate(689 362) rotate(14.0)"
+  expect pose_of(tab, "mug") == "translate(689 362) rotate(14.0)"
 }
 
 type Edit = tilt | swap | undo | redo | rub_out | paste | smudge | go_back
@@ -91,7 +91,7 @@ fn make(tab: BrowserTab, step: Edit) {
 }
 
 fn evening_of(tab: BrowserTab) -> List<Text> {
-  tab.texts(css("#tonight li")) + [visits.pose_of(tab, "plate")]
+  tab.texts(css("#tonight li")) + [pose_of(tab, "plate")]
 }
 
 test "straight after anything that touches the plan or the address, a reload keeps the evening" {

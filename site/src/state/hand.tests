@@ -1,9 +1,10 @@
 // Whatever a hand does, the page does just what it meant.
 import test_tabs { BrowserTab, css, wait }
-import ../visits {
-  Hand, Spot, bring_to, clock_of, middle_of, open_for, open_on_phone, picked, pinch, press_at,
-  scrolled, span_if_still_picked, swipe_through,
+import ../visits/opening { open_for, open_on_phone }
+import ../visits/pointing {
+  Hand, WindowPoint, bring_to, middle_of, pinch, press_at, scrolled, swipe_through,
 }
+import ../visits/reading { clock_of, picked, span_if_still_picked }
 
 with test_tabs
 
@@ -35,10 +36,10 @@ test "on any eraser or doodle, a double press ends just where one press does" {
     }
 
     wait(1s)
-    spot = middle_of(once, css(selector))
-    for tab in [once, twice] { press_at(tab, spot, hand) }
+    point = middle_of(once, css(selector))
+    for tab in [once, twice] { press_at(tab, point, hand) }
     wait(gap)
-    press_at(twice, spot.plus(across, down), hand)
+    press_at(twice, point.plus(across, down), hand)
     wait(300ms)
     expect outcome(twice) == outcome(once)
   }
@@ -73,9 +74,9 @@ test "a swipe up or down from anything but a dish scrolls the page, and does not
 }
 
 // A doodle, a dish's name, the margin above the names, the ribbons and the ruler.
-fn places_on_the_timeline(tab: BrowserTab) -> List<Spot> {
+fn places_on_the_timeline(tab: BrowserTab) -> List<WindowPoint> {
   box = tab.bounding_box(css("#timeline"))
-  corner = Spot { x: box.x, y: box.y }
+  corner = WindowPoint { x: box.x, y: box.y }
   [
     middle_of(tab, "9:29, An eclipse"),
     middle_of(tab, "Choose the mug"),

@@ -1,9 +1,8 @@
 import test_tabs { BrowserTab, css, open_tab, wait }
 import ../rules/plans { eight_braids_link, eleven_braids_link, five_pours_link }
-import ../visits {
-  Hand, card_of, clock_of, middle_of, open_at, open_link, open_on_phone, picked, pinch, press_twice,
-  span_if_still_picked,
-}
+import ../visits/opening { open_at, open_for, open_link, open_on_phone, pick_row }
+import ../visits/pointing { Hand, middle_of, pinch, press_twice, swipe_through }
+import ../visits/reading { card_of, clock_of, picked, span_if_still_picked }
 
 with test_tabs
 
@@ -103,7 +102,7 @@ test "every pour has its doodle and its wake, and every listed rhythm has its br
 test "changes that are two seconds apart share a doodle until there's room for two" {
   tab = open_at(3_600)
   tab.press_in(css("#grip-plate"), "right")
-  visits.scrub(tab, 3_602)
+  opening.scrub(tab, 3_602)
   tab.press_in(css("#grip-plate"), "right")
   pencil = css(".doodle:has(.pencil)")
   expect tab.attribute(pencil, "transform") == "translate(338.0 19)"
@@ -196,18 +195,18 @@ fn crosses_at(tab: BrowserTab, dish: Str, y: F64) -> Bool {
 test "the braid that the card names stands out from the others that are playing" {
   tab = open_link("8100000-60000")
   expect crosses_at(tab, "plate", ringed(tab)) and not crosses_at(tab, "saucer", ringed(tab))
-  visits.pick_row(tab, "9:12 Saucer and teapot")
-  visits.scrub(tab, 8_100)
+  pick_row(tab, "9:12 Saucer and teapot")
+  opening.scrub(tab, 8_100)
   expect crosses_at(tab, "saucer", ringed(tab))
   expect tab.count(css(".highlight")) == 3 and tab.count(css(".highlight.faint")) == 2
 }
 
 test "no braid stands out while an eclipse has the card, which then goes back to the pick" {
   tab = open_link(eight_braids_link)
-  visits.pick_row(tab, "9:11 Saucer and teapot")
-  expect visits.card_of(tab)[0] == "An eclipse" and tab.count(css(".named, .faint")) == 0
+  pick_row(tab, "9:11 Saucer and teapot")
+  expect card_of(tab)[0] == "An eclipse" and tab.count(css(".named, .faint")) == 0
   wait(4.5s)
-  expect visits.card_of(tab)[0] == "Saucer and teapot" and tab.count(css(".named")) == 1
+  expect card_of(tab)[0] == "Saucer and teapot" and tab.count(css(".named")) == 1
 }
 
 test "a change, an eclipse and a pour that are close can each be seen and clicked" {
@@ -251,7 +250,7 @@ test "every eclipse and pour has its dotted line, beneath the braids" {
 test "a double click or tap on an eclipse's doodle goes to watch its countdown" {
   set_time_limit(120s)
   hand = each(Hand.all)
-  tab = visits.open_for(hand, "7390000-18000000")
+  tab = open_for(hand, "7390000-18000000")
   press_twice(tab, "8:23, An eclipse", hand, 80ms)
   expect card_of(tab)[0] == "An eclipse" and tab.is_visible("in 4…")
   wait(300ms)
@@ -275,7 +274,7 @@ test "a tap on a dish's name only chooses it, and a drag from a name or a doodle
   tab = open_on_phone(picked)
   for button in ["Choose the mug", "9:29, An eclipse"] {
     start = middle_of(tab, button)
-    visits.swipe_through(tab, [start, start.plus(60.0, 0.0)])
+    swipe_through(tab, [start, start.plus(60.0, 0.0)])
     expect tab.address() == "/#{picked}"
   }
 

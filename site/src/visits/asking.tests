@@ -1,0 +1,31 @@
+// Steps that make a wish, and preview its offers.
+import test_tabs { BrowserTab, becomes_true, css }
+import ./opening { open_link }
+
+// Asks for "an eclipse", "a pour" or "a rhythm", and leaves the search running.
+pub fn ask_for(tab: BrowserTab, sight: Str) {
+  tab.click("a wish")
+  tab.type("I wish for", sight)
+  tab.click("Wish")
+}
+
+pub fn finish_search(tab: BrowserTab) {
+  expect becomes_true(5s, () => tab.count(css(".verdict")) == 1)
+}
+
+// Opens a link, and waits for all the offers of a wish.
+pub fn wish_at(fragment: Str, sight: Str) -> BrowserTab {
+  tab = open_link(fragment)
+  ask_for(tab, sight)
+  finish_search(tab)
+  tab
+}
+
+pub fn offers_of(tab: BrowserTab) -> List<Text> { tab.texts(css("#offers li")) }
+
+// Previews the offer that begins with these words, as soon as the search has found it.
+pub fn preview_offer(tab: BrowserTab, words: Str) {
+  expect becomes_true(5s, () => offers_of(tab).any(it => it.starts_with(words)))
+  row = offers_of(tab).find_where(it => it.starts_with(words)) else panic("no offer")
+  tab.click(css("#offers li:nth-child({row + 1}) button"))
+}
