@@ -1,7 +1,8 @@
 import test_tabs { BrowserTab, wait }
+import ./rules/plans { picked_link }
 import ./visits/opening { open_on_phone }
 import ./visits/pointing { WindowPoint, middle_of, press_at, scrolled, swipe_through }
-import ./visits/reading { clock_of, picked }
+import ./visits/reading { clock_of }
 
 with test_tabs
 
@@ -12,15 +13,15 @@ fn near_right_end(tab: BrowserTab, slider: Str) -> WindowPoint {
 test "a swipe up from a slider scrolls the page, and leaves the slider where it was" {
   set_time_limit(120s)
   slider = each("Time of evening", "Zoom")
-  tab = open_on_phone(picked)
+  tab = open_on_phone(picked_link)
   (point, before) = (near_right_end(tab, slider), tab.value(slider))
   swipe_through(tab, [point, point.plus(0.0, -100.0)])
-  expect scrolled(tab) > 50.0 and tab.address() == "/#{picked}" and tab.value(slider) == before
+  expect scrolled(tab) > 50.0 and tab.address() == "/#{picked_link}" and tab.value(slider) == before
 }
 
 test "a tap on a slider sets it, and so does a drag along it" {
   set_time_limit(120s)
-  tab = open_on_phone(picked)
+  tab = open_on_phone(picked_link)
   point = near_right_end(tab, "Time of evening")
   press_at(tab, point, :finger)
   expect clock_of(tab).starts_with("11:4")

@@ -1,4 +1,5 @@
 import test_tabs { BoundingBox, BrowserTab, css, open_tab, role, wait }
+import ./rules/plans { unchanged_link }
 import ./visits/opening { open_at, open_link }
 import ./visits/reading { clock_of }
 
@@ -86,7 +87,7 @@ test "the help says that Enter chooses a dish" {
 // The keys that work a select would otherwise play, scrub and listen.
 test "a wish can be made by the keyboard, and its fields keep their keys" {
   set_time_limit(120s)
-  tab = open_link("7390000-18000000")
+  tab = open_link(unchanged_link)
   tab.press_in(role(:tab, "tonight"), "end")
   for key in ["l", "n", "k"] { tab.press_in("I wish for", key) }
   expect clock_of(tab) == "9:03:10" and tab.attribute("Listen", "aria-pressed") == "false"
@@ -105,7 +106,7 @@ test "the help opens at its top on a phone" {
 }
 
 test "coming back from another of the browser's tabs keeps the close-up that a link opened" {
-  tab = open_link("7390000-18000000")
+  tab = open_link(unchanged_link)
   tab.click(css("#grip-mug"))
   tab.visit("/#7391000-2000-dish.ladle")
   tab.hide()
@@ -138,13 +139,13 @@ test "tabbing on to Listen keeps a close-up" {
 test "the dish that has the focus is chosen only by Enter or an arrow" {
   set_time_limit(120s)
   (key, changes) = each(("enter", ""), ("right", "-7390000.123478145523"))
-  tab = open_link("7390000-18000000")
+  tab = open_link(unchanged_link)
   tab_to(tab, css("#grip-mug"))
   wait(1s)
-  expect tab.address() == "/#7390000-18000000"
+  expect tab.address() == "/#{unchanged_link}"
   tab.press(key)
   wait(1s)
-  expect tab.address() == "/#7390000-18000000{changes}-dish.mug"
+  expect tab.address() == "/#{unchanged_link}{changes}-dish.mug"
 }
 
 // Whether the focus is on screen, and not in a part of the picture that a close-up has cut off.

@@ -1,11 +1,11 @@
 import test_tabs { BrowserTab, css, role, wait }
+import ./rules/plans { unchanged_link }
 import ./visits/asking { ask_for, finish_search, offers_of, preview_offer, wish_at }
 import ./visits/opening { open_link, pick_row, scrub }
 import ./visits/reading { card_of, changes_in, clock_of, pose_of }
 
 with test_tabs
 
-const unchanged = "7390000-18000000"
 const banner = css("#preview")
 
 // The clock, the card, the ledger, the rack, the drops and the ribbons.
@@ -34,7 +34,7 @@ fn previewing(fragment: Str) -> BrowserTab {
 
 test "a rhythm's offer is previewed from its start, and keeping it leaves the clock and the card" {
   set_time_limit(300s)
-  tab = open_link(unchanged)
+  tab = open_link(unchanged_link)
   tab.click("a wish")
   tab.type("I wish for", "a rhythm")
   tab.type("Meter", "three against two")
@@ -77,7 +77,7 @@ test "keeping an offer rubs out the later change, and one Undo brings that back"
 
 test "Escape goes back to the offers and the wish's moment, with Redo as it was" {
   set_time_limit(300s)
-  tab = open_link(unchanged)
+  tab = open_link(unchanged_link)
   tab.click("Tilt the plate right")
   tab.click("Undo")
   before = evening_of(tab)
@@ -103,7 +103,7 @@ test "Escape goes back to the offers and the wish's moment, with Redo as it was"
 test "in a preview, moving, tilting, Undo, rubbing out and wishing are off" {
   set_time_limit(240s)
   tab = open_link("0-18000000-0.123478145433")
-  tab.visit("/#{unchanged}-17000000.123478145433")
+  tab.visit("/#{unchanged_link}-17000000.123478145433")
   tab.click("Rub out my changes")
   tab.click("Undo")
   ask_for(tab, "an eclipse")
@@ -134,7 +134,7 @@ test "in a preview, moving, tilting, Undo, rubbing out and wishing are off" {
 
 test "Escape closes the help or a tooltip before a preview, and does nothing without one" {
   set_time_limit(240s)
-  tab = previewing(unchanged)
+  tab = previewing(unchanged_link)
   tab.click("How it works")
   tab.press("escape")
   expect tab.count(role(:dialog)) == 0 and tab.count(banner) == 1
@@ -152,7 +152,7 @@ test "Escape closes the help or a tooltip before a preview, and does nothing wit
 
 test "the banner is in view however the page is scrolled, and hides no button" {
   set_time_limit(240s)
-  tab = previewing(unchanged)
+  tab = previewing(unchanged_link)
   for (width, height) in [(1_280, 800), (1_060, 400), (800, 600), (320, 640)] {
     tab.resize(width, height)
     for target in [
@@ -170,7 +170,7 @@ test "the banner is in view however the page is scrolled, and hides no button" {
 
 test "a previewed pour's list has nine new rows, and thirteen struck through in their places" {
   set_time_limit(300s)
-  tab = open_link(unchanged)
+  tab = open_link(unchanged_link)
   own = tab.texts(css("#tonight li"))
   ask_for(tab, "a pour")
   preview_offer(tab, "Move the ladle to the bottom shelf, peg 1")
@@ -204,7 +204,7 @@ test "a previewed pour's list has nine new rows, and thirteen struck through in 
 
 test "a reload drops a preview" {
   set_time_limit(240s)
-  tab = previewing(unchanged)
+  tab = previewing(unchanged_link)
   wait(1s)
   expect pose_of(tab, "teapot").ends_with("rotate(7.0)")
   tab.reload()
@@ -213,7 +213,7 @@ test "a reload drops a preview" {
 
 test "opening another link ends a preview, and clears the offers only if its plan is another" {
   set_time_limit(240s)
-  tab = previewing(unchanged)
+  tab = previewing(unchanged_link)
   for (fragment, time, offers) in [
     ("12-oops", "9:03:10", 1),
     ("600000-60000", "7:10:00", 1),
@@ -230,7 +230,7 @@ test "opening another link ends a preview, and clears the offers only if its pla
 // This offer doesn't lose the colander and the saucer's rhythm, which plays at the wish's moment.
 test "leaving a preview ends the pick, though the moment and zoom are the wish's already" {
   set_time_limit(240s)
-  tab = open_link(unchanged)
+  tab = open_link(unchanged_link)
   ask_for(tab, "an eclipse")
   preview_offer(tab, "Move the teapot to the bottom shelf, peg 4")
   tab.click("Stop")
@@ -240,8 +240,8 @@ test "leaving a preview ends the pick, though the moment and zoom are the wish's
   scrub(tab, 7_390)
   tab.click("Whole evening")
   wait(1s)
-  expect tab.address().starts_with("/#{unchanged}-pick.colander.saucer.")
+  expect tab.address().starts_with("/#{unchanged_link}-pick.colander.saucer.")
   tab.press("escape")
   wait(1s)
-  expect tab.address() == "/#{unchanged}"
+  expect tab.address() == "/#{unchanged_link}"
 }

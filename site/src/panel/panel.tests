@@ -1,5 +1,5 @@
 import test_tabs { BrowserTab, css, wait }
-import ../rules/plans { eight_braids_link, five_pours_link }
+import ../rules/plans { eight_braids_link, five_pours_link, unchanged_link }
 import ../visits/opening { open_at, open_link, pick_row, scrub }
 import ../visits/reading { clock_of, pose_of }
 
@@ -153,7 +153,7 @@ test "a change unmarks a rhythm that it cuts short, but not one that had earned 
   late = open_link("7560000-18000000-7560000.123478145433").texts(css("#tonight li"))
   expect late.has("9:02 Colander and saucer three against two, for 8 min")
 
-  early = open_link("7390000-18000000-7390000.123478145433").texts(css("#tonight li"))
+  early = open_link("{unchanged_link}-7390000.123478145433").texts(css("#tonight li"))
   expect not early.any(row => row.starts_with("9:02"))
   expect early.has("9:04 Colander and saucer three against two, for 7 min")
 }

@@ -1,4 +1,5 @@
 import test_tabs { BrowserTab, css, open_blank_tab, role, wait }
+import ../rules/plans { unchanged_link }
 import ../visits/asking { ask_for, offers_of, preview_offer }
 import ../visits/opening { open_for, open_link, open_on_phone, pick_row, scrub }
 import ../visits/pointing { Hand, press_twice }
@@ -9,7 +10,7 @@ with test_tabs
 const tilt_then_move = "3600000.123478145443-9000000.123678145443"
 const tilt_and_back = "3600000.123478145443-7390000.123478145423-9000000.123678145423"
 
-fn open_with(changes: Str) -> BrowserTab { open_link("7390000-18000000-{changes}") }
+fn open_with(changes: Str) -> BrowserTab { open_link("{unchanged_link}-{changes}") }
 
 fn eraser(time: Str) -> Text { role(:button, "Rub out the {time} change") }
 fn changes_of(tab: BrowserTab) -> Text { changes_in(tab.address()).join("-") }
@@ -20,7 +21,7 @@ test "rubbing out the only change leaves the usual evening, paused where it was"
   tab = open_with("7390000.123478145443")
   expect pours_of(tab) == ["10:06"] and tab.count(css(".eraser")) == 1
   tab.click(eraser("9:03"))
-  expect tab.address() == "/#7390000-18000000" and tab.count(css("#tonight li")) == 26
+  expect tab.address() == "/#{unchanged_link}" and tab.count(css("#tonight li")) == 26
   expect pours_of(tab).is_empty() and tab.count(css(".eraser")) == 0
   wait(2s)
   expect clock_of(tab) == "9:03:10" and tab.is_visible("Play")
@@ -138,7 +139,7 @@ test "on a phone, the list stays where a finger scrolls it, and an eraser there 
   tab = open_blank_tab()
   tab.add_touch_screen()
   tab.resize(320, 640)
-  tab.visit("/#7390000-18000000-{tilt_then_move}")
+  tab.visit("/#{unchanged_link}-{tilt_then_move}")
   list = css("#tonight")
   expect not tab.overflows_horizontally(list) and not tab.overflows_horizontally(css("html"))
   for _ in 0..2 {
@@ -165,7 +166,7 @@ test "on a phone, the list stays where a finger scrolls it, and an eraser there 
 const five_seconds_apart = "7390000.123478145443-7395000.123678145443"
 
 fn press_first_eraser_twice(hand: Hand, gap: Duration) -> BrowserTab {
-  tab = open_for(hand, "7390000-18000000-{five_seconds_apart}")
+  tab = open_for(hand, "{unchanged_link}-{five_seconds_apart}")
   press_twice(tab, css(":nth-child(1 of li:has(.eraser)) .eraser"), hand, gap)
   tab
 }
@@ -194,7 +195,7 @@ test "a quick press on the next row's eraser is no double" {
 // Going to a sight scrolls the list, which brings another row or its eraser under the finger.
 test "a double tap on a row goes to that row's sight" {
   set_time_limit(120s)
-  tab = open_on_phone("7390000-18000000")
+  tab = open_on_phone(unchanged_link)
   press_twice(tab, css("#tonight .sight", showing: "9:14"), :finger, 600ms)
   expect card_of(tab) == ["Plate and teapot", "five against two, until 9:17"]
 }

@@ -1,4 +1,5 @@
 import test_tabs { BrowserTab, becomes_true, css, open_tab, wait }
+import ../rules/plans { unchanged_link }
 import ../visits/asking { ask_for, finish_search, offers_of }
 import ../visits/opening { open_link, scrub }
 import ../visits/pointing { bring_to }
@@ -6,13 +7,11 @@ import ../visits/reading { clock_of }
 
 with test_tabs
 
-const unchanged = "7390000-18000000"
-
 fn outlook(tab: BrowserTab) -> List<Text> { tab.texts(css(".asked, .coming span, .verdict")) }
 
 test "a pour has six offers, though the evening is scrubbed and played during the search" {
   set_time_limit(240s)
-  tab = open_link(unchanged)
+  tab = open_link(unchanged_link)
   ask_for(tab, "a pour")
   wait(50ms)
   scrub(tab, 14_400)
@@ -47,7 +46,7 @@ test "asking pauses the evening, and says when the sight is coming already" {
 
 test "a search shows how far it has got, can be stopped, and can be asked for again" {
   set_time_limit(120s)
-  tab = open_link(unchanged)
+  tab = open_link(unchanged_link)
   ask_for(tab, "a pour")
   expect tab.is_visible("Tried 0 of 69")
   wait(25ms)
@@ -65,7 +64,7 @@ test "a search shows how far it has got, can be stopped, and can be asked for ag
 
 test "a rhythm needs two different dishes, and the page says plainly when there's no offer" {
   set_time_limit(240s)
-  tab = open_link(unchanged)
+  tab = open_link(unchanged_link)
   tab.click("a wish")
   tab.type("I wish for", "a rhythm")
   tab.type("The other dish", "colander")
@@ -90,7 +89,7 @@ test "a rhythm needs two different dishes, and the page says plainly when there'
 
 test "a change to the plan clears a search for good, even in the middle" {
   set_time_limit(120s)
-  tab = open_link(unchanged)
+  tab = open_link(unchanged_link)
   ask_for(tab, "a pour")
   wait(15ms)
   expect outlook(tab).size == 2
@@ -103,7 +102,7 @@ test "a change to the plan clears a search for good, even in the middle" {
 test "a search's progress is in view in a short window, and the form fits a phone" {
   set_time_limit(120s)
   (width, height) = each((1_100, 600), (320, 640))
-  tab = open_link(unchanged)
+  tab = open_link(unchanged_link)
   tab.resize(width, height)
   ask_for(tab, "a rhythm")
   (button, leaf) = (tab.bounding_box("Stop"), tab.bounding_box(css(".leaf")))
@@ -115,7 +114,7 @@ test "a search's progress is in view in a short window, and the form fits a phon
 const first_offer = css("#offers li:first-child button")
 
 fn wishing_in_a_window(width: Int, height: Int, partner: Str = "ladle") -> BrowserTab {
-  tab = open_link(unchanged)
+  tab = open_link(unchanged_link)
   tab.resize(width, height)
   tab.click("a wish")
   tab.type("I wish for", "a rhythm")

@@ -1,9 +1,17 @@
-// Plans for other tests to use.
-import ./clock { Time, minute }
+// Plans and links for other tests to use.
+import ./clock { Time, hour, minute }
 import ./dish { Dish }
 import ./link
 import ./plan { Plan }
 import ./rack { Peg, Rack, Tilt }
+
+// The moment that the page opens on, 9:03:10, with the whole evening in view and no change.
+pub const unchanged_link = "7390000-18000000"
+
+// A link to 9:15, in a rhythm that the card wouldn't show unasked.
+pub fn picked_link_with(span: Int) -> Text { "8100000-{span}-pick.saucer.teapot.7946681" }
+
+pub const picked_link = picked_link_with(hour)
 
 // The plate is tilted over the ladle at three minutes past nine.
 pub fn feeding_the_ladle() -> Plan { Plan().changed(123 * minute, Rack().tilted(:plate, 1)) }

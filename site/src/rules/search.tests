@@ -2,12 +2,10 @@ import ./clock
 import ./dish { Dish }
 import ./link
 import ./plan { Plan }
-import ./plans
+import ./plans { unchanged_link }
 import ./rhythm { Meter }
 import ./wish { Pairing, Wish }
 import ./words
-
-const unchanged = "7390000-18000000"
 
 fn finished(question: Question) -> Search {
   var search = Search(question)
@@ -42,7 +40,7 @@ fn pair(one: Dish, other: Dish, meter: Meter?) -> Wish { :rhythm(Pairing { one, 
 
 test "six changes bring a pour" {
   set_time_limit(120s)
-  search = wish_at(unchanged, :pour)
+  search = wish_at(unchanged_link, :pour)
   expect coming(search) is none
   expect rows(search) == [
     "Tilt the plate 3 right: 9:43 +15 -12",
@@ -56,7 +54,7 @@ test "six changes bring a pour" {
 
 test "eleven changes bring an eclipse before the one at 9:29" {
   set_time_limit(120s)
-  search = wish_at(unchanged, :eclipse)
+  search = wish_at(unchanged_link, :eclipse)
   expect coming(search) == "9:29" and search.offers.size == 11
   expect rows(search)[..3] == [
     "Move the teapot to the top shelf, peg 3: 9:09 +14 -12",
@@ -69,15 +67,16 @@ test "eleven changes bring an eclipse before the one at 9:29" {
 test "one change brings the colander and the teapot three against two, named either way round" {
   set_time_limit(120s)
   wish = each(pair(:colander, :teapot, :three_two), pair(:teapot, :colander, :three_two))
-  search = wish_at(unchanged, wish)
+  search = wish_at(unchanged_link, wish)
   expect rows(search) == ["Move the teapot to the bottom shelf, peg 4: 11:36 +20 -12"]
   expect words.headline(search.offers[0].brings.sight) == "Teapot and colander"
 }
 
 test "three changes bring the colander and the ladle together, but none in step" {
   set_time_limit(120s)
-  expect times(wish_at(unchanged, pair(:colander, :ladle, none))) == ["10:04", "11:25", "11:48"]
-  expect wish_at(unchanged, pair(:colander, :ladle, :unison)).offers.is_empty()
+  expect times(wish_at(unchanged_link, pair(:colander, :ladle, none)))
+    == ["10:04", "11:25", "11:48"]
+  expect wish_at(unchanged_link, pair(:colander, :ladle, :unison)).offers.is_empty()
 }
 
 test "at midnight, no wish has an offer" {
@@ -97,7 +96,7 @@ test "each offer rubs out the later change" {
 
 test "a change at the wish's own moment is built on, and isn't a later one" {
   set_time_limit(120s)
-  changed = "7390000-18000000-7390000.123478145443"
+  changed = "{unchanged_link}-7390000.123478145443"
   pours = wish_at(changed, :pour)
   expect times(pours) == ["9:43", "9:52", "9:53"] and pours.offers.all(offer => offer.rubs_out == 0)
   back = wish_at(changed, :eclipse).offers.first_where(offer => offer.tweak == :tilt(:plate, -1))

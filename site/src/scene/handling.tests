@@ -1,4 +1,5 @@
 import test_tabs { BrowserTab, css, open_tab, wait }
+import ../rules/plans { unchanged_link }
 import ../visits/asking { ask_for, preview_offer }
 import ../visits/opening { open_at, open_link, open_on_phone, scrub }
 import ../visits/pointing { WindowPoint, bring_to, middle_of, scrolled, swipe_through }
@@ -33,7 +34,7 @@ test "tilting a dish redraws the future and leaves the past" {
 }
 
 test "both clicks of a double click tilt a dish" {
-  tab = open_link("7390000-18000000")
+  tab = open_link(unchanged_link)
   tab.double_click("Tilt the plate right")
   expect changes_in(tab.address()) == ["7390000.123478145443"]
 }
@@ -127,28 +128,28 @@ test "an arrow with Alt, Ctrl or Meta is left to the browser, wherever the focus
 test "on a phone, a swipe up the picture's wall scrolls the page" {
   set_time_limit(120s)
   (width, height) = each((844, 340), (667, 375), (390, 750))
-  tab = open_on_phone("7390000-18000000", width: width, height: height)
+  tab = open_on_phone(unchanged_link, width: width, height: height)
   bring_to(tab, picture, 0.0)
   (box, before) = (tab.bounding_box(picture), scrolled(tab))
   wall = WindowPoint { x: box.x + 0.04 * box.width, y: box.y + 0.45 * box.height }
   swipe_through(tab, [wall, wall.plus(0.0, -80.0)])
-  expect scrolled(tab) > before + 40.0 and tab.address() == "/#7390000-18000000"
+  expect scrolled(tab) > before + 40.0 and tab.address() == "/#{unchanged_link}"
 }
 
 test "on a phone, a dish that's swiped up or down is dragged, and the page stays" {
   set_time_limit(120s)
   (dish, other) = each(("saucer", "teapot"), ("teapot", "saucer"))
-  tab = open_on_phone("7390000-18000000")
+  tab = open_on_phone(unchanged_link)
   bring_to(tab, picture, 40.0)
   before = scrolled(tab)
   swipe_through(tab, [dish, other].map(name => middle_of(tab, css("#grip-{name}"))))
-  expect tab.address() == "/#7390000-18000000-7390000.132478145423-dish.{dish}"
+  expect tab.address() == "/#{unchanged_link}-7390000.132478145423-dish.{dish}"
   expect scrolled(tab) == before
 }
 
 test "in a preview, a swipe from a dish only scrolls, and a tap chooses it" {
   set_time_limit(240s)
-  tab = open_on_phone("7390000-18000000")
+  tab = open_on_phone(unchanged_link)
   ask_for(tab, "an eclipse")
   preview_offer(tab, "")
   tab.click("Stop")

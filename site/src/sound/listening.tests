@@ -1,5 +1,6 @@
 import test_tabs { css, wait }
 import ../rules/clock
+import ../rules/plans { unchanged_link }
 import ../visits/asking { ask_for, preview_offer }
 import ../visits/opening { open_at, open_link, pick_row, scrub }
 import ../visits/reading { card_of }
@@ -99,7 +100,7 @@ test "a pick changes no plink and no count" with test_tabs, Speaker = FakeSpeake
 
 test "a preview's plinks are those of its own evening" with test_tabs, Speaker = FakeSpeaker {} {
   set_time_limit(240s)
-  tab = open_link("7390000-18000000")
+  tab = open_link(unchanged_link)
   ask_for(tab, "an eclipse")
   preview_offer(tab, "Tilt the teapot 1 right")
   tab.click("Stop")

@@ -1,10 +1,11 @@
 // Whatever a hand does, the page does just what it meant.
 import test_tabs { BrowserTab, css, wait }
+import ../rules/plans { picked_link, unchanged_link }
 import ../visits/opening { open_for, open_on_phone }
 import ../visits/pointing {
   Hand, WindowPoint, bring_to, middle_of, pinch, press_at, scrolled, swipe_through,
 }
-import ../visits/reading { clock_of, picked, span_if_still_picked }
+import ../visits/reading { clock_of, span_if_still_picked, span_of }
 
 with test_tabs
 
@@ -30,7 +31,7 @@ test "on any eraser or doodle, a double press ends just where one press does" {
   (once, twice) = (open_for(hand, ""), open_for(hand, ""))
   for selector in erasers_and_doodles {
     for tab in [once, twice] {
-      tab.visit("/#7390000-18000000-7390000.123478145443-7395000.123678145443")
+      tab.visit("/#{unchanged_link}-7390000.123478145443-7395000.123678145443")
       tab.set_frame_rate(4)
       bring_to(tab, css(selector), 400.0)
     }
@@ -62,7 +63,7 @@ test "a swipe up or down from anything but a dish scrolls the page, and does not
 
   // A thumb may set off sideways, and seldom goes straight.
   (hook, across, down) = each((0.0, 0.0, -70.0), (0.0, -50.0, 70.0), (11.0, 11.0, -70.0))
-  tab = open_on_phone(picked, width: 844, height: 340)
+  tab = open_on_phone(picked_link, width: 844, height: 340)
   wait(1s)
   before = tab.screen()
   for selector in landing_places {
@@ -88,20 +89,20 @@ fn places_on_the_timeline(tab: BrowserTab) -> List<WindowPoint> {
 
 test "two fingers anywhere on the timeline zoom it by just their pinch, and do nothing else" {
   set_time_limit(240s)
-  tab = open_on_phone(picked)
+  tab = open_on_phone(picked_link)
   places = places_on_the_timeline(tab)
   first = places[each(0..5)]
   for second in places.filter(place => place != first) {
     pinch(tab, first, second, -0.25)
     expect span_if_still_picked(tab) is some(span) and (span - 7_200_000).abs() < 100_000
     expect scrolled(tab) == 0.0
-    tab.visit("/#{picked}")
+    tab.visit("/#{picked_link}")
   }
 }
 
 test "a pinch may carry its doodle out of view and end off the timeline, and time still goes on" {
   set_time_limit(120s)
-  tab = open_on_phone(picked)
+  tab = open_on_phone(picked_link)
   doodle = middle_of(tab, "9:29, An eclipse")
   pinch(tab, doodle, doodle.plus(0.0, 60.0), 2.0)
   expect span_if_still_picked(tab) is some(span) and (span - 720_000).abs() < 10_000
@@ -113,12 +114,12 @@ test "a pinch may carry its doodle out of view and end off the timeline, and tim
 
 test "a finger that would be the second of a double tap can still be one of a pinch" {
   set_time_limit(120s)
-  tab = open_on_phone(picked)
+  tab = open_on_phone(picked_link)
   doodle = middle_of(tab, "9:29, An eclipse")
   press_at(tab, doodle, :finger)
   pinch(tab, doodle, doodle.plus(-200.0, 0.0), -0.25)
 
   // The span is rounded at each move.
-  span = tab.address().cut('-').1?.to_int() else panic("no span")
+  span = span_of(tab) else panic("no span")
   expect (span - 40_000).abs() < 10 and tab.is_visible("in 4…")
 }

@@ -1,8 +1,10 @@
 import test_tabs { BrowserTab, css, open_tab, wait }
-import ../rules/plans { eight_braids_link, eleven_braids_link, five_pours_link }
+import ../rules/plans {
+  eight_braids_link, eleven_braids_link, five_pours_link, picked_link, unchanged_link,
+}
 import ../visits/opening { open_at, open_for, open_link, open_on_phone, pick_row }
 import ../visits/pointing { Hand, middle_of, pinch, press_twice, swipe_through }
-import ../visits/reading { card_of, clock_of, picked, span_if_still_picked }
+import ../visits/reading { card_of, clock_of, span_if_still_picked }
 
 with test_tabs
 
@@ -250,7 +252,7 @@ test "every eclipse and pour has its dotted line, beneath the braids" {
 test "a double click or tap on an eclipse's doodle goes to watch its countdown" {
   set_time_limit(120s)
   hand = each(Hand.all)
-  tab = open_for(hand, "7390000-18000000")
+  tab = open_for(hand, unchanged_link)
   press_twice(tab, "8:23, An eclipse", hand, 80ms)
   expect card_of(tab)[0] == "An eclipse" and tab.is_visible("in 4…")
   wait(300ms)
@@ -262,7 +264,7 @@ test "a double click or tap on an eclipse's doodle goes to watch its countdown" 
 test "a pinch zooms in from a doodle and out from a dish's name, whichever finger lands first" {
   set_time_limit(120s)
   (button, across, share) = each(("9:29, An eclipse", 0.0, 0.3), ("Choose the teapot", 150.0, -0.3))
-  tab = open_on_phone(picked)
+  tab = open_on_phone(picked_link)
   (one, other) = (middle_of(tab, button), middle_of(tab, timeline).plus(across, 0.0))
   if each(false, true) { pinch(tab, one, other, share) } else { pinch(tab, other, one, share) }
   span = span_if_still_picked(tab) else panic("more than the zoom has changed: {tab.address()}")
@@ -271,11 +273,11 @@ test "a pinch zooms in from a doodle and out from a dish's name, whichever finge
 
 test "a tap on a dish's name only chooses it, and a drag from a name or a doodle does nothing" {
   set_time_limit(120s)
-  tab = open_on_phone(picked)
+  tab = open_on_phone(picked_link)
   for button in ["Choose the mug", "9:29, An eclipse"] {
     start = middle_of(tab, button)
     swipe_through(tab, [start, start.plus(60.0, 0.0)])
-    expect tab.address() == "/#{picked}"
+    expect tab.address() == "/#{picked_link}"
   }
 
   tab.tap("Choose the teapot")

@@ -1,6 +1,7 @@
 // Reads back what the page shows, and what its address holds.
 import test_tabs { BrowserTab, css, role }
 import ../rules/link
+import ../rules/plans { picked_link_with }
 
 pub fn clock_of(tab: BrowserTab) -> Text { tab.texts(role(:timer)).join("") }
 pub fn card_of(tab: BrowserTab) -> List<Text> { tab.texts(css(".now h2, .now p")) }
@@ -16,11 +17,11 @@ pub fn changes_in(address: Str) -> List<Text> {
   parts[2..].map(part => "{part}")
 }
 
-// A link to 9:15, with an hour on the timeline, in a rhythm that the card wouldn't show unasked.
-pub const picked = "8100000-3600000-pick.saucer.teapot.7946681"
+// The timeline's span, as the address has it.
+pub fn span_of(tab: BrowserTab) -> Int? { tab.address().split('-').list().get(1)?.to_int() }
 
-// The span of the timeline, if nothing else in the address differs from `picked`.
+// The same, if nothing else in the address differs from `picked_link`.
 pub fn span_if_still_picked(tab: BrowserTab) -> Int? {
-  rest = try tab.address().strip_prefix("/#8100000-")
-  (try rest.strip_suffix("-pick.saucer.teapot.7946681")).to_int()
+  span = try span_of(tab)
+  if tab.address() == "/#{picked_link_with(span)}" { span } else { none }
 }
