@@ -2,24 +2,11 @@ import test_tabs { BrowserTab, css, role, wait }
 import ./rules/plans { unchanged_link }
 import ./visits/asking { ask_for, finish_search, offers_of, preview_offer, wish_at }
 import ./visits/opening { open_link, pick_row, scrub }
-import ./visits/reading { card_of, changes_in, clock_of, pose_of }
+import ./visits/reading { card_of, changes_in, clock_of, pose_of, snapshot_of }
 
 with test_tabs
 
 const banner = css("#preview")
-
-// The clock, the card, the ledger, the rack, the drops and the ribbons.
-fn evening_of(tab: BrowserTab) -> List<Text> {
-  tab.click("every drop")
-  var seen = tab.texts(css(".clock, .now, .ledger tr"))
-  for dish in ["colander", "saucer", "teapot", "mug", "plate", "ladle"] {
-    seen.push(pose_of(tab, dish))
-    seen.push(tab.attribute(css(".ribbon.pen-{dish}"), "d") else panic("no ribbon"))
-    seen.push("{tab.count(css("#drips-{dish} *"))}")
-  }
-
-  seen
-}
 
 // This is the first offer of an eclipse that the search finds.
 const early_offer = "Tilt the teapot 1 right"
@@ -35,10 +22,7 @@ fn previewing(fragment: Str) -> BrowserTab {
 test "a rhythm's offer is previewed from its start, and keeping it leaves the clock and the card" {
   set_time_limit(300s)
   tab = open_link(unchanged_link)
-  tab.click("a wish")
-  tab.type("I wish for", "a rhythm")
-  tab.type("Meter", "three against two")
-  tab.click("Wish")
+  ask_for(tab, "a rhythm", meter: "three against two")
   preview_offer(
     tab,
     "Move the teapot to the bottom shelf, peg 4 Teapot and colander at 11:36, three against two gains 20 sights, loses 12",
@@ -47,16 +31,16 @@ test "a rhythm's offer is previewed from its start, and keeping it leaves the cl
   expect card_of(tab) == card and clock_of(tab).starts_with("11:36")
   tab.click("Pause")
   scrub(tab, 16_680)
-  previewed = evening_of(tab)
+  previewed = snapshot_of(tab)
   tab.click("Keep it")
-  expect clock_of(tab) == "11:38:00" and card_of(tab) == card and evening_of(tab) == previewed
+  expect clock_of(tab) == "11:38:00" and card_of(tab) == card and snapshot_of(tab) == previewed
   expect changes_in(tab.address()) == ["7390000.126478145423"]
   expect tab.address().contains("-pick.teapot.colander.") and tab.count(banner) == 0
   tab.click("a wish")
   wait(1s)
   expect tab.count(css("#offers, .asked")) == 0
 
-  expect evening_of(open_link("16680000-60000-7390000.126478145423")) == previewed
+  expect snapshot_of(open_link("16680000-60000-7390000.126478145423")) == previewed
 
   tab.click("Undo")
   expect changes_in(tab.address()).is_empty() and tab.is_disabled("Undo")
@@ -80,7 +64,7 @@ test "Escape goes back to the offers and the wish's moment, with Redo as it was"
   tab = open_link(unchanged_link)
   tab.click("Tilt the plate right")
   tab.click("Undo")
-  before = evening_of(tab)
+  before = snapshot_of(tab)
   ask_for(tab, "a pour")
   finish_search(tab)
   preview_offer(tab, "Swap the saucer and the plate")
@@ -94,7 +78,7 @@ test "Escape goes back to the offers and the wish's moment, with Redo as it was"
   tab.press("escape")
   expect tab.count(banner) == 0 and tab.is_visible("Play") and offers_of(tab).size == 6
   expect tab.is_focused(css("#offers li:first-child button"))
-  expect clock_of(tab) == "9:03:10" and evening_of(tab) == before
+  expect clock_of(tab) == "9:03:10" and snapshot_of(tab) == before
   tab.click("a wish")
   tab.press("ctrl+shift+z")
   expect pose_of(tab, "plate").ends_with("rotate(0.0)") and offers_of(tab).is_empty()
@@ -114,7 +98,7 @@ test "in a preview, moving, tilting, Undo, rubbing out and wishing are off" {
   tab.click("Pause")
   expect controls.all(label => tab.is_disabled(label))
 
-  before = evening_of(tab)
+  before = snapshot_of(tab)
   for key in ["left", "shift+left", "ctrl+z", "ctrl+shift+z"] {
     tab.press_in(css("#grip-mug"), key)
   }
@@ -125,7 +109,7 @@ test "in a preview, moving, tilting, Undo, rubbing out and wishing are off" {
   tab.point_at(css("#rack"), 470.0, 120.0)
   expect tab.count(css(".peg")) == 0
   tab.pointer_up()
-  expect evening_of(tab) == before and tab.count(banner) == 1
+  expect snapshot_of(tab) == before and tab.count(banner) == 1
 
   tab.click("Never mind")
   expect tab.is_focused(css("#offers li:first-child button"))
@@ -190,7 +174,7 @@ test "a previewed pour's list has nine new rows, and thirteen struck through in 
   copied = tab.copied() else panic("nothing was copied")
   expect changes_in(copied) == ["7390000.123470145423"] and changes_in(tab.address()).is_empty()
   friend = open_link(copied.cut('#').1 else "")
-  expect friend.count(css("#preview, mark, del")) == 0 and evening_of(friend) == evening_of(tab)
+  expect friend.count(css("#preview, mark, del")) == 0 and snapshot_of(friend) == snapshot_of(tab)
   tab.click("tonight")
 
   // A lost sight can't be visited, and isn't lit in its time.

@@ -1,8 +1,8 @@
-import test_tabs { BrowserTab, css, open_blank_tab, role, wait }
+import test_tabs { BrowserTab, css, role, wait }
 import ../rules/plans { unchanged_link }
 import ../visits/asking { ask_for, offers_of, preview_offer }
 import ../visits/opening { open_for, open_link, open_on_phone, pick_row, scrub }
-import ../visits/pointing { Hand, press_twice }
+import ../visits/pointing { Hand, bring_to, corner_of, press_twice, swipe_through }
 import ../visits/reading { card_of, changes_in, clock_of, pose_of }
 
 with test_tabs
@@ -136,18 +136,14 @@ test "the zoom and the chosen dish stay, and the rest of the row still goes to t
 // The list opens at 9:03, more than one swipe below this change.
 test "on a phone, the list stays where a finger scrolls it, and an eraser there can be tapped" {
   set_time_limit(120s)
-  tab = open_blank_tab()
-  tab.add_touch_screen()
-  tab.resize(320, 640)
-  tab.visit("/#{unchanged_link}-{tilt_then_move}")
+  tab = open_on_phone("{unchanged_link}-{tilt_then_move}", width: 320, height: 640)
   list = css("#tonight")
   expect not tab.overflows_horizontally(list) and not tab.overflows_horizontally(css("html"))
+  bring_to(tab, list, 0.0)
   for _ in 0..2 {
     expect not tab.bounding_box(eraser("8:00")).overlaps(tab.bounding_box(list))
-    tab.finger_down(list, 100.0, 20.0)
-    tab.finger_move(list, 100.0, 190.0)
-    wait(1s)
-    tab.finger_up()
+    start = corner_of(tab, list).plus(100.0, 20.0)
+    swipe_through(tab, [start, start.plus(0.0, 170.0)], rest: 1s)
     wait(1s)
   }
 

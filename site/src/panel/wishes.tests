@@ -116,10 +116,7 @@ const first_offer = css("#offers li:first-child button")
 fn wishing_in_a_window(width: Int, height: Int, partner: Str = "ladle") -> BrowserTab {
   tab = open_link(unchanged_link)
   tab.resize(width, height)
-  tab.click("a wish")
-  tab.type("I wish for", "a rhythm")
-  tab.type("The other dish", partner)
-  tab.click("Wish")
+  ask_for(tab, "a rhythm", partner: partner)
   tab
 }
 

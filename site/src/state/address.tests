@@ -1,21 +1,9 @@
 import test_tabs { BrowserTab, css, open_tab, wait }
 import ../rules/plans { five_pours_link }
 import ../visits/opening { open_at, open_link, pick_row, scrub }
-import ../visits/reading { card_of, clock_of, pose_of }
+import ../visits/reading { card_of, clock_of, pose_of, snapshot_of, view_of }
 
 with test_tabs
-
-// All that the page says, and the shape and place of each hanging drop.
-fn snapshot(tab: BrowserTab) -> List<Text> {
-  tab.click("every drop")
-  var seen = tab.texts(css(".ledger tr, .now, .clock"))
-  for dish in ["colander", "saucer", "teapot", "mug", "plate", "ladle"] {
-    seen.push(tab.attribute(css("#drips-{dish} .swelling .drop"), "d") else panic("no drop"))
-    seen.push(tab.attribute(css("#drips-{dish} .swelling"), "transform") else panic("no place"))
-  }
-
-  seen
-}
 
 // Copies a link, and opens it in another browser.
 fn share(tab: BrowserTab) -> BrowserTab {
@@ -35,7 +23,8 @@ test "a moment that was played up to looks the same from its link, in another br
   wait(1s)
   tab.click("Pause")
   other = share(tab)
-  expect snapshot(other) == snapshot(tab) and clock_of(other).starts_with("9:04")
+  expect other.count(css(".swelling .drop")) == 6
+  expect snapshot_of(other) == snapshot_of(tab) and clock_of(other).starts_with("9:04")
 }
 
 test "a reload keeps the changes and the moment" {
@@ -90,7 +79,7 @@ fn make(tab: BrowserTab, step: Edit) {
   }
 }
 
-fn evening_of(tab: BrowserTab) -> List<Text> {
+fn list_and_plate_of(tab: BrowserTab) -> List<Text> {
   tab.texts(css("#tonight li")) + [pose_of(tab, "plate")]
 }
 
@@ -102,9 +91,9 @@ test "straight after anything that touches the plan or the address, a reload kee
   if each(false, true) { tab.click("Play") }
   wait(300ms)
   make(tab, each(Edit.all))
-  before = evening_of(tab)
+  before = list_and_plate_of(tab)
   tab.reload()
-  expect evening_of(tab) == before
+  expect list_and_plate_of(tab) == before
 }
 
 test "the address follows a zoom" {
@@ -171,11 +160,11 @@ test "after a reload, Undo doesn't wipe out every change at a stroke" {
 test "Undo takes back what's done on this visit, and stops at the evening that it began with" {
   set_time_limit(120s)
   tab = open_link("3600000-60000-0.123478145523")
-  before = evening_of(tab)
+  before = list_and_plate_of(tab)
   make(tab, each(Edit.tilt, Edit.swap, Edit.rub_out, Edit.paste))
-  expect evening_of(tab) != before
+  expect list_and_plate_of(tab) != before
   tab.click("Undo")
-  expect evening_of(tab) == before and tab.is_disabled("Undo")
+  expect list_and_plate_of(tab) == before and tab.is_disabled("Undo")
 }
 
 test "a reload keeps the ladle's close-up" {
@@ -194,12 +183,6 @@ test "a copied link keeps the pick" {
   tab.click("Pause")
   scrub(tab, 8_100)
   expect card_of(share(tab)) == ["Saucer and teapot", "two against one, until 9:16"]
-}
-
-// The moment, the card, the chosen dish and the close-up.
-fn view_of(tab: BrowserTab) -> List<Text> {
-  tab.texts(css(".clock, .now, .caption"))
-    + [tab.name_of(css(".name:has(.chosen)")), tab.attribute(css("#rack"), "viewBox") else ""]
 }
 
 // Going to the change at 9:15 ends the pick without moving the moment.

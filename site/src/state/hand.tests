@@ -2,9 +2,7 @@
 import test_tabs { BrowserTab, css, wait }
 import ../rules/plans { picked_link, unchanged_link }
 import ../visits/opening { open_for, open_on_phone }
-import ../visits/pointing {
-  Hand, WindowPoint, bring_to, middle_of, pinch, press_at, scrolled, swipe_through,
-}
+import ../visits/pointing { Hand, WindowPoint, bring_to, corner_of, middle_of, pinch, press_at, scrolled, swipe_through }
 import ../visits/reading { clock_of, span_if_still_picked, span_of }
 
 with test_tabs
@@ -76,8 +74,7 @@ test "a swipe up or down from anything but a dish scrolls the page, and does not
 
 // A doodle, a dish's name, the margin above the names, the ribbons and the ruler.
 fn places_on_the_timeline(tab: BrowserTab) -> List<WindowPoint> {
-  box = tab.bounding_box(css("#timeline"))
-  corner = WindowPoint { x: box.x, y: box.y }
+  corner = corner_of(tab, css("#timeline"))
   [
     middle_of(tab, "9:29, An eclipse"),
     middle_of(tab, "Choose the mug"),

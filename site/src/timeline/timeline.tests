@@ -3,7 +3,9 @@ import ../rules/plans {
   eight_braids_link, eleven_braids_link, five_pours_link, picked_link, unchanged_link,
 }
 import ../visits/opening { open_at, open_for, open_link, open_on_phone, pick_row }
-import ../visits/pointing { Hand, middle_of, pinch, press_twice, swipe_through }
+import ../visits/pointing {
+  Hand, bring_to, corner_of, middle_of, pinch, press_twice, swipe_through,
+}
 import ../visits/reading { card_of, clock_of, span_if_still_picked }
 
 with test_tabs
@@ -121,29 +123,28 @@ test "from close up, each ribbon is as wide as its own dish's drop is ripe" {
 }
 
 // Opens the page at nine on a phone, and slides a finger from the middle of the timeline.
-fn swipe(across: F64, down: F64) -> BrowserTab {
-  tab = open_link("7200000-18000000")
-  tab.resize(390, 600)
-  tab.finger_down(timeline, 186.0, 100.0)
-  tab.finger_move(timeline, 186.0 + across, 100.0 + down)
-  tab.finger_up()
-  tab
+fn clock_after_swipe(across: F64, down: F64) -> Text {
+  tab = open_on_phone("7200000-18000000", height: 600)
+  bring_to(tab, timeline, 200.0)
+  start = corner_of(tab, timeline).plus(186.0, 100.0)
+  swipe_through(tab, [start, start.plus(across, down)])
+  clock_of(tab)
 }
 
 test "scrolling past the timeline on a phone doesn't lose the moment" {
-  expect clock_of(swipe(0.0, -80.0)) == "9:00:00"
+  expect clock_after_swipe(0.0, -80.0) == "9:00:00"
 }
 
 // The middle of a phone's timeline is 9:30, and an hour is 60 pixels.
 test "in any direction, a finger scrubs only if it goes more sideways than up or down" {
   set_time_limit(120s)
   (side, vertical) = (each(-1.0, 1.0), each(-1.0, 1.0))
-  expect clock_of(swipe(60.0 * side, 80.0 * vertical)) == "9:00:00"
-  expect clock_of(swipe(60.0 * side, 40.0 * vertical))
+  expect clock_after_swipe(60.0 * side, 80.0 * vertical) == "9:00:00"
+  expect clock_after_swipe(60.0 * side, 40.0 * vertical)
     == if side < 0.0 { "8:30:00" } else { "10:30:00" }
 }
 
-test "a tap chooses a moment too" { expect clock_of(swipe(0.0, 0.0)) == "9:30:00" }
+test "a tap chooses a moment too" { expect clock_after_swipe(0.0, 0.0) == "9:30:00" }
 
 test "a change at the timeline's right end has its doodle" {
   set_time_limit(120s)

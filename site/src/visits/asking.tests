@@ -2,10 +2,13 @@
 import test_tabs { BrowserTab, becomes_true, css }
 import ./opening { open_link }
 
-// Asks for "an eclipse", "a pour" or "a rhythm", and leaves the search running.
-pub fn ask_for(tab: BrowserTab, sight: Str) {
+// Asks for "an eclipse", "a pour" or "a rhythm", and leaves the search running. A rhythm is between
+// the colander and a partner.
+pub fn ask_for(tab: BrowserTab, sight: Str, partner: Str? = none, meter: Str? = none) {
   tab.click("a wish")
   tab.type("I wish for", sight)
+  if partner is some(dish) { tab.type("The other dish", dish) }
+  if meter is some(words) { tab.type("Meter", words) }
   tab.click("Wish")
 }
 

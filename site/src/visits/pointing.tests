@@ -8,6 +8,11 @@ pub fn WindowPoint.plus(self, across: F64, down: F64) -> WindowPoint {
   WindowPoint { x: @x + across, y: @y + down }
 }
 
+pub fn corner_of(tab: BrowserTab, target: Str) -> WindowPoint {
+  box = tab.bounding_box(target)
+  WindowPoint { x: box.x, y: box.y }
+}
+
 pub fn middle_of(tab: BrowserTab, target: Str) -> WindowPoint {
   box = tab.bounding_box(target)
   WindowPoint { x: box.x + box.width / 2.0, y: box.y + box.height / 2.0 }
@@ -23,18 +28,20 @@ pub fn bring_to(tab: BrowserTab, target: Str, y: F64) {
   tab.scroll_by(css("h1"), 0.0, tab.bounding_box(target).y - y)
 }
 
-pub fn touch(tab: BrowserTab, point: WindowPoint, finger: Int = 1) {
+fn touch(tab: BrowserTab, point: WindowPoint, finger: Int = 1) {
   tab.finger_down(whole_page, point.x, point.y + scrolled(tab), finger: finger)
 }
 
-pub fn move_finger(tab: BrowserTab, point: WindowPoint, finger: Int = 1) {
+fn move_finger(tab: BrowserTab, point: WindowPoint, finger: Int = 1) {
   tab.finger_move(whole_page, point.x, point.y + scrolled(tab), finger: finger)
 }
 
-// Slides a finger through these points, and waits for the address to be written.
-pub fn swipe_through(tab: BrowserTab, path: [WindowPoint]) {
+// Slides a finger through these points, lifts it after any rest, and waits for the address to be
+// written.
+pub fn swipe_through(tab: BrowserTab, path: [WindowPoint], rest: Duration? = none) {
   touch(tab, path[0])
   for point in path[1..] { move_finger(tab, point) }
+  if rest is some(time) { wait(time) }
   tab.finger_up()
   wait(300ms)
 }
