@@ -8,6 +8,30 @@ import ../visits/reading { card_of, clock_of }
 
 with test_tabs
 
+test "a rhythm is named, and its bar has a dot for each drip and for the next bar's first" {
+  tab = open_at(7_500)
+  expect tab.texts(css(".now h2, .now p"))
+    == ["Colander and saucer", "three against two, until 9:12"]
+  expect tab.count(css(".bar .pen-colander circle")) == 4
+  expect tab.count(css(".bar .pen-saucer circle")) == 3
+}
+
+test "in a lull the page offers the next sight, if there is one" {
+  tab = open_at(8_700)
+  expect tab.is_visible("Next, at 9:29: an eclipse.")
+  tab.click("Take me there")
+  expect clock_of(tab).starts_with("9:29") and tab.is_visible("in 4…")
+  scrub(tab, 17_990)
+  expect tab.is_visible("Nothing more is foretold tonight.")
+}
+
+// With the mug tilted hard left, a rhythm begins at the eclipse at 9,103,914 ms.
+test "the next sight is an eclipse's countdown, even if a rhythm begins at that eclipse" {
+  tab = open_link("9098000-60000-0.123478145023")
+  tab.press("n")
+  expect tab.texts(css(".now h2, .countdown")) == ["An eclipse", "in 4…"]
+}
+
 test "the card keeps the rhythm that was picked, though a newer one begins" {
   tab = open_at(7_200)
   pick_row(tab, "7:00 Teapot and plate")

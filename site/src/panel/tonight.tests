@@ -1,11 +1,112 @@
 import test_tabs { BrowserTab, css, role, wait }
-import ../rules/plans { unchanged_link }
+import ../rules/plans { eight_braids_link, five_pours_link, unchanged_link }
 import ../visits/asking { ask_for, offers_of, preview_offer }
-import ../visits/opening { open_for, open_link, open_on_phone, pick_row, scrub }
+import ../visits/opening { open_at, open_for, open_link, open_on_phone, pick_row, scrub }
 import ../visits/pointing { Hand, bring_to, corner_of, press_twice, swipe_through }
 import ../visits/reading { card_of, changes_in, clock_of, pose_of }
 
 with test_tabs
+
+test "the almanac lists the evening's sights in order, and marks the one that's on" {
+  tab = open_at(7_500)
+  listed = tab.texts(css("#tonight li"))
+  expect listed.size == 21 + 3 + 2
+  expect listed.filter(row => row.contains("Colander and saucer") or not row.contains(", for")) == [
+    "7:00 Colander and saucer two against one, for 4 min",
+    "8:23 An eclipse all six land together",
+    "9:02 Colander and saucer three against two, for 10 min",
+    "9:29 An eclipse all six land together",
+    "9:58 Colander and saucer four against three, for 4 min",
+    "10:07 An eclipse all six land together",
+    "10:50 The teapot’s last drip and it nods off",
+    "11:18 The ladle’s last drip and it nods off",
+    "11:40 Colander and saucer in step, for 13 min",
+  ]
+  expect tab.texts(css("#tonight [aria-current=true] time")) == ["9:02"]
+}
+
+test "each pour is listed and startles the dishes, and a rhythm that comes back is listed again" {
+  tab = open_link(five_pours_link)
+  listed = tab.texts(css("#tonight li"))
+  expect listed.filter(row => row.contains("tips") or row.contains("Saucer and plate in step")) == [
+    "7:00 Saucer and plate in step, for 7 min",
+    "7:05 The ladle tips and wakes the whole rack",
+    "7:07 Saucer and plate in step, for 26 min",
+    "7:28 The ladle tips and wakes the whole rack",
+    "8:00 The ladle tips and wakes the whole rack",
+    "8:47 The ladle tips and wakes the whole rack",
+    "10:33 The ladle tips and wakes the whole rack",
+  ]
+
+  scrub(tab, 12_800)
+  expect tab.count(css(".startled")) == 0
+  scrub(tab, 12_801)
+  expect tab.count(css(".startled")) == 6 and tab.texts(css(".now h2")) == ["The ladle tips"]
+}
+
+test "a change unmarks a rhythm that it cuts short, but not one that had earned its mark" {
+  late = open_link("7560000-18000000-7560000.123478145433").texts(css("#tonight li"))
+  expect late.has("9:02 Colander and saucer three against two, for 8 min")
+
+  early = open_link("{unchanged_link}-7390000.123478145433").texts(css("#tonight li"))
+  expect not early.any(row => row.starts_with("9:02"))
+  expect early.has("9:04 Colander and saucer three against two, for 7 min")
+}
+
+test "of the rows that are lit, just the one that the card shows is ringed" {
+  tab = open_link(eight_braids_link)
+  expect tab.count(css("#tonight [aria-current=true]")) == 8
+  expect tab.texts(css(".carded")) == ["9:12 Saucer and ladle three against one, for 3 min"]
+  pick_row(tab, "9:11 Saucer and teapot")
+  expect tab.texts(css(".carded")) == ["9:11 An eclipse all six land together"]
+  scrub(tab, 7_980)
+  expect tab.texts(css(".carded")) == ["9:11 Saucer and teapot two against one, for 7 min"]
+  scrub(tab, 3_000)
+  expect tab.count(css(".carded")) == 0
+}
+
+test "the card's row is in view, though it's nine below the first that's lit" {
+  set_time_limit(120s)
+  tab = open_link(eight_braids_link)
+  tab.resize(each(1_280, 1_060), 600)
+  (row, list) = (tab.bounding_box(css(".carded")), tab.bounding_box(css("#tonight")))
+  expect list.y <= row.y and row.y + row.height <= list.y + list.height
+}
+
+fn shows_the_focused_row(tab: BrowserTab) -> Bool {
+  tab.bounding_box(css("#tonight :focus")).overlaps(tab.bounding_box(css("#tonight")))
+}
+
+// A rhythm that began ten rows earlier is still playing at 7:28.
+test "a sight that's picked by the keyboard stays in view" {
+  tab = open_link(five_pours_link)
+  tab.press_in(css("#tonight button", showing: "7:28"), "enter")
+  wait(1s)
+  expect shows_the_focused_row(tab)
+}
+
+test "wherever the moment goes, the list follows it unless the keyboard is in the list" {
+  tab = open_link("9000000-18000000")
+  (row, key) = each(
+    (css("#tonight li:first-child button"), "right"),
+    (css("#tonight li:last-child button"), "left"),
+  )
+  for _ in 0..12 {
+    tab.press_in(row, key)
+    expect shows_the_focused_row(tab)
+  }
+
+  for _ in 0..12 { tab.press_in("Listen", key) }
+  expect not tab.bounding_box(row).overlaps(tab.bounding_box(css("#tonight")))
+}
+
+test "the list goes on following the evening after a row is picked by the mouse" {
+  tab = open_at(0)
+  tab.click(css("#tonight li:first-child button"))
+  tab.hover("Listen")
+  for _ in 0..10 { tab.press("n") }
+  expect not shows_the_focused_row(tab)
+}
 
 const tilt_then_move = "3600000.123478145443-9000000.123678145443"
 const tilt_and_back = "3600000.123478145443-7390000.123478145423-9000000.123678145423"

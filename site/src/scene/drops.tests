@@ -4,6 +4,7 @@ import ../rules/link { Link }
 import ../rules/plans { five_pours, pouring_on_the_saucer }
 import ../rules/rack { Peg, Rack, Tilt }
 import ../visits/opening { open_at, open_link, scrub }
+import ../visits/reading { pose_of }
 
 with test_tabs
 
@@ -121,4 +122,28 @@ test "all through a pour, into the tray or a dish, the ladle splashes just where
 test "a pour's splash is at its brightest as the pour lands" {
   tab = open_link(link.write(Link { time: 315_853, span: 60_000, plan: five_pours() }))
   expect tab.attribute(css("#drips-ladle .splash"), "opacity") == "1"
+}
+
+test "an eclipse's doodle leads to six splashes at once" {
+  tab = open_at(0)
+  tab.click("9:29, An eclipse")
+  wait(3.8s)
+  expect tab.is_visible("in 1…") and tab.count(css(".falling")) == 6
+  wait(0.4s)
+  expect tab.is_visible("There!") and tab.count(css(".splash")) == 6
+  expect tab.count(css("#eclipse")) == 1
+  wait(4s)
+  expect tab.count(css("#eclipse")) == 0
+}
+
+test "a ladle that's fed is foretold to tip, and does" {
+  set_time_limit(120s)
+  tab = open_at(7_400)
+  tab.click("Tilt the plate right")
+  tab.click("Tilt the plate right")
+  tab.click("10:06, The ladle tips")
+  expect pose_of(tab, "ladle") == "translate(993 362) rotate(0.0)"
+  wait(5s)
+  expect pose_of(tab, "ladle") == "translate(993 362) rotate(-48.0)"
+    and tab.count(css(".stream")) == 1
 }
