@@ -1,8 +1,6 @@
 import test_tabs { BrowserTab, css, wait }
 import ../rules/almanac { Entry }
-import ../rules/evening { Evening }
 import ../rules/plans { eight_braids_link, plan_in }
-import ../rules/rhythm
 import ../visits/opening { open_at, open_link, pick_row, scrub }
 import ../visits/reading { card_of, clock_of }
 
@@ -58,6 +56,9 @@ type CrowdedSecond = Int where 7_800 <= it <= 8_200
 type Nudge = Int where -3 <= it <= 9
 type Step = pick(CrowdedRow) | next | scrub(CrowdedSecond) | nudge(Nudge) | zoom | choose
 
+// A constant is worked out once, and not for each of the test's 200 runs.
+const crowded_entries = almanac.foretell(plan_in(eight_braids_link))
+
 fn card_for(entries: [Entry], visited: Entry?, time: Int) -> Text {
   on = entries.filter(entry => entry.is_on_at(time))
   rhythms = on.filter(entry => entry.sight is :rhythm(_))
@@ -74,35 +75,35 @@ fn slide(tab: BrowserTab, edit time: Int, seconds: Int) {
   if seconds != time / 1_000 { time = seconds * 1_000 }
 }
 
+// Finding a control by its label takes longer than the step itself, so this finds them by CSS.
 test "after any steps, the card shows an eclipse, or else the pick, or else the newest rhythm" (
   first: CrowdedRow,
   steps: [Step; 8],
 ) {
   set_time_limit(120s)
-  evening = Evening(plan_in(eight_braids_link))
-  entries = almanac.compile(evening, rhythm.find_all(evening))
   tab = open_link(eight_braids_link)
   var time = 7_980_000, visited: Entry? = none
   for step in [Step.pick(first), Step.nudge(6)] + steps[..] {
     match step {
       :pick(row) => {
         tab.click(css("#tonight li:nth-child({row + 1}) button"))
-        (time, visited) = (entries[row].arrival(), some(entries[row]))
+        (time, visited) = (crowded_entries[row].arrival(), some(crowded_entries[row]))
       }
       :next => {
         tab.press("n")
-        next = almanac.next_after(entries, time) else panic("there are more sights than steps")
+        next =
+          almanac.next_after(crowded_entries, time) else panic("there are more sights than steps")
         (time, visited) = (next.arrival(), some(next))
       }
       :scrub(seconds) => slide(tab, edit time, seconds)
       :nudge(seconds) => slide(tab, edit time, time / 1_000 + seconds)
       :zoom => tab.press("o")
-      :choose => tab.click("Choose the mug")
+      :choose => tab.click(css(".name.pen-mug"))
     }
 
-    if step is :pick(_) | :next { tab.click("Pause") }
+    if step is :pick(_) | :next { tab.click(css(".play", text: "Pause")) }
     if visited is some(entry) and not entry.is_on_at(time) { visited = none }
-    expect card_of(tab)[0] == card_for(entries, visited, time)
+    expect card_of(tab)[0] == card_for(crowded_entries, visited, time)
   }
 }
 

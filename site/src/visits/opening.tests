@@ -32,7 +32,8 @@ pub fn open_for(hand: Hand, fragment: Str) -> BrowserTab {
   if hand == :finger { open_on_phone(fragment) } else { open_link(fragment) }
 }
 
-pub fn scrub(tab: BrowserTab, seconds: Int) { tab.type("Time of evening", "{seconds}") }
+// Finding the slider by its label would take longer than moving it.
+pub fn scrub(tab: BrowserTab, seconds: Int) { tab.type(css("input.evening"), "{seconds}") }
 
 // Picks the row of tonight's list that begins with these words.
 pub fn pick_row(tab: BrowserTab, words: Str) {
