@@ -1,7 +1,7 @@
 import test_tabs { BoundingBox, BrowserTab, css, open_tab, role, wait }
 import ./rules/plans { unchanged_link }
 import ./visits/opening { open_at, open_link }
-import ./visits/reading { clock_of }
+import ./visits/reading { card_of, clock_of }
 
 with test_tabs
 
@@ -16,6 +16,21 @@ test "the keys move the moment, zoom, and play" {
   expect clock_of(tab).starts_with("9:02:") and tab.is_visible("Pause")
   tab.press("space")
   expect tab.is_visible("Play")
+}
+
+// Six rhythms begin at the eclipse at 9:11:08.
+test "N stops at just one of the rhythms that begin together" {
+  tab = open_link("7800000-1800000-4195000.137428125423")
+  tab.press("n")
+  expect clock_of(tab) == "9:11:04"
+    and tab.texts(css(".now h2, .countdown")) == ["An eclipse", "in 4…"]
+  wait(500ms)
+  tab.press("n")
+  expect clock_of(tab) == "9:11:08"
+  wait(500ms)
+  expect tab.address().contains("-pick.colander.saucer.")
+  tab.press("n")
+  expect clock_of(tab).starts_with("9:12") and card_of(tab)[0] == "Saucer and ladle"
 }
 
 test "a button keeps Space, and the tabs keep the arrows" {
@@ -187,4 +202,16 @@ test "in a close-up, Tab still stops at the chosen dish, and passes over one tha
   expect tab.is_focused(css("#grip-saucer"))
   tab.press("tab")
   expect tab.is_focused("Play")
+}
+
+test "zooming past the dish that has the focus doesn't choose it, and rings the whole picture" {
+  set_time_limit(120s)
+  ringed_picture = css(".scene:has([tabindex='-1']:focus-visible)")
+  tab = open_link(unchanged_link)
+  tab_to(tab, css("#grip-colander"))
+  expect tab.count(ringed_picture) == 0
+  for _ in 0..14 { tab.press("i") }
+  wait(300ms)
+  expect tab.address() == "/#7390000-2000" and tab.is_visible("A drop on the plate, in slow motion")
+  expect tab.is_focused(css("#grip-colander")) and tab.count(ringed_picture) == 1
 }

@@ -1,5 +1,5 @@
 import test_tabs { css }
-import ../visits/opening { open_at, scrub }
+import ../visits/opening { open_at, open_link, scrub }
 
 with test_tabs
 
@@ -25,4 +25,15 @@ test "the ledger says where every drop is" {
   scrub(tab, 18_000)
   expect tab.texts(css(".ledger tbody tr")).has("Teapot dry 0")
   expect tab.texts(css(".ledger tbody tr")).has("Ladle just damp 302")
+}
+
+// The ladle stands on the top shelf, next to the mug's peg. Its pour lands at 263,932 ms, and so
+// does one of the plate's drops.
+test "a level ladle pours into the tray, and not into the dish beneath it" {
+  (time, drops) = each((263_931, ["1,517", "1,602", "536"]), (263_932, ["1,517", "500", "1,639"]))
+  tab = open_link("{time}-20000-0.123478145463-260015.123475145463")
+  tab.click("every drop")
+  rows =
+    ["Mug", "Ladle", "In the tray"].flat_map(place => tab.texts(css(".ledger tr", showing: place)))
+  expect rows.filter_map(row => row.cut_last(' ').1) == drops
 }

@@ -30,6 +30,14 @@ test "the next sight is an eclipse's countdown, even if a rhythm begins at that 
   expect tab.texts(css(".now h2, .countdown")) == ["An eclipse", "in 4…"]
 }
 
+test "a pour is said to wake the whole rack, though a dish is too dry to wake" {
+  tab = open_link("11819764-60000-0.123478143423-3000000.123478143443")
+  expect card_of(tab)[..2] == ["The ladle tips", "and wakes the whole rack"]
+  expect tab.texts(css("#tonight li")).has("9:23 The mug’s last drip and it nods off")
+  tab.click("every drop")
+  expect tab.texts(css(".ledger tbody tr")).has("Mug just damp 23")
+}
+
 test "the card keeps the rhythm that was picked, though a newer one begins" {
   tab = open_at(7_200)
   pick_row(tab, "7:00 Teapot and plate")

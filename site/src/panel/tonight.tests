@@ -155,6 +155,14 @@ test "a later tilt ends at the same tilt, on the dish's own peg" {
   expect changes_of(tab) == left and pours_of(tab) == [pour]
 }
 
+// The 8:00 change swaps the saucer and the mug, and the 9:00 change swaps the mug and the plate.
+test "a dish in the way changes places as by hand, even to where the rubbed-out change had put it" {
+  tab = open_with("3600000.143278145423-7200000.143728145423")
+  tab.click(eraser("8:00"))
+  expect tab.address() == "/#{unchanged_link}-7200000.143728145423"
+  expect tab.name_of(css("#grip-saucer")).starts_with("Saucer, bottom shelf, peg 3,")
+}
+
 test "by keyboard, a change that's left with nothing to do goes too, and the page says so" {
   set_time_limit(120s)
   tab = open_with(tilt_and_back)
@@ -287,6 +295,16 @@ test "a quick press on the next row's eraser is no double" {
   tab.click(css(":nth-child(2 of li:has(.eraser)) .eraser"))
   tab.click(eraser("9:03"))
   expect changes_of(tab) == ""
+}
+
+test "a key is never the second of a double, so Enter goes to the row that an eraser gave the focus" {
+  set_time_limit(120s)
+  tab = open_with(five_seconds_apart)
+  tab.click(css(":nth-child(1 of li:has(.eraser)) .eraser"))
+  wait(100ms)
+  tab.press("enter")
+  wait(300ms)
+  expect tab.address() == "/#7395000-60000-7395000.123678145423"
 }
 
 // Going to a sight scrolls the list, which brings another row or its eraser under the finger.

@@ -1,8 +1,10 @@
 // Whatever a hand does, the page does just what it meant.
 import test_tabs { BrowserTab, css, wait }
 import ../rules/plans { picked_link, unchanged_link }
-import ../visits/opening { open_for, open_on_phone }
-import ../visits/pointing { Hand, WindowPoint, bring_to, corner_of, middle_of, pinch, press_at, scrolled, swipe_through }
+import ../visits/opening { open_for, open_link, open_on_phone }
+import ../visits/pointing {
+  Hand, WindowPoint, bring_to, corner_of, middle_of, pinch, press_at, scrolled, swipe_through,
+}
 import ../visits/reading { clock_of, span_if_still_picked, span_of }
 
 with test_tabs
@@ -119,4 +121,12 @@ test "a finger that would be the second of a double tap can still be one of a pi
   // The span is rounded at each move.
   span = span_of(tab) else panic("no span")
   expect (span - 40_000).abs() < 10 and tab.is_visible("in 4…")
+}
+
+test "the right mouse button neither scrubs nor chooses a dish" {
+  set_time_limit(120s)
+  tab = open_link(unchanged_link)
+  tab.right_click(css(each("#timeline", "#grip-mug")))
+  wait(1s)
+  expect tab.address() == "/#{unchanged_link}"
 }

@@ -1,7 +1,11 @@
 import test_tabs { BrowserTab, css, open_tab, wait }
-import ../rules/plans { eight_braids_link, eleven_braids_link, five_pours_link, picked_link, unchanged_link }
+import ../rules/plans {
+  eight_braids_link, eleven_braids_link, five_pours_link, picked_link, unchanged_link,
+}
 import ../visits/opening { open_at, open_for, open_link, open_on_phone, pick_row }
-import ../visits/pointing { Hand, bring_to, corner_of, middle_of, pinch, press_twice, swipe_through }
+import ../visits/pointing {
+  Hand, bring_to, corner_of, middle_of, pinch, press_twice, swipe_through,
+}
 import ../visits/reading { card_of, clock_of, span_if_still_picked }
 
 with test_tabs
@@ -48,6 +52,13 @@ test "a pinch and the wheel zoom without moving the moment" {
 
   for _ in 0..12 { tab.scroll_by(timeline, 0.0, 120.0) }
   expect tab.value("Zoom") == "0" and clock_of(tab) == "9:00:00"
+}
+
+test "turning the wheel sideways scrubs, and leaves the zoom" {
+  set_time_limit(120s)
+  tab = open_link("7200000-18000000")
+  tab.scroll_by(timeline, 222.0, 0.0)
+  expect clock_of(tab) == "10:00:00" and tab.value("Zoom") == "0"
 }
 
 // The colander's first drip lands at 1,248 ms, and the saucer's at 2,085 ms.
