@@ -3,6 +3,7 @@ import widgets/toasts
 import widgets/tooltips
 import ./controls { Controls, EveningSlider }
 import ./felt
+import ./hand/doubles
 import ./keys
 import ./masthead { Masthead }
 import ./panel/panel { Panel }
@@ -10,7 +11,6 @@ import ./preview
 import ./scene/scene { Scene }
 import ./sound/speaker { BrowserSpeaker, Speaker }
 import ./state/arranging
-import ./state/hand
 import ./state/screen
 import ./timeline/timeline { Timeline }
 
@@ -22,7 +22,7 @@ view Page() {
     class.previewing={arranging.is_previewing}
     style.max-width="{screen.page_width}px"
     on.keydown={keys.press(event)}
-    on.mousedown={hand.begin_click(event)}
+    on.mousedown={doubles.begin_click(event)}
   >
     <felt.Pens/>
     <Masthead/>

@@ -1,11 +1,11 @@
 // The clock, and the controls that move it.
 import icons { Icon }
+import ./hand/slides
 import ./lettering { Lettering }
 import ./rules/clock { midnight, second }
 import ./rules/lens { shortest_span }
 import ./sound/listening
 import ./state/arranging
-import ./state/hand { Intent }
 import ./state/moment
 
 pub view Controls() {
@@ -80,15 +80,15 @@ pub view EveningSlider() {
 // The browser sets a slider as soon as a finger lands on it, so that's held back until the finger
 // turns out to be tapping or sliding.
 view Slider(notch: Int, on.slide: Int, ...input) {
-  var intent = Intent.sliding
   var held_back: Int? = none
+  live slide = slides.slide(on.set: catch_up())
 
-  fn slide() {
+  fn catch_up() {
     if @held_back.take() is some(wanted) { on.slide(wanted) }
   }
 
   fn finish() {
-    @intent = :sliding
+    @slide.end()
     @held_back = none
   }
 
@@ -97,18 +97,18 @@ view Slider(notch: Int, on.slide: Int, ...input) {
     min="0"
     ...
     value={notch}
-    on.pointerdown={@intent = hand.intent_of(event)}
-    on.pointermove={
-      @intent = @intent.after_move(event)
-      if @intent == :sliding { slide() }
+    on.pointerdown={
+      @held_back = none
+      @slide.begin(event)
     }
+    on.pointermove={@slide.move(event)}
     on.pointerup={
-      if @intent.is_tap(event) { slide() }
+      @slide.lift(event)
       finish()
     }
     // A scrolling finger's pointer is cancelled, but it can still set the slider until it lifts.
     on.touchend={finish()}
     on.touchcancel={finish()}
-    on.input={if @intent == :sliding { on.slide(value) } else { @held_back = value }}
+    on.input={if @slide.is_holding_back { @held_back = value } else { on.slide(value) }}
   />
 }

@@ -1,12 +1,13 @@
 // The almanac itself: a list of the evening's sights, each of which can be visited.
 import icons { Icon }
 import page
+import ../hand/doubles
+import ../hand/slides { is_finger_or_pen }
 import ../rules/almanac { Entry }
 import ../rules/clock { Time }
 import ../rules/listing { Listed }
 import ../rules/words
 import ../state/arranging
-import ../state/hand
 import ../state/moment
 import ../timeline/doodles { Doodle }
 
@@ -40,7 +41,7 @@ pub view Tonight() {
   <ol
     id="tonight"
     // A finger or a pen leaves as it lifts or begins to scroll, which would snatch the list away.
-    on.pointerenter={@is_pointed_at = not event.touch and not event.pen}
+    on.pointerenter={@is_pointed_at = not is_finger_or_pen(event)}
     on.pointerleave={@is_pointed_at = false}
     on.focusin={@was_tabbed_to = page.exists("#tonight :focus-visible")}
   >
@@ -64,7 +65,7 @@ view Row(row: Listed) {
       aria-description={if @is_carded { "On the card" } else { none }}
       on.click={
         // The list holds still under a mouse, but follows the evening under a finger or a pen.
-        if event.touch or event.pen { hand.ignore_double_of(event) }
+        if is_finger_or_pen(event) { doubles.ignore_double_of(event) }
         moment.visit(row.entry)
       }
     >
@@ -85,7 +86,7 @@ view Eraser(at: Time) {
     data-tip={@label}
     disabled={arranging.is_previewing}
     on.click={
-      hand.ignore_double_of(event)
+      doubles.ignore_double_of(event)
       rub_out(at)
     }
   >

@@ -1,10 +1,11 @@
 // The doodles above the ribbons, which the almanac's list uses too.
+import ../hand/doubles
+import ../hand/slides
 import ../rules/almanac { Entry, Sight }
 import ../rules/clock
 import ../rules/dish { Dish }
 import ../rules/words
 import ../state/arranging
-import ../state/hand
 import ../state/moment
 import ./paper { Paper }
 import ./sights
@@ -74,9 +75,9 @@ view Marker(entry: Entry, x: F64, scale: F64) {
     role="button"
     aria-label={@label}
     data-tip={@label}
-    on.pointerdown={hand.keep_the_click(event)}
+    on.pointerdown={slides.keep_the_click(event)}
     on.click={
-      hand.ignore_double_of(event)
+      doubles.ignore_double_of(event)
       moment.visit(entry)
     }
     on.keydown.enter={moment.visit(entry)}

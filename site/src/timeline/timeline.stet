@@ -1,12 +1,12 @@
 // The timeline under the rack, which is dragged to choose a moment.
 import browser
 import extra/gestures
+import ../hand/slides
 import ../lettering { Strokes }
 import ../rules/clock { midnight }
 import ../rules/dish { Dish }
 import ../scene/crockery { Crock }
 import ../state/arranging
-import ../state/hand { Intent }
 import ../state/moment
 import ../state/screen
 import ./doodles { Doodles, PlumbLines }
@@ -18,9 +18,7 @@ live width = F64(max(screen.page_width, 300) - 32)
 live sheet = Paper(moment.lens, @width)
 
 var pointers = gestures.Pointers.new()
-
-// Once there's a pinch, no finger scrubs until the last has lifted.
-var intent = Intent.ignored
+live slide = slides.slide(on.set: scrub(value))
 
 fn scrub(event: PointerEvent) {
   moment.scrub_to(@sheet.time_at(event.x * @width / event.width))
@@ -32,9 +30,10 @@ fn press(event: PointerEvent) {
   // Every finger is followed, wherever it lands, since another may join it in a pinch.
   @pointers.press(event)
   is_pinch = @pointers.count() > 1
-  @intent = if is_pinch or not is_on_the_paper(event) { :ignored } else { hand.intent_of(event) }
-  if is_pinch or @intent != :ignored { moment.hold(:timeline) }
-  if @intent == :sliding { scrub(event) }
+
+  // Once there's a pinch, no finger scrubs until the last has lifted.
+  if is_pinch or not is_on_the_paper(event) { @slide.end() } else { @slide.begin(event) }
+  if is_pinch or @slide.may_set { moment.hold(:timeline) }
 }
 
 fn is_on_the_paper(event: PointerEvent) -> Bool {
@@ -45,19 +44,18 @@ fn is_on_the_paper(event: PointerEvent) -> Bool {
 fn drag(event: PointerEvent) {
   motion = @pointers.move(event) else return
   if motion.pointer_count > 1 { moment.zoom_by(motion.scale) }
-  @intent = @intent.after_move(event)
-  if @intent == :sliding { scrub(event) }
+  @slide.move(event)
 }
 
 fn lift(event: PointerEvent) {
   @pointers.lift(event)
-  if @intent.is_tap(event) { scrub(event) }
+  @slide.lift(event)
   finish_gesture()
 }
 
 fn finish_gesture() {
   if @pointers.count() > 0 { return }
-  @intent = :ignored
+  @slide.end()
   moment.release(:timeline)
 }
 
@@ -126,7 +124,7 @@ view Name(dish: Dish) {
     on.click={arranging.choose(dish)}
     on.keydown.enter={arranging.choose(dish)}
     on.keydown.space.prevent={arranging.choose(dish)}
-    on.pointerdown={hand.keep_the_click(event)}
+    on.pointerdown={slides.keep_the_click(event)}
   >
     <rect
       class.chosen={arranging.chosen == dish}
