@@ -63,7 +63,7 @@ pub fn press(event: KeyEvent) {
 // A control that has the focus keeps the keys that it's usually worked by.
 fn is_for_a_control(key: Str) -> Bool {
   match key {
-    " " => page.exists("button:focus, .tilt:focus, .name:focus")
+    " " => page.exists("button:focus")
     "ArrowLeft" | "ArrowRight" => page.exists("input:focus, [role=tab]:focus")
     else => false
   }

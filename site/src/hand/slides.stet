@@ -54,9 +54,3 @@ fn Intent.is_tap(self, lift: PointerEvent) -> Bool {
   :undecided(x, y) = self else return false
   (lift.client_y - y).abs() <= max(wobble, (lift.client_x - x).abs())
 }
-
-// For a press on one of the timeline's buttons. If the timeline followed a mouse or a pen, it would
-// get the click too. A finger's click goes to whatever is under it.
-pub fn keep_the_click(press: PointerEvent) {
-  if not press.touch { press.stop_propagation() }
-}

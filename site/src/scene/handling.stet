@@ -1,4 +1,5 @@
 // Picking up, moving and tilting the dishes in the picture.
+import ../hand/button { DrawnButton }
 import ../rules/dish { Dish }
 import ../rules/rack { Peg, last_peg, steepest }
 import ../rules/words
@@ -90,6 +91,8 @@ pub view Grip(dish: Dish, frame: Frame) {
     role="button"
     aria-label={words.stance(moment.rack, dish)}
     on.pointerdown={pick_up(dish, event)}
+    // A pointer is followed past the edge only by what hears its moves. They bubble up to the
+    // picture, which carries the dish along.
     on.pointermove={}
     // This stops the page scrolling, as Chromium ignores `touch-action` on a part of a drawing.
     on.touchmove={if @carry is not none { event.prevent_default() }}
@@ -120,22 +123,18 @@ view PegMark(peg: Peg, is_nearest: Bool) {
 view TiltButton(side: Int, word: Str) {
   live at = home(arranging.chosen) + Point { x: 72.0 * F64(side), y: 30.0 }
 
-  <g
+  <DrawnButton
     class="tilt pen-{arranging.chosen.name}"
     transform="translate({@at.x} {@at.y}) scale({side} 1)"
-    tabindex="0"
-    role="button"
     aria-label="Tilt the {arranging.chosen.name} {word}"
     aria-disabled={
       arranging.is_previewing or moment.rack.spot(arranging.chosen).tilt == side * steepest
     }
     data-tip="Tilt the {arranging.chosen.name} {word}"
-    on.click={arranging.tilt_by(side, moment.time)}
-    on.keydown.enter={arranging.tilt_by(side, moment.time)}
-    on.keydown.space.prevent={arranging.tilt_by(side, moment.time)}
+    on.press={arranging.tilt_by(side, moment.time)}
   >
     <circle class="reach" cy="8" r="36"/>
     <circle class="face" r="17"/>
     <path class="ink fine" d="M-9-4 C-2-11 8-7 7 7 M1 2 L7 8 L12 1"/>
-  </g>
+  </DrawnButton>
 }

@@ -1,6 +1,6 @@
 // The doodles above the ribbons, which the almanac's list uses too.
+import ../hand/button { DrawnButton }
 import ../hand/doubles
-import ../hand/slides
 import ../rules/almanac { Entry, Sight }
 import ../rules/clock
 import ../rules/dish { Dish }
@@ -47,7 +47,7 @@ pub view PlumbLines(paper: Paper) {
   }
 }
 
-pub view Doodles(paper: Paper) {
+pub view Doodles(paper: Paper, on.press_down: PointerEvent) {
   live doodles = spacing.place(sights.doodled(arranging.entries, paper), paper)
 
   // A doodle that has moved aside is tethered to its time.
@@ -61,33 +61,23 @@ pub view Doodles(paper: Paper) {
     }
   }
   for at, doodle in @doodles key at {
-    <Marker entry={doodle.entry} x={doodle.x} scale={doodle.size / full_size}/>
+    <Marker entry={doodle.entry} x={doodle.x} scale={doodle.size / full_size} on.pointerdown={on.press_down(event)}/>
   }
 }
 
-view Marker(entry: Entry, x: F64, scale: F64) {
+view Marker(entry: Entry, x: F64, scale: F64, ...DrawnButton) {
   live label = "{clock.to_the_minute(entry.at)}, {words.headline(entry.sight)}"
 
-  <g
+  <DrawnButton
     class="doodle"
     transform="translate({x.to_fixed(1)} 19)"
-    tabindex="0"
-    role="button"
     aria-label={@label}
     data-tip={@label}
-    on.pointerdown={slides.keep_the_click(event)}
-    on.click={
-      doubles.ignore_double_of(event)
-      moment.visit(entry)
-    }
-    on.keydown.enter={moment.visit(entry)}
-    on.keydown.space.prevent={
-      // The visit may redraw this doodle away before the shortcuts can see that it had the focus.
-      event.stop_propagation()
-      moment.visit(entry)
-    }
+    ...
+    on.press={moment.visit(entry)}
+    on.click={doubles.ignore_double_of(event)}
   >
     <circle r={min(18.0 * scale, if entry.is_rare() { 18.0 } else { 11.0 })} fill="transparent"/>
     <g transform="scale({scale})"><Doodle sight={entry.sight}/></g>
-  </g>
+  </DrawnButton>
 }

@@ -1,6 +1,6 @@
 // The timeline under the rack, which is dragged to choose a moment.
-import browser
 import extra/gestures
+import ../hand/button { DrawnButton }
 import ../hand/slides
 import ../lettering { Strokes }
 import ../rules/clock { midnight }
@@ -20,11 +20,21 @@ live sheet = Paper(moment.lens, @width)
 var pointers = gestures.Pointers.new()
 live slide = slides.slide(on.set: scrub(value))
 
-fn scrub(event: PointerEvent) {
-  moment.scrub_to(@sheet.time_at(event.x * @width / event.width))
+// The finger whose press is on its way up from a dish's name or a doodle.
+var finger_on_a_button: Int? = none
+
+fn x_on_sheet(event: PointerEvent) -> F64 { event.x * @width / event.width }
+fn scrub(event: PointerEvent) { moment.scrub_to(@sheet.time_at(x_on_sheet(event))) }
+
+// A press on a dish's name or a doodle never scrubs. The timeline mustn't hear of a mouse's or a
+// pen's at all, since it would follow that pointer and take its click.
+fn leave_to_its_button(event: PointerEvent) {
+  if event.touch { @finger_on_a_button = event.id } else { event.stop_propagation() }
 }
 
 fn press(event: PointerEvent) {
+  is_on_the_paper =
+    @finger_on_a_button.take() != event.id and x_on_sheet(event) >= @sheet.left - 6.0
   if event.button != 0 { return }
 
   // Every finger is followed, wherever it lands, since another may join it in a pinch.
@@ -32,13 +42,8 @@ fn press(event: PointerEvent) {
   is_pinch = @pointers.count() > 1
 
   // Once there's a pinch, no finger scrubs until the last has lifted.
-  if is_pinch or not is_on_the_paper(event) { @slide.end() } else { @slide.begin(event) }
+  if is_on_the_paper and not is_pinch { @slide.begin(event) } else { @slide.end() }
   if is_pinch or @slide.may_set { moment.hold(:timeline) }
-}
-
-fn is_on_the_paper(event: PointerEvent) -> Bool {
-  button = browser.event_of(event.handle)?.target_element?.closest("[role=button]")
-  button is none and event.x * @width / event.width >= @sheet.left - 6.0
 }
 
 fn drag(event: PointerEvent) {
@@ -97,7 +102,7 @@ pub view Timeline() {
     // These go beneath the braids, which a run of them would blot out.
     <PlumbLines paper={@sheet}/>
     <g clip-path="url(#sheet)"><Ribbons paper={@sheet}/></g>
-    <Doodles paper={@sheet}/>
+    <Doodles paper={@sheet} on.press_down={leave_to_its_button(value)}/>
     <g id="playhead" transform="translate({@sheet.x(moment.time).round()})">
       <path class="ink fine" d="M0 34 V204 l-7 9 h14 l-7-9"/>
     </g>
@@ -115,16 +120,12 @@ view Ticks() {
 
 // Choosing a dish by its name works even when the picture is too close to show it.
 view Name(dish: Dish) {
-  <g
+  <DrawnButton
     class="name pen-{dish.name}"
     transform="translate(0 {lane(dish)})"
-    tabindex="0"
-    role="button"
     aria-label="Choose the {dish.name}"
-    on.click={arranging.choose(dish)}
-    on.keydown.enter={arranging.choose(dish)}
-    on.keydown.space.prevent={arranging.choose(dish)}
-    on.pointerdown={slides.keep_the_click(event)}
+    on.pointerdown={leave_to_its_button(event)}
+    on.press={arranging.choose(dish)}
   >
     <rect
       class.chosen={arranging.chosen == dish}
@@ -137,5 +138,5 @@ view Name(dish: Dish) {
     if @sheet.has_room_for_names() {
       <g class="letters" transform="translate(35 5) scale(0.78)"><Strokes words={dish.name}/></g>
     }
-  </g>
+  </DrawnButton>
 }

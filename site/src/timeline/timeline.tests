@@ -4,7 +4,7 @@ import ../rules/plans {
 }
 import ../visits/opening { open_at, open_for, open_link, open_on_phone, pick_row }
 import ../visits/pointing {
-  Hand, bring_to, corner_of, middle_of, pinch, press_twice, swipe_through,
+  Hand, bring_to, corner_of, drag_mouse, middle_of, pinch, press_twice, swipe_through,
 }
 import ../visits/reading { card_of, clock_of, span_if_still_picked }
 
@@ -291,4 +291,17 @@ test "a tap on a dish's name only chooses it, and a drag from a name or a doodle
   tab.tap("Choose the teapot")
   wait(300ms)
   expect tab.address() == "/#8100000-3600000-dish.teapot-pick.saucer.teapot.7946681"
+}
+
+test "a mouse that slips as it clicks a dish's name or a doodle still works it, and doesn't scrub" {
+  set_time_limit(120s)
+  (label, address) = each(
+    ("Choose the mug", "/#{unchanged_link}-7380000.123478145443-dish.mug"),
+    ("9:03, You shift the dishes", "/#7380000-60000-7380000.123478145443"),
+  )
+  tab = open_link("{unchanged_link}-7380000.123478145443")
+  start = middle_of(tab, label)
+  drag_mouse(tab, start, start.plus(8.0, 0.0))
+  wait(300ms)
+  expect tab.address() == address
 }

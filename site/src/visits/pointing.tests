@@ -59,6 +59,17 @@ pub fn pinch(tab: BrowserTab, first: WindowPoint, second: WindowPoint, share: F6
   wait(300ms)
 }
 
+fn point_mouse(tab: BrowserTab, point: WindowPoint) {
+  tab.point_at(whole_page, point.x, point.y + scrolled(tab))
+}
+
+pub fn drag_mouse(tab: BrowserTab, from: WindowPoint, to: WindowPoint) {
+  point_mouse(tab, from)
+  tab.pointer_down()
+  point_mouse(tab, to)
+  tab.pointer_up()
+}
+
 pub type Hand = mouse | finger
 
 pub fn press_at(tab: BrowserTab, point: WindowPoint, hand: Hand) {
@@ -66,7 +77,7 @@ pub fn press_at(tab: BrowserTab, point: WindowPoint, hand: Hand) {
     touch(tab, point)
     tab.finger_up()
   } else {
-    tab.point_at(whole_page, point.x, point.y + scrolled(tab))
+    point_mouse(tab, point)
     tab.pointer_down()
     tab.pointer_up()
   }
