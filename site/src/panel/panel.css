@@ -4,9 +4,6 @@ aside :global([role="tablist"]) { flex: none; margin: 0 }
 aside :global([role="tab"]) { padding-block: 2px; font-size: 20px }
 .leaf { flex: 1; min-height: 0; margin: 0; padding: 0; overflow-y: auto }
 
-/* When the offers are cleared, the browser mustn't scroll back to its old place as new ones come. */
-.leaf:has(:global(#offers):empty) { overflow-anchor: none }
-
 @media (max-width: 1049px) {
   aside { height: 440px }
   aside:has(:global(#offers)) { height: 600px }

@@ -1,5 +1,4 @@
 // Where a wish is made, and its offers are listed.
-import page
 import ../rules/clock
 import ../rules/dish { Dish }
 import ../rules/offer { Offer, Question }
@@ -10,14 +9,14 @@ import ../rules/wish { Pairing, Wish }
 import ../rules/words
 import ../state/arranging
 import ../state/moment
-import ../state/screen
 import ../state/wishing
 import ../timeline/doodles { Doodle }
+import ./first_offer
 
-table Kind | title: Str {
-  eclipse  | "an eclipse"
-  pour     | "a pour"
-  rhythm   | "a rhythm"
+pub table Kind | title: Str {
+  eclipse      | "an eclipse"
+  pour         | "a pour"
+  rhythm       | "a rhythm"
 }
 
 // These outlast the form, which goes whenever another tab is chosen.
@@ -34,13 +33,7 @@ live drafted: Wish? = match @kind {
 }
 
 pub view Wishes() {
-  task show_first_offer {
-    run while wishing.should_show_offer and not wishing.is_searching
-
-    if arranging.search?.offers.first() is some(first) { Window.scroll_into_view(id_of(first)) }
-    wishing.leave_scroll_alone()
-  }
-
+  <first_offer.Scroller kind={@kind}/>
   <Form/>
   <div role="status">
     if arranging.search is some(search) { <Outlook search={search}/> }
@@ -115,23 +108,6 @@ view Outlook(search: Search) {
 }
 
 view Progress(search: Search) {
-  task come_into_view {
-    restart on wishing.wishes_made
-
-    // In a short window, the form leaves no room for this.
-    Window.scroll_into_view("progress")
-  }
-
-  // If the form moves, and the layout hasn't changed, the person has scrolled the tab or the page.
-  task notice_scrolling {
-    restart on wishing.wishes_made, screen.size, @kind
-
-    await next_draw()
-    top = page.rect("#wish")?.y
-    while page.rect("#wish")?.y == top { _ = await Window.wait_for_input(false) }
-    wishing.leave_scroll_alone()
-  }
-
   <div id="progress" class="progress">
     <progress aria-label="Changes tried" max={search.size} value={search.tried()}></progress>
     <span>"Tried {search.tried()} of {search.size}"</span>

@@ -13,9 +13,6 @@ const trials_at_once = 3
 pub var wishes_made = 0
 var is_stopped = false
 
-// Whether the first offer is still to be brought into view, once the search has ended.
-pub var should_show_offer = false
-
 // The moment and zoom at which the wish was made.
 var wished_from = moment.lens
 
@@ -27,15 +24,11 @@ pub fn ask(wish: Wish) {
   @wished_from = moment.lens
   @wishes_made += 1
   @is_stopped = false
-  @should_show_offer = true
 }
 
 pub fn stop() { @is_stopped = true }
 
-pub fn leave_scroll_alone() { @should_show_offer = false }
-
 pub fn preview(offer: Offer) {
-  leave_scroll_alone()
   if arranging.try_on(offer) { moment.visit(offer.brings) }
 }
 
