@@ -55,7 +55,7 @@ pub fn press(event: KeyEvent) {
     :undo => arranging.undo()
     :redo => arranging.redo()
     :keep => arranging.keep()
-    :never_mind => preview.never_mind()
+    :never_mind => preview.go_back_to_the_offers()
     :help => show_help()
   }
 }

@@ -7,9 +7,10 @@ import ./rules/words
 import ./state/arranging
 import ./state/wishing
 
-pub fn never_mind() {
+// "Never mind" and Escape leave the preview, and put the focus back on its offer.
+pub fn go_back_to_the_offers() {
   offer = arranging.preview else return
-  wishing.never_mind()
+  wishing.leave_preview()
   panel.turn_to_the_wish()
   Window.focus(wishes.id_of(offer))
 }
@@ -24,7 +25,7 @@ pub view Banner() {
       </p>
       <div>
         <button class="felt-button" on.click={arranging.keep()}>"Keep it"</button>
-        <button class="felt-button" on.click={never_mind()}>"Never mind"</button>
+        <button class="felt-button" on.click={go_back_to_the_offers()}>"Never mind"</button>
       </div>
     </section>
   }

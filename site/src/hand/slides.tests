@@ -1,7 +1,9 @@
 import test_tabs { BrowserTab, css, wait }
 import ../rules/plans { picked_link, unchanged_link }
 import ../visits/opening { open_link, open_on_phone }
-import ../visits/pointing { WindowPoint, bring_to, corner_of, middle_of, pinch, scrolled, swipe_through }
+import ../visits/pointing {
+  WindowPoint, bring_to, corner_of, middle_of, pinch, scrolled, swipe_through,
+}
 import ../visits/reading { clock_of, span_if_still_picked }
 
 with test_tabs

@@ -141,7 +141,7 @@ pub fn Planner.try_on(edit self, offer: Offer) -> Bool {
   true
 }
 
-pub fn Planner.never_mind(edit self) {
+pub fn Planner.drop_preview(edit self) {
   claim self == Planner { ..old self, preview: none }
 
   @preview = none

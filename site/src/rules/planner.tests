@@ -54,7 +54,7 @@ test "a preview turns off every change, and leaves no trace" {
   expect not planner.rearrange(Rack(), 5) and not planner.start_over() and not planner.rub_out(0)
   expect not planner.undo() and not planner.redo() and not planner.wish_for(:eclipse, 5)
   expect planner == previewing()
-  planner.never_mind()
+  planner.drop_preview()
   expect planner == wishing() and planner.shown() == planner.plan
 }
 

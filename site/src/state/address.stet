@@ -38,7 +38,7 @@ task read_address {
 
   if router.fragment() == @known { return }
   @known = router.fragment()
-  wishing.never_mind()
+  wishing.leave_preview()
   if link.parse(@known) is some(found) {
     arranging.adopt(found.plan)
     arranging.choose(found.chosen)

@@ -28,15 +28,34 @@ pub live shown_plan = @planner.shown()
 // The dish that has the buttons for tilting.
 pub var chosen = Dish.plate
 
-// The rhythm that the person went to watch. Any change to the evening on show ends it.
-pub var pick: Rhythm? = none
+// The rhythm that the person went to watch, and the plan that was on show then.
+data Pick { rhythm: Rhythm, plan: Plan }
+
+var picked: Pick? = none
+
+// Any change to the evening on show ends the pick. So does leaving its rhythm, in moment.stet.
+pub live pick: Rhythm? = if @picked is some(it) and it.plan == @shown_plan {
+  it.rhythm
+} else {
+  none
+}
+
+// A pick ends for good, so changing the evening back mustn't restore it.
+task forget_ended_pick {
+  run while @picked is not none and @pick is none
+
+  @picked = none
+}
 
 pub live evening = Evening(@shown_plan)
 pub live rhythms = rhythm.find_all(@evening)
 pub live entries = almanac.compile(@evening, @rhythms)
 
 pub fn choose(dish: Dish) { @chosen = dish }
-pub fn set_pick(take picked: Rhythm?) { @pick = picked }
+
+pub fn set_pick(take wanted: Rhythm?) {
+  @picked = if take wanted is some(rhythm) { Pick { rhythm, plan: @shown_plan } } else { none }
+}
 
 // Moves the chosen dish, if there's such a peg.
 pub fn move_to(peg: Int, time: Time) {
@@ -52,9 +71,7 @@ pub fn tilt_by(notches: Int, time: Time) {
 
 fn rearrange(rack: Rack, time: Time) {
   later = @plan.changes.count(change => change.at > time)
-  if not @planner.rearrange(rack, time) { return }
-  tell_of_rubbing_out(later)
-  @pick = none
+  if @planner.rearrange(rack, time) { tell_of_rubbing_out(later) }
 }
 
 fn tell_of_rubbing_out(later: Int) {
@@ -63,39 +80,23 @@ fn tell_of_rubbing_out(later: Int) {
   }
 }
 
-pub fn adopt(other: Plan) {
-  @planner.adopt(other)
-  @pick = none
-}
-
-pub fn start_over() {
-  if @planner.start_over() { @pick = none }
-}
+pub fn adopt(other: Plan) { @planner.adopt(other) }
+pub fn start_over() { _ = @planner.start_over() }
+pub fn undo() { _ = @planner.undo() }
+pub fn redo() { _ = @planner.redo() }
 
 pub fn rub_out(time: Time) {
   others = @plan.changes.size - 1
   if not @planner.rub_out(time) { return }
-  @pick = none
   idle = others - @plan.changes.size
   if idle > 0 { toasts.show(words.left_idle(idle)) }
 }
 
-pub fn undo() {
-  if @planner.undo() { @pick = none }
-}
-
-pub fn redo() {
-  if @planner.redo() { @pick = none }
-}
-
-pub fn wish_for(wish: Wish, time: Time) -> Bool { @planner.wish_for(wish, time) }
-pub fn note(trial: Trial) { @planner.note(trial) }
-pub fn try_on(offer: Offer) -> Bool { @planner.try_on(offer) }
-
-pub fn never_mind() {
-  @planner.never_mind()
-  @pick = none
-}
+// These are for wishing.stet, which sees to the moment as well.
+internal fn wish_for(wish: Wish, time: Time) -> Bool { @planner.wish_for(wish, time) }
+internal fn note(trial: Trial) { @planner.note(trial) }
+internal fn try_on(offer: Offer) -> Bool { @planner.try_on(offer) }
+internal fn drop_preview() { @planner.drop_preview() }
 
 // The evening on show stays as it is, so the pick does too.
 pub fn keep() {

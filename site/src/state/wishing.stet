@@ -32,9 +32,10 @@ pub fn preview(offer: Offer) {
   if arranging.try_on(offer) { moment.visit(offer.brings) }
 }
 
-pub fn never_mind() {
+// Drops any preview, and pauses where the wish was made. The tabs and the focus stay as they are.
+pub fn leave_preview() {
   if not arranging.is_previewing { return }
-  arranging.never_mind()
+  arranging.drop_preview()
   moment.pause_at(@wished_from.time, @wished_from.span)
 }
 

@@ -61,7 +61,12 @@ pub view Doodles(paper: Paper, on.press_down: PointerEvent) {
     }
   }
   for at, doodle in @doodles key at {
-    <Marker entry={doodle.entry} x={doodle.x} scale={doodle.size / full_size} on.pointerdown={on.press_down(event)}/>
+    <Marker
+      entry={doodle.entry}
+      x={doodle.x}
+      scale={doodle.size / full_size}
+      on.pointerdown={on.press_down(event)}
+    />
   }
 }
 

@@ -1,7 +1,11 @@
 import test_tabs { BrowserTab, css, open_tab, wait }
-import ../rules/plans { eight_braids_link, eleven_braids_link, five_pours_link, picked_link, unchanged_link }
+import ../rules/plans {
+  eight_braids_link, eleven_braids_link, five_pours_link, picked_link, unchanged_link,
+}
 import ../visits/opening { open_at, open_for, open_link, open_on_phone, pick_row }
-import ../visits/pointing { Hand, bring_to, corner_of, drag_mouse, middle_of, pinch, press_twice, swipe_through }
+import ../visits/pointing {
+  Hand, bring_to, corner_of, drag_mouse, middle_of, pinch, press_twice, swipe_through,
+}
 import ../visits/reading { card_of, clock_of, span_if_still_picked }
 
 with test_tabs

@@ -25,7 +25,9 @@ pub fn wish_at(fragment: Str, sight: Str) -> BrowserTab {
 }
 
 // What was wished for, whether it's coming, and how the search ended.
-pub fn outlook_of(tab: BrowserTab) -> List<Text> { tab.texts(css(".asked, .coming span, .verdict")) }
+pub fn outlook_of(tab: BrowserTab) -> List<Text> {
+  tab.texts(css(".asked, .coming span, .verdict"))
+}
 
 pub fn offers_of(tab: BrowserTab) -> List<Text> { tab.texts(css("#offers li")) }
 
