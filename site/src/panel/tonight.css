@@ -7,11 +7,10 @@ button:hover:enabled { background: #f5ebd0 }
 button[aria-current="true"] { background: var(--highlighter) }
 .carded { box-shadow: inset 0 0 0 2.5px var(--ink) }
 time { font-weight: 700; text-align: right }
-svg { width: 32px; height: 32px }
 small { display: block; color: var(--pencil); font-size: 12px; font-style: italic }
 mark { padding: 0 5px; border-radius: 8px 4px 9px 5px; background: var(--wishful); color: #fffdf6; font-size: 11px; font-weight: 700 }
 del { color: var(--pencil); text-decoration: line-through 1.5px var(--wishful) }
-del svg { opacity: 0.4 }
+del :global(svg) { opacity: 0.4 }
 
 /* On the narrowest phones, a change's words have to make room for its eraser. */
 @media (max-width: 359px) {

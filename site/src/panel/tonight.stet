@@ -9,7 +9,7 @@ import ../rules/listing { Listed }
 import ../rules/words
 import ../state/arranging
 import ../state/moment
-import ../timeline/doodles { Doodle }
+import ../timeline/doodles { DoodleIcon }
 
 const row_height = 42
 
@@ -111,9 +111,7 @@ view LostRow(entry: Entry) {
 
 view Caption(entry: Entry, children: view()) {
   <time>"{clock.to_the_minute(entry.at)} "</time>
-  <svg class="drawing" viewBox="-19 -19 38 38" aria-hidden="true">
-    <Doodle sight={entry.sight}/>
-  </svg>
+  <DoodleIcon sight={entry.sight}/>
   <span>
     "{words.headline(entry.sight)} " children() <small>{words.detail(entry.sight)}</small>
   </span>

@@ -21,6 +21,5 @@ li { margin: 0 }
 li button { display: grid; grid-template-columns: 32px 1fr; align-items: center; gap: 8px; width: 100%; padding: 3px 4px; border: 2.5px dashed transparent; border-radius: 12px 6px; outline-offset: -2px; scroll-margin: 2px; font-size: 13px; line-height: 1.25; text-align: left; white-space: normal }
 li button:hover { background: #f5ebd0 }
 li button[aria-current="true"] { border-color: var(--wishful); background: var(--wishful-paper) }
-svg { width: 32px; height: 32px }
 b, small { display: block; text-wrap: balance }
 small { color: var(--pencil); font-size: 12px; font-style: italic }

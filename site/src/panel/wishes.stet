@@ -10,7 +10,7 @@ import ../rules/words
 import ../state/arranging
 import ../state/moment
 import ../state/wishing
-import ../timeline/doodles { Doodle }
+import ../timeline/doodles { DoodleIcon }
 import ./first_offer
 
 pub table Kind | title: Str {
@@ -128,9 +128,7 @@ view Row(offer: Offer, rack: Rack) {
       aria-current={arranging.preview?.tweak == offer.tweak}
       on.click={wishing.preview(offer)}
     >
-      <svg class="drawing" viewBox="-19 -19 38 38" aria-hidden="true">
-        <Doodle sight={offer.brings.sight}/>
-      </svg>
+      <DoodleIcon sight={offer.brings.sight}/>
       <span>
         <b>"{words.instruction(offer.tweak, rack)} "</b>
         "{words.promise(offer.brings)} "

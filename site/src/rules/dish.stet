@@ -14,3 +14,6 @@ pub table Dish | title: Str | drops: Size | cling: Int | drafts_a_drop: Int {
 }
 
 pub const dish_count = 6
+
+// The dish that's chosen when the page opens, and by a link that names none.
+pub const first_chosen = Dish.plate

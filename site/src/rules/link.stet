@@ -4,19 +4,16 @@
 // span. Each change follows, as its time and then a digit for each dish's peg and for each one's
 // tilt. Then may come the chosen dish and the pick, as in "-dish.ladle-pick.teapot.plate.1863".
 import ./clock { Time }
-import ./dish { Dish, dish_count }
+import ./dish { Dish, dish_count, first_chosen }
 import ./plan { Change, Plan }
 import ./rack { Peg, Rack, Spot, Tilt, steepest }
 import ./rhythm { RhythmId }
-
-// A link that names no dish opens on this one.
-const unnamed_dish = Dish.plate
 
 pub data Link {
   time: Time,
   span: Time,
   plan: Plan,
-  chosen: Dish = unnamed_dish,
+  chosen: Dish = first_chosen,
   pick: RhythmId? = none,
 }
 
@@ -28,7 +25,7 @@ pub fn write(link: Link) -> Text {
     for dish in Dish.all { text += "{change.rack.spot(dish).tilt + steepest}" }
   }
 
-  if link.chosen != unnamed_dish { text += "-dish.{link.chosen.name}" }
+  if link.chosen != first_chosen { text += "-dish.{link.chosen.name}" }
   if link.pick is some(pick) {
     text += "-pick.{pick.quick.name}.{pick.slow.name}.{pick.start}"
   }

@@ -2,7 +2,7 @@
 import widgets/toasts
 import ../rules/almanac
 import ../rules/clock { Time }
-import ../rules/dish { Dish }
+import ../rules/dish { Dish, first_chosen }
 import ../rules/evening { Evening }
 import ../rules/offer { Offer }
 import ../rules/plan { Plan }
@@ -26,7 +26,7 @@ pub live is_previewing = @planner.is_previewing()
 pub live shown_plan = @planner.shown()
 
 // The dish that has the buttons for tilting.
-pub var chosen = Dish.plate
+pub var chosen = first_chosen
 
 // The rhythm that the person went to watch, and the plan that was on show then.
 data Pick { rhythm: Rhythm, plan: Plan }

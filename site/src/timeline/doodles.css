@@ -1,5 +1,6 @@
 .doodle { cursor: pointer }
 .doodle:hover > circle:first-child { fill: var(--highlighter) }
+.doodle-icon { width: 32px; height: 32px }
 .plumb { stroke: var(--ink); stroke-width: 2; stroke-dasharray: 0.5 6 }
 .tether { stroke: var(--pencil); stroke-width: 1.2 }
 .ray { stroke: var(--pen); stroke-width: 3 }

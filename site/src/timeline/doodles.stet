@@ -1,4 +1,4 @@
-// The doodles above the ribbons, which the almanac's list uses too.
+// The doodles above the ribbons, which the lists of sights and offers use too.
 import ../hand/button { DrawnButton }
 import ../hand/doubles
 import ../rules/almanac { Entry, Sight }
@@ -7,7 +7,7 @@ import ../rules/dish { Dish }
 import ../rules/words
 import ../state/arranging
 import ../state/moment
-import ./paper { Paper }
+import ./paper { Paper, ribbons_foot, ribbons_top }
 import ./sights
 import ./spacing { full_size }
 
@@ -38,12 +38,21 @@ pub view Doodle(sight: Sight) {
   }
 }
 
+// A doodle as a little picture of its own, for a row of a list.
+pub view DoodleIcon(sight: Sight) {
+  <svg class="drawing doodle-icon" viewBox="-19 -19 38 38" aria-hidden="true">
+    <Doodle sight={sight}/>
+  </svg>
+}
+
 // The dotted lines that hang from the eclipses and pours.
 pub view PlumbLines(paper: Paper) {
   live shown = sights.in_view(arranging.entries, paper)
 
   for at, entry in @shown key at {
-    if entry.is_rare() { <path class="plumb" d="M{paper.x(entry.at)} 38 V204"/> }
+    if entry.is_rare() {
+      <path class="plumb" d="M{paper.x(entry.at)} {ribbons_top} V{ribbons_foot}"/>
+    }
   }
 }
 
@@ -54,10 +63,8 @@ pub view Doodles(paper: Paper, on.press_down: PointerEvent) {
   for at, doodle in @doodles key at {
     home = paper.x(doodle.entry.at)
     if (doodle.x - home).abs() > 2.0 {
-      <path
-        class="tether"
-        d="M{doodle.x} {19.0 + doodle.size / 3.0} Q{doodle.x} 38 {home.to_fixed(1)} 40"
-      />
+      curve = "Q{doodle.x} {ribbons_top} {home.to_fixed(1)} {ribbons_top + 2.0}"
+      <path class="tether" d="M{doodle.x} {19.0 + doodle.size / 3.0} {curve}"/>
     }
   }
   for at, doodle in @doodles key at {

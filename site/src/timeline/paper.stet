@@ -6,7 +6,11 @@ import ../rules/lens { Lens }
 pub const height = 226.0
 pub const lane_height = 28.0
 
-const first_lane = 52.0
+// The lanes lie between these heights, with the doodles above and the ruler below.
+pub const ribbons_top = 38.0
+pub const ribbons_foot = 204.0
+
+const first_lane = ribbons_top + lane_height / 2.0
 const right_margin = 22.0
 
 // The times from `start` to `start + span` lie between `left` and `right`.

@@ -4,7 +4,7 @@ import ../rules/drip { settling_time }
 import ../state/arranging
 import ../state/moment
 import ./braid { Braid, lay_out }
-import ./paper { Paper, lane_height, point }
+import ./paper { Paper, lane_height, point, ribbons_foot, ribbons_top }
 import ./ribbon
 import ./strand { Strand }
 
@@ -18,10 +18,9 @@ pub view Ribbons(paper: Paper) {
   live braids = @all_braids.filter(braid => braid.is_on(paper))
 
   for poured in arranging.evening.pours {
-    <path
-      class="wake"
-      d="M{paper.x(poured)} 38 l{paper.pixels(settling_time)} 83 L{paper.x(poured)} 204Z"
-    />
+    x = paper.x(poured)
+    to_tip = "{paper.pixels(settling_time)} {(ribbons_foot - ribbons_top) / 2.0}"
+    <path class="wake" d="M{x} {ribbons_top} l{to_tip} L{x} {ribbons_foot}Z"/>
   }
   for at, braid in @braids key at {
     if braid.rhythm.is_playing_at(moment.time) {

@@ -10,7 +10,7 @@ import ../state/arranging
 import ../state/moment
 import ../state/screen
 import ./doodles { Doodles, PlumbLines }
-import ./paper { Paper, height, lane }
+import ./paper { Paper, height, lane, ribbons_foot, ribbons_top }
 import ./ribbons { Ribbons }
 
 // This is the page's width less its padding, so that a unit is about a pixel.
@@ -104,7 +104,7 @@ pub view Timeline() {
     <g clip-path="url(#sheet)"><Ribbons paper={@sheet}/></g>
     <Doodles paper={@sheet} on.press_down={leave_to_its_button(value)}/>
     <g id="playhead" transform="translate({@sheet.x(moment.time).round()})">
-      <path class="ink fine" d="M0 34 V204 l-7 9 h14 l-7-9"/>
+      <path class="ink fine" d="M0 {ribbons_top - 4.0} V{ribbons_foot} l-7 9 h14 l-7-9"/>
     </g>
   </svg>
 }
@@ -112,7 +112,7 @@ pub view Timeline() {
 view Ticks() {
   for tick in @sheet.ticks() {
     <g class="tick" transform="translate({@sheet.x(tick.time).to_fixed(1)})">
-      <path d="M0 38 V206"/>
+      <path d="M0 {ribbons_top} V{ribbons_foot + 2.0}"/>
       <text y="224">{tick.label}</text>
     </g>
   }
