@@ -7,7 +7,7 @@ import ./evening { Evening }
 import ./plan { Plan }
 import ./rack { Rack }
 import ./rhythm { Rhythm }
-import ./watching
+import ./proofs/watching
 
 pub type Sight = rhythm(Rhythm) | eclipse | pour | last_drip(Dish) | change
 

@@ -3,7 +3,7 @@ import ./clock { Time, midnight, second }
 import ./dish { Dish, dish_count }
 import ./kitchen { Kitchen }
 import ./plan { Plan }
-import ./watching { is_in_order, lists_the_drips, pours_among, watched_until }
+import ./proofs/watching { is_in_order, lists_the_drips, pours_among, watched_until }
 
 const bookmark_interval = 15 * second
 

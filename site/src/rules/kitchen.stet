@@ -2,9 +2,9 @@
 import ./clock { Time, midnight, second }
 import ./dish { Dish, dish_count }
 import ./drip { Swelling }
-import ./laws
+import ./proofs/laws
 import ./rack { Rack, Spot }
-import ./soundness { has_water_to_last, is_on_time, is_sound }
+import ./proofs/soundness { has_water_to_last, is_on_time, is_sound }
 import ./water { Water }
 
 // The ladle tips when it holds this much, and pours out all but its dregs.
@@ -99,7 +99,7 @@ fn Kitchen.land(edit self, rack: Rack, now: Time) {
     }
 
     if @last_fall(dish) is some(fall) and fall.lands_at == now {
-      @water.pour(dish, rack.beneath(fall.from), fall.drops)
+      @water.transfer(dish, rack.beneath(fall.from), fall.drops)
       if fall.is_pour() { @woken_at = now }
     }
   }

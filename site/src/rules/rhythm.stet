@@ -3,7 +3,7 @@ import ./clock { Time, midnight, minute }
 import ./dish { Dish }
 import ./evening { Evening }
 import ./rack { Rack }
-import ./watching { is_in_order }
+import ./proofs/watching { is_in_order }
 
 part proofs/rhythm
 part proofs/earned

@@ -23,7 +23,7 @@ pub fn Water.new() -> Water {
 pub fn Water.on(self, dish: Dish) -> Size { @on_dishes[Int(dish)] }
 
 // Moves drops from one dish to another, or to the tray if there's no `catcher`.
-pub fn Water.pour(edit self, dish: Dish, catcher: Dish?, drops: Size) {
+pub fn Water.transfer(edit self, dish: Dish, catcher: Dish?, drops: Size) {
   require drops <= @on(dish)
   claim @evaporated == old @evaporated
   claim @in_tray == old @in_tray + (if catcher is none { drops } else { 0 })

@@ -1,7 +1,7 @@
 test "drops go to the dish below, the tray or the air" {
   var water = Water()
-  water.pour(:plate, Dish.ladle, 200)
-  water.pour(:ladle, none, 1_600)
+  water.transfer(:plate, Dish.ladle, 200)
+  water.transfer(:ladle, none, 1_600)
   water.evaporate(:mug)
   expect water.on_dishes == [9_900, 7_300, 4_100, 1_399, 9_000, 0]
   expect (water.in_tray, water.evaporated) == (1_600, 1)
@@ -9,7 +9,7 @@ test "drops go to the dish below, the tray or the air" {
 
 test "nothing evaporates from a dry dish" {
   var water = Water()
-  water.pour(:ladle, none, 1_400)
+  water.transfer(:ladle, none, 1_400)
   water.evaporate(:ladle)
   expect water.evaporated == 0
 }

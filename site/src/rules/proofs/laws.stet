@@ -1,10 +1,10 @@
 // What has to happen in each millisecond, for the proofs. `before` is the kitchen as it was a
 // millisecond before `now`, and `after` is the kitchen at `now`.
-import ./clock { Time }
-import ./dish { Dish }
-import ./drip { fall_time }
-import ./kitchen { Kitchen, draft_interval, ladle_brim, ladle_dregs }
-import ./rack { Rack }
+import ../clock { Time }
+import ../dish { Dish }
+import ../drip { fall_time }
+import ../kitchen { Kitchen, draft_interval, ladle_brim, ladle_dregs }
+import ../rack { Rack }
 
 pub spec fn are_kept(before: Kitchen, after: Kitchen, rack: Rack, now: Time) -> Bool {
   water_goes_where_it_lands(before, after, rack, now)

@@ -1,8 +1,8 @@
 // What's true of every kitchen that an evening reaches, for the proofs. It's why a dish always
 // holds the water that's landing, and why one place for a falling drop is enough.
-import ./dish { Dish }
-import ./drip { fall_time, fastest, settling_time, slowest }
-import ./kitchen { Kitchen, draft_interval, ladle_dregs }
+import ../dish { Dish }
+import ../drip { fall_time, fastest, settling_time, slowest }
+import ../kitchen { Kitchen, draft_interval, ladle_dregs }
 
 pub spec fn is_sound(kitchen: Kitchen) -> Bool {
   now = kitchen.next_event

@@ -1,12 +1,12 @@
 // What a moment means, for the proofs. None of this runs in the page.
-import ./clock { Time, midnight }
-import ./dish { Dish }
-import ./evening { Landings }
-import ./drip { fall_time }
-import ./kitchen { Kitchen, draft_interval }
+import ../clock { Time, midnight }
+import ../dish { Dish }
+import ../evening { Landings }
+import ../drip { fall_time }
+import ../kitchen { Kitchen, draft_interval }
 import ./laws
-import ./plan { Plan }
-import ./rack { Rack }
+import ../plan { Plan }
+import ../rack { Rack }
 import ./soundness { is_sound }
 
 // The kitchen of someone who has sat through every millisecond since seven.
