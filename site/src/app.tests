@@ -1,6 +1,7 @@
 import test_tabs { css, open_tab, wait }
-import ./visits/opening { open_at, scrub }
-import ./visits/reading { clock_of, pose_of }
+import ./rules/plans { unchanged_link }
+import ./visits/opening { open_at, open_link, pick_row, scrub }
+import ./visits/reading { card_of, clock_of, pose_of }
 
 with test_tabs
 
@@ -9,6 +10,22 @@ test "each dish stands on its peg, at its tilt" {
   expect tab.texts(css("h1")) == ["The Dish Rack Almanac"]
   expect pose_of(tab, "colander") == "translate(461 172) rotate(-14.0)"
   expect pose_of(tab, "ladle") == "translate(993 362) rotate(0.0)"
+}
+
+test "the example in README.md runs as shown" {
+  set_time_limit(120s)
+  tab = open_link(unchanged_link)
+  expect clock_of(tab) == "9:03:10" and tab.is_visible("Play")
+  expect card_of(tab) == ["Colander and saucer", "three against two, until 9:12"]
+  pick_row(tab, "9:02")
+  wait(1s)
+  expect clock_of(tab).starts_with("9:02") and tab.is_visible("Pause")
+  tab.visit("/#{unchanged_link}")
+  for _ in 0..2 { tab.click("Tilt the plate right") }
+  expect tab.name_of(css("#grip-plate")).ends_with("dripping into the ladle")
+  pick_row(tab, "10:06 The ladle tips")
+  wait(5s)
+  expect card_of(tab)[0] == "The ladle tips" and tab.count(css(".stream")) == 1
 }
 
 test "the evening passes in real time until it's paused" {
